@@ -1,5 +1,6 @@
-// A small district for the tests, with round numbers.
-import ./district { District }
+// A small district with round numbers, and short ways to write reports.
+import ./area_count { Report, Tally }
+import ./district { District, Votes }
 
 pub const vale_json = `{"name": "Vale", "candidates": ["Ash", "Birch", "Cedar"], "areas": [`
   + `{"code": "10", "name": "North", "places": [`
@@ -10,4 +11,12 @@ pub const vale_json = `{"name": "Vale", "candidates": ["Ash", "Birch", "Cedar"],
 
 pub fn vale() -> District {
   district.parse(vale_json) catch e { panic("{e.reason}") }
+}
+
+pub fn addition(figures: [Votes]) -> Report { Report { kind: :addition, figures } }
+pub fn total(figures: [Votes]) -> Report { Report { kind: :running_total, figures } }
+pub fn final_total(figures: [Votes]) -> Report { Report { ..total(figures), is_final: true } }
+
+pub fn correction(withdrawn: Tally, figures: [Votes]) -> Report {
+  Report { kind: :correction(withdrawn), figures }
 }

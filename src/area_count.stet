@@ -1,0 +1,145 @@
+// The accepted figures for one area, and the rules that no clerk can override.
+//
+// Each place has a tally, and so has the area's own office. They're two views of the same ballots,
+// taken at different times, so they're never added together.
+import json { Json }
+import ./district { Votes }
+
+// What one caller has counted so far, in ballot order.
+pub data Tally { votes: List<Votes>, is_final: Bool = false }
+
+pub type Kind =
+  // Votes counted since the caller's last report.
+  | addition
+  // All the votes that the caller has counted so far.
+  | running_total
+  // A total that may be lower. It holds the tally that the clerk confirmed was wrong.
+  | correction(withdrawn: Tally)
+
+pub data Report { kind: Kind, figures: List<Votes>, is_final: Bool = false }
+
+pub Report is Json
+
+pub type Conflict =
+  // Nobody can tell whether an area's batch has already come from one of its places.
+  | addition_from_area
+  | falls(candidate: Size)
+  | already_final
+  // The tally has changed since the clerk confirmed the correction.
+  | stale_correction
+  | over_electorate(votes: Int, electorate: Int)
+  // The area's total and its places' figures can't both be right.
+  | area_disagrees(votes: Int, ceiling: Int)
+
+pub data PlaceCount { electorate: Votes, tally: Tally }
+
+pub type AreaCount { pub readonly office: Tally, pub readonly places: List<PlaceCount> }
+  claim every place in @places { place.tally.votes.size == @office.votes.size }
+  claim every place in @places { place.tally.votes.sum() <= place.electorate }
+
+pub fn AreaCount.new(candidates: Size, electorates: [Votes]) -> AreaCount {
+  tally = Tally { votes: List.filled(candidates, 0) }
+  AreaCount {
+    office: tally,
+    places: electorates.map(electorate => PlaceCount { electorate, tally }),
+  }
+}
+
+// Here and below, a `place` of none means the area's office.
+pub fn AreaCount.tally(self, place: Size?) -> Tally {
+  if place is some(at) { @places[at].tally } else { @office }
+}
+
+pub fn AreaCount.electorate(self, place: Size?) -> Int {
+  if place is some(at) { @places[at].electorate } else { @places.sum(each => each.electorate) }
+}
+
+pub fn AreaCount.places_sum(self, candidate: Size) -> Int {
+  @places.sum(place => place.tally.votes[candidate])
+}
+
+// Counts only grow, so whichever view is larger includes the other.
+pub fn AreaCount.votes_for(self, candidate: Size) -> Int {
+  max(Int(@office.votes[candidate]), @places_sum(candidate))
+}
+
+pub fn AreaCount.votes(self) -> List<Int> {
+  List.filled_by(@office.votes.size, candidate => @votes_for(candidate))
+}
+
+pub fn AreaCount.counted(self) -> Int { @votes().sum() }
+
+fn PlaceCount.ceiling(self) -> Int {
+  if @tally.is_final { @tally.votes.sum() } else { @electorate }
+}
+
+// The most votes that the area could end the night with.
+pub fn AreaCount.ceiling(self) -> Int {
+  by_places = @places.sum(place => place.ceiling())
+  if @office.is_final { min(by_places, @office.votes.sum()) } else { by_places }
+}
+
+pub fn AreaCount.outstanding(self) -> Int { @ceiling() - @counted() }
+
+// What the caller's running total would be after this report.
+pub fn Report.totals_after(self, before: Tally) -> List<Int> {
+  require @figures.size == before.votes.size
+
+  List.filled_by(@figures.size, at => {
+    if @kind is :addition { before.votes[at] + @figures[at] } else { Int(@figures[at]) }
+  })
+}
+
+fn next_tally(before: Tally, report: Report, electorate: Int) -> Tally {
+  require report.figures.size == before.votes.size
+
+  totals = report.totals_after(before)
+  if totals.sum() > electorate { fail Conflict.over_electorate(totals.sum(), electorate) }
+  votes = totals.map(total => Votes(total))
+  if report.kind is :correction(withdrawn) {
+    if withdrawn != before { fail Conflict.stale_correction }
+    return Tally { votes, is_final: report.is_final }
+  }
+
+  for candidate, now in votes {
+    if now < before.votes[candidate] { fail Conflict.falls(candidate) }
+  }
+
+  if before.is_final and votes != before.votes { fail Conflict.already_final }
+  Tally { votes, is_final: before.is_final or report.is_final }
+}
+
+// The office may have added up figures that a place has now withdrawn, so those votes come off its
+// total too, and that total is no longer final. If it never had them, its next call puts them back.
+fn without_withdrawn(office: Tally, before: Tally, after: Tally) -> Tally {
+  require before.votes.size == office.votes.size, after.votes.size == office.votes.size
+
+  votes = List.filled_by(office.votes.size, at => {
+    withdrawn = max(before.votes[at] - after.votes[at], 0)
+    Votes(max(office.votes[at] - withdrawn, 0))
+  })
+
+  Tally { votes }
+}
+
+// Returns the count as it would be with this report, or fails with a Conflict.
+pub fn AreaCount.with_report(self, place: Size?, report: Report) -> AreaCount {
+  require report.figures.size == @office.votes.size
+
+  if place is none and report.kind is :addition { fail Conflict.addition_from_area }
+  before = @tally(place)
+  after = next_tally(before, report, @electorate(place))
+  var office = @office, places = @places
+  if place is some(at) {
+    places[at].tally = after
+    if report.kind is :correction(_) and after != before {
+      office = without_withdrawn(office, before, after)
+    }
+  } else {
+    office = after
+  }
+
+  next = AreaCount { office, places }
+  if next.outstanding() < 0 { fail Conflict.area_disagrees(next.counted(), next.ceiling()) }
+  next
+}

@@ -1,0 +1,89 @@
+import ./fixtures { addition, correction, final_total, total }
+
+const office: Size? = none
+const mill: Size? = 0
+const school: Size? = 1
+
+fn after(reports: [(Size?, Report)]) -> AreaCount {
+  var area = AreaCount.new(2, [1000, 500])
+  for (place, report) in reports { area = area.with_report(place, report) }
+  area
+}
+
+test "additions add up, and a running total replaces them" {
+  expect after([(mill, addition([10, 5])), (mill, addition([3, 4]))]).votes() == [13, 9]
+  expect after([(mill, addition([10, 5])), (mill, total([30, 5]))]).votes() == [30, 5]
+}
+
+test "an area total includes its places' reports, whichever comes first" {
+  expect after([(mill, total([100, 50])), (office, total([180, 90]))]).votes() == [180, 90]
+  expect after([(office, total([180, 90])), (mill, total([100, 50]))]).votes() == [180, 90]
+}
+
+test "places overtake an old area total one candidate at a time" {
+  area = after([(office, total([180, 90])), (mill, total([150, 50])), (school, total([50, 30]))])
+  expect area.votes() == [200, 90]
+}
+
+test "an area can't send an addition" {
+  expect after([(office, addition([1, 1]))]) fails :addition_from_area
+}
+
+test "one candidate's fall needs a correction, even if the sum rises" {
+  place = each(mill, office)
+  area = after([(place, total([100, 50]))])
+  expect area.with_report(place, total([200, 49])) fails :falls(1)
+  expect area.with_report(place, correction(area.tally(place), [200, 49])).votes() == [200, 49]
+}
+
+test "a correction only withdraws the figures that were confirmed" {
+  report = correction(Tally { votes: [90, 50] }, [80, 50])
+  expect after([(mill, total([100, 50])), (mill, report)]) fails :stale_correction
+}
+
+test "a place's correction comes off the area total, and reopens it" {
+  area = after([(mill, total([100, 50])), (office, final_total([300, 200]))])
+  corrected = area.with_report(mill, correction(area.tally(mill), [50, 100]))
+  expect corrected.votes() == [250, 200] and corrected.outstanding() == 1050
+  expect corrected.with_report(office, final_total([250, 250])).outstanding() == 0
+  expect area.with_report(mill, correction(area.tally(mill), [100, 50])) == area
+}
+
+test "every voter may vote, but no more" {
+  expect after([(school, total([499, 1]))]).counted() == 500
+  expect after([(school, total([499, 1])), (school, addition([0, 1]))]) fails :over_electorate(
+    501,
+    500,
+  )
+  expect after([(office, total([1500, 1]))]) fails :over_electorate(1501, 1500)
+  expect after([(mill, total([0, 900])), (office, total([900, 0]))]) fails :area_disagrees(
+    1800,
+    1500,
+  )
+}
+
+test "only a final count rules out the voters who haven't been counted" {
+  expect after([]).outstanding() == 1500
+  expect after([(mill, total([400, 200]))]).outstanding() == 900
+  expect after([(mill, final_total([400, 200]))]).outstanding() == 500
+  expect after([(mill, final_total([400, 200])), (office, total([500, 300]))]).outstanding() == 300
+  expect after([(office, final_total([500, 300]))]).outstanding() == 0
+}
+
+test "a final count can be repeated, but only a correction changes or reopens it" {
+  area = after([(mill, final_total([400, 200]))])
+  expect area.with_report(mill, total([400, 200])) == area
+  expect area.with_report(mill, addition([1, 0])) fails :already_final
+  expect area.with_report(mill, correction(area.tally(mill), [401, 200])).outstanding() == 899
+}
+
+test "final figures have to agree between an area and its places" {
+  expect after([(office, final_total([100, 100])), (mill, total([101, 0]))]) fails :area_disagrees(
+    201,
+    200,
+  )
+  finished = after([(mill, final_total([60, 40])), (school, final_total([20, 30]))])
+  expect finished.with_report(office, total([81, 69])) fails :area_disagrees(151, 150)
+  expect finished.with_report(office, final_total([80, 69])) fails :area_disagrees(150, 149)
+  expect finished.with_report(office, final_total([80, 70])).votes() == [80, 70]
+}
