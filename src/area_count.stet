@@ -92,6 +92,19 @@ pub fn Report.totals_after(self, before: Tally) -> List<Int> {
 
 fn next_tally(before: Tally, report: Report, electorate: Int) -> Tally {
   require report.figures.size == before.votes.size
+  claim if succeeds {
+    result.votes.size == before.votes.size and result.votes.sum() <= electorate
+  }
+
+  claim if succeeds {
+    every at, figure in report.figures {
+      result.votes[at] == figure + if report.kind is :addition { before.votes[at] } else { 0 }
+    }
+  }
+
+  claim if succeeds and not (report.kind is :correction(withdrawn) and withdrawn == before) {
+    every at, earlier in before.votes { result.votes[at] >= earlier }
+  }
 
   totals = report.totals_after(before)
   if totals.sum() > electorate { fail Conflict.over_electorate(totals.sum(), electorate) }
@@ -126,6 +139,43 @@ fn without_withdrawn(office: Tally, before: Tally, after: Tally) -> Tally {
 pub fn AreaCount.with_report(self, place: Size?, report: Report) -> AreaCount {
   require report.figures.size == @office.votes.size
 
+  // The caller's tally is what was reported, and no other place's changes.
+  claim if succeeds {
+    result.office.votes.size == @office.votes.size and result.places.size == @places.size
+  }
+
+  claim if succeeds {
+    every candidate, figure in report.figures {
+      result.tally(place).votes[candidate]
+        == figure + if report.kind is :addition { @tally(place).votes[candidate] } else { 0 }
+    }
+  }
+
+  claim if succeeds {
+    every at, other in @places { place == at or result.places[at] == other }
+  }
+
+  // A place's report never adds to the area's own total.
+  claim if succeeds and place is not none {
+    every candidate, votes in @office.votes { result.office.votes[candidate] <= votes }
+  }
+
+  // A count is final only if its own caller has said so.
+  claim if succeeds and result.tally(place).is_final { report.is_final or @tally(place).is_final }
+  claim if succeeds and result.office.is_final { place is none or @office.is_final }
+
+  // Nobody's total falls unless the clerk confirmed that the caller's current figures were wrong.
+  claim if succeeds and not (report.kind is :correction(withdrawn) and withdrawn == @tally(place)) {
+    every candidate in 0..@office.votes.size {
+      result.votes_for(candidate) >= @votes_for(candidate)
+    }
+  }
+
+  // There are never more votes than voters.
+  claim if succeeds {
+    result.counted() <= result.ceiling() <= @places.sum(each => each.electorate)
+  }
+
   if place is none and report.kind is :addition { fail Conflict.addition_from_area }
   before = @tally(place)
   after = next_tally(before, report, @electorate(place))
@@ -142,4 +192,30 @@ pub fn AreaCount.with_report(self, place: Size?, report: Report) -> AreaCount {
   next = AreaCount { office, places }
   if next.outstanding() < 0 { fail Conflict.area_disagrees(next.counted(), next.ceiling()) }
   next
+}
+
+// `cast` is how many votes a candidate really has at each place. If no caller overstates its own
+// count, the area never shows more than were cast, nor fewer than either view has reported.
+pub proof fn no_vote_is_counted_twice(area: AreaCount, candidate: Size, cast: [Int]) {
+  require candidate < area.office.votes.size, cast.size == area.places.size
+  require every at, place in area.places { place.tally.votes[candidate] <= cast[at] }
+  require area.office.votes[candidate] <= cast.sum()
+  claim if area.votes_for(candidate) returns shown {
+    shown <= cast.sum()
+      and shown >= area.office.votes[candidate]
+      and shown >= area.places.sum(place => place.tally.votes[candidate])
+  }
+}
+
+// `turnouts` is how many votes each place really ends with. However many that is, within its
+// electorate and whatever has been called final, no more can arrive than are called outstanding.
+pub proof fn outstanding_covers_every_ending(area: AreaCount, turnouts: [Int]) {
+  require turnouts.size == area.places.size
+  require every at, place in area.places {
+    turnouts[at] <= place.electorate
+      and (not place.tally.is_final or turnouts[at] == place.tally.votes.sum())
+  }
+
+  require not area.office.is_final or turnouts.sum() == area.office.votes.sum()
+  claim turnouts.sum() - area.counted() <= area.outstanding()
 }
