@@ -20,6 +20,11 @@ pub data Report { kind: Kind, figures: List<Votes>, is_final: Bool = false }
 
 pub Report is Json
 
+// Whether this is a correction that was confirmed against exactly this tally.
+pub spec fn Report.corrects(self, tally: Tally) -> Bool {
+  @kind is :correction(withdrawn) and withdrawn == tally
+}
+
 pub type Conflict =
   // Nobody can tell whether an area's batch has already come from one of its places.
   | addition_from_area
@@ -60,7 +65,14 @@ pub fn AreaCount.places_sum(self, candidate: Size) -> Int {
 
 // Counts only grow, so whichever view is larger includes the other.
 pub fn AreaCount.votes_for(self, candidate: Size) -> Int {
+  claim result == @exact_votes(candidate)
+
   max(Int(@office.votes[candidate]), @places_sum(candidate))
+}
+
+pub spec fn AreaCount.exact_votes(self, candidate: Int) -> Int {
+  by_places = @places.sum(place => place.tally.votes.get(candidate) else 0)
+  max(@office.votes.get(candidate) else 0, by_places)
 }
 
 pub fn AreaCount.votes(self) -> List<Int> {
@@ -102,7 +114,7 @@ fn next_tally(before: Tally, report: Report, electorate: Int) -> Tally {
     }
   }
 
-  claim if succeeds and not (report.kind is :correction(withdrawn) and withdrawn == before) {
+  claim if succeeds and not report.corrects(before) {
     every at, earlier in before.votes { result.votes[at] >= earlier }
   }
 
@@ -165,9 +177,9 @@ pub fn AreaCount.with_report(self, place: Size?, report: Report) -> AreaCount {
   claim if succeeds and result.office.is_final { place is none or @office.is_final }
 
   // Nobody's total falls unless the clerk confirmed that the caller's current figures were wrong.
-  claim if succeeds and not (report.kind is :correction(withdrawn) and withdrawn == @tally(place)) {
+  claim if succeeds and not report.corrects(@tally(place)) {
     every candidate in 0..@office.votes.size {
-      result.votes_for(candidate) >= @votes_for(candidate)
+      result.exact_votes(candidate) >= @exact_votes(candidate)
     }
   }
 

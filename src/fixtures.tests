@@ -1,6 +1,7 @@
 // A small district with round numbers, and short ways to write reports.
 import ./area_count { Report, Tally }
-import ./district { District, Votes }
+import ./count { Count }
+import ./district { District, Source, Votes }
 
 pub const vale_json = `{"name": "Vale", "candidates": ["Ash", "Birch", "Cedar"], "areas": [`
   + `{"code": "10", "name": "North", "places": [`
@@ -19,4 +20,16 @@ pub fn final_total(figures: [Votes]) -> Report { Report { ..total(figures), is_f
 
 pub fn correction(withdrawn: Tally, figures: [Votes]) -> Report {
   Report { kind: :correction(withdrawn), figures }
+}
+
+pub const north = Source { area: 0 }
+pub const mill = Source { area: 0, place: 0 }
+pub const school = Source { area: 0, place: 1 }
+pub const south = Source { area: 1 }
+pub const millpond = Source { area: 1, place: 0 }
+
+pub fn count_after(reports: [(Source, Report)]) -> Count {
+  var count = Count.new(vale())
+  for (source, report) in reports { count.add(source, report) }
+  count
 }
