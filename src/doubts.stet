@@ -1,0 +1,138 @@
+// Reasons to keep a report off the air until someone has rung back.
+import ./area_count { Conflict, Report }
+import ./count { Count }
+import ./district { District, Source, Votes }
+
+const high_turnout_percent = 90
+const low_turnout_percent = 20
+
+// Two candidates look swapped if a gap of this many points has turned into one the other way.
+const swap_gap_points = 10
+
+// Shares of fewer votes than this say too little.
+const min_sample = 50
+
+pub type Doubt =
+  | conflict(Conflict)
+  | swapped(first: Size, second: Size)
+  | high_turnout(percent: Int)
+  | low_turnout(percent: Int)
+  // An addition that's at least the caller's total so far, for every candidate.
+  | looks_like_total
+  // An area total that's lower than its places have already reported.
+  | behind_places(candidate: Size, places_sum: Int)
+
+// Whether the report may go on the air anyway, if its caller stands by it.
+pub fn Doubt.can_be_waived(self) -> Bool { self is not :conflict(_) }
+
+pub fn about_figures(
+  district: District,
+  count: Count,
+  source: Source,
+  report: Report,
+) -> List<Doubt> {
+  area = count.areas[source.area]
+  before = count.tally(source)
+  totals = report.totals_after(before)
+  var doubts = List<Doubt>()
+  _ = area.with_report(source.place, report) catch conflict { doubts.push(:conflict(conflict)) }
+
+  if suspected_swap(district, count, source, report) is some((first, second)) {
+    doubts.push(:swapped(first, second))
+  }
+
+  if turnout_doubt(totals.sum(), area.electorate(source.place), report.is_final) is some(doubt) {
+    doubts.push(doubt)
+  }
+
+  if report.kind is :addition {
+    if looks_like_total(report.figures, before.votes) { doubts.push(:looks_like_total) }
+  } else if source.place is none {
+    for candidate, figure in report.figures {
+      places_sum = area.places_sum(candidate)
+      if figure < places_sum {
+        doubts.push(:behind_places(candidate, places_sum))
+        break
+      }
+    }
+  }
+
+  doubts
+}
+
+// More votes than voters is a Conflict, so it isn't reported again here.
+fn turnout_doubt(votes: Int, electorate: Int, is_final: Bool) -> Doubt? {
+  if votes > electorate { return none }
+  if votes * 100 > electorate * high_turnout_percent {
+    return :high_turnout((votes * 100).ceil_div(electorate))
+  }
+
+  if is_final and votes * 100 < electorate * low_turnout_percent {
+    return :low_turnout(votes * 100 / electorate)
+  }
+
+  none
+}
+
+fn looks_like_total(batch: [Votes], so_far: [Votes]) -> Bool {
+  so_far.any(votes => votes > 0) and every at, votes in so_far { batch[at] >= votes }
+}
+
+fn suspected_swap(
+  district: District,
+  count: Count,
+  source: Source,
+  report: Report,
+) -> (Size, Size)? {
+  if report.kind is :correction(withdrawn) {
+    // The withdrawn figures are no guide, but an upset that's already on the air is no surprise.
+    expected = expected_pattern(district, count, source)
+    pair = swapped_pair(report.figures, expected)
+    return if pair == swapped_pair(withdrawn.votes, expected) { none } else { pair }
+  }
+
+  swapped_pair(report.figures, usual_pattern(district, count, source))
+}
+
+// The caller's own earlier figures are the best guide, once there are enough of them.
+fn usual_pattern(district: District, count: Count, source: Source) -> List<Int> {
+  so_far = count.tally(source).votes.map(votes => Int(votes))
+  if so_far.sum() >= min_sample { so_far } else { expected_pattern(district, count, source) }
+}
+
+// An area is expected to look like its places, each weighted by its electorate.
+fn expected_pattern(district: District, count: Count, source: Source) -> List<Int> {
+  places = district.areas[source.area].places
+  if source.place is some(at) { return places[at].expected.map(votes => Int(votes)) }
+
+  var blend = List.filled(count.candidates, 0)
+  for at, place in places {
+    pattern = usual_pattern(district, count, Source { ..source, place: at })
+    whole = pattern.sum()
+    if whole == 0 { continue }
+    for candidate, votes in pattern { blend[candidate] += votes * place.electorate / whole }
+  }
+
+  blend
+}
+
+// Finds the two candidates whose order has been most clearly reversed.
+fn swapped_pair(figures: [Votes], pattern: [Int]) -> (Size, Size)? {
+  (reported, usual) = (figures.sum(), pattern.sum())
+  if reported < min_sample or usual == 0 { return none }
+
+  var pair: (Size, Size)? = none, clearest = swap_gap_points - 1
+  for first in 0..figures.size {
+    for second in first + 1..figures.size {
+      usual_gap = (pattern[first] - pattern[second]) * 100 / usual
+      gap = (figures[first] - figures[second]) * 100 / reported
+      reversal = min(usual_gap.abs(), gap.abs())
+      if usual_gap.sign() != gap.sign() and reversal > clearest {
+        pair = (first, second)
+        clearest = reversal
+      }
+    }
+  }
+
+  pair
+}

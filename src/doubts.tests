@@ -1,0 +1,72 @@
+import ./fixtures {
+  addition, correction, count_after, final_total, mill, millpond, north, school, total, vale,
+}
+
+fn first_call(source: Source, report: Report) -> List<Doubt> {
+  about_figures(vale(), count_after([]), source, report)
+}
+
+fn mill_again(earlier: [Votes], report: Report) -> List<Doubt> {
+  about_figures(vale(), count_after([(mill, total(earlier))]), mill, report)
+}
+
+fn mill_corrects(earlier: [Votes], figures: [Votes]) -> List<Doubt> {
+  mill_again(earlier, correction(area_count.Tally { votes: earlier }, figures))
+}
+
+test "turnout is doubted above 90%, and impossible above 100%" {
+  expect first_call(mill, total([600, 200, 100])) == []
+  expect first_call(mill, total([601, 200, 100])) == [:high_turnout(91)]
+  expect first_call(mill, total([701, 200, 100])) == [:conflict(:over_electorate(1001, 1000))]
+  expect mill_again([600, 200, 100], addition([10, 10, 0])) == [:high_turnout(92)]
+}
+
+test "turnout under 20% is doubted only in a final count" {
+  expect first_call(mill, total([120, 60, 19])) == []
+  expect first_call(mill, final_total([120, 60, 19])) == [:low_turnout(19)]
+  expect first_call(mill, final_total([120, 60, 20])) == []
+}
+
+test "a swap is found from the expected figures, and names the right pair" {
+  expect first_call(mill, total([150, 300, 50])) == [:swapped(0, 1)]
+  expect first_call(mill, total([50, 150, 300])) == [:swapped(0, 2)]
+  expect first_call(mill, addition([300, 50, 150])) == [:swapped(1, 2)]
+  expect first_call(north, total([350, 550, 100])) == [:swapped(0, 1)]
+}
+
+test "a close race, a handful of votes or an unknown place isn't a swap" {
+  expect first_call(school, total([80, 120, 20])) == []
+  expect first_call(mill, total([200, 220, 50])) == []
+  expect first_call(mill, total([10, 30, 9])) == []
+  expect first_call(millpond, total([10, 90, 5])) == []
+}
+
+test "a caller's earlier figures outweigh what was expected" {
+  expect mill_again([100, 200, 20], addition([50, 100, 10])) == []
+  expect mill_again([100, 200, 20], addition([100, 50, 10])) == [:swapped(0, 1)]
+  expect mill_again([200, 100, 20], total([150, 300, 30])) == [:conflict(:falls(0)), :swapped(0, 1)]
+}
+
+test "a correction is doubted only if it brings a new swap" {
+  expect mill_corrects([100, 200, 20], [200, 100, 20]) == []
+  expect mill_corrects([100, 200, 20], [100, 198, 20]) == []
+  expect mill_corrects([200, 100, 20], [100, 198, 20]) == [:swapped(0, 1)]
+}
+
+test "a running total that's announced as an addition is doubted" {
+  expect mill_again([100, 50, 10], addition([130, 60, 10])) == [:looks_like_total]
+  expect mill_again([100, 50, 10], addition([130, 60, 9])) == []
+}
+
+test "an area total is doubted if it's behind its places" {
+  count = count_after([(mill, total([100, 50, 10])), (school, total([40, 40, 10]))])
+  expect about_figures(vale(), count, north, total([140, 90, 20])) == []
+  expect about_figures(vale(), count, north, total([150, 89, 20])) == [:behind_places(1, 90)]
+}
+
+test "any figures can be judged" (figures: [Votes; 3], is_final: Bool) {
+  report = Report { ..each(addition(figures), total(figures)), is_final }
+  count = count_after([(mill, total([100, 50, 10]))])
+  doubts = about_figures(vale(), count, each(mill, north, millpond), report)
+  if figures.sum() > 1500 { expect not doubts[0].can_be_waived() }
+}
