@@ -21,9 +21,15 @@ pub type Doubt =
   | looks_like_total
   // An area total that's lower than its places have already reported.
   | behind_places(candidate: Size, places_sum: Int)
+  // The rest name another call by its number. This addition has the votes that that call added.
+  | repeats(call: Size)
+  // This addition builds on a call that's still held.
+  | follows_held(call: Size)
+  // A later call is on the air, which may include this one or have corrected it.
+  | overtaken(call: Size)
 
 // Whether the report may go on the air anyway, if its caller stands by it.
-pub fn Doubt.can_be_waived(self) -> Bool { self is not :conflict(_) }
+pub fn Doubt.can_be_waived(self) -> Bool { self is not :conflict(_) | :overtaken(_) }
 
 pub fn about_figures(
   district: District,

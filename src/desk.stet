@@ -1,0 +1,178 @@
+// The night's calls, and what has become of each. Every call starts out held, and putting one on
+// the air is the only way to change the count.
+import ./area_count { Report }
+import ./count { Count, nobody_falls }
+import ./district { District, Source }
+import ./doubts { Doubt }
+
+pub type Status =
+  | held
+  // `change` is what the call did to its caller's tally.
+  | on_air(change: List<Int>)
+  | discarded
+
+// Calls are numbered from 1.
+pub data Call { number: Size, at: Moment, source: Source, report: Report, status: Status = :held }
+
+// One step of the night's history. It records a decision, so replaying it makes no new ones.
+pub type Event =
+  | taken(source: Source, report: Report)
+  | amended(call: Size, report: Report)
+  | aired(call: Size)
+  | discarded(call: Size)
+
+// What a clerk asks for. Each carries what was on that clerk's screen, in case another clerk has
+// acted since.
+pub type Request =
+  | submit(source: Source, report: Report)
+  | amend(seen: Call, report: Report)
+  | release(seen: Call, waived: List<Doubt>)
+  | discard(seen: Call)
+
+pub table Refusal | message: Str {
+  not_held        | "that call isn't held"
+  wrong_ballot    | "the figures don't match the ballot"
+  changed         | "another clerk has just changed that call"
+  new_doubt       | "there's a new doubt about that call"
+  impossible      | "those figures can't go on the air as they stand"
+}
+
+pub type Desk {
+  pub readonly district: District,
+  pub readonly count: Count,
+  pub readonly calls: List<Call> = [],
+  pub readonly history: List<(Moment, Event)> = [],
+}
+  claim every at, call in @calls { call.number == at + 1 }
+
+pub fn Desk.new(take district: District) -> Desk { Desk { count: Count.new(district), district } }
+
+pub fn Desk.held_count(self) -> Size { @calls.count(call => call.status is :held) }
+pub fn Desk.next_number(self) -> Size { @calls.size + 1 }
+
+// The doubts about a report, if it were the call with this number.
+pub fn Desk.doubts(self, number: Size, source: Source, report: Report) -> List<Doubt> {
+  later = @calls.last_items(max(@calls.size - number, 0))
+  if later.last_where(call => call.overtakes(source, report)) is some(call) {
+    return [:overtaken(call.number)]
+  }
+
+  var found = doubts.about_figures(@district, @count, source, report)
+  if report.kind is :addition {
+    if @calls.last_where(call => call.source == source and call.added(report)) is some(call) {
+      found.retain(doubt => doubt is not :looks_like_total)
+      found.push(:repeats(call.number))
+    }
+
+    earlier = @calls[..number - 1]
+    if earlier.last_where(call => call.source == source and call.status is :held) is some(call) {
+      found.push(:follows_held(call.number))
+    }
+  }
+
+  found
+}
+
+pub fn Desk.doubts_about(self, call: Call) -> List<Doubt> {
+  @doubts(call.number, call.source, call.report)
+}
+
+// Whether this call makes an earlier report unsafe to use. Only additions can go in any order.
+fn Call.overtakes(self, source: Source, earlier: Report) -> Bool {
+  if @status is not :on_air(_) { return false }
+  if @source == source {
+    return not (@report.kind is :addition and earlier.kind is :addition)
+  }
+
+  source == Source { area: @source.area } and @report.kind is :correction(_)
+}
+
+// Whether this call added exactly the votes in this batch.
+fn Call.added(self, batch: Report) -> Bool {
+  @status is :on_air(change)
+    and change.sum() > 0
+    and change == batch.figures.map(votes => Int(votes))
+}
+
+// Carries out a request, and returns its call as that now stands. Fails with a Refusal.
+pub fn Desk.handle(edit self, request: Request, now: Moment) -> Call {
+  // A request that's refused, or leaves its call held or discarded, doesn't touch the count.
+  claim if fails or result.status is not :on_air(_) { @count == old @count }
+
+  // Nobody's total falls without a confirmed correction.
+  claim if succeeds and result.report.kind is not :correction(_) {
+    nobody_falls(old @count, @count)
+  }
+
+  number = match request {
+    :submit(_, _) => @next_number()
+    :amend(seen, _) | :release(seen, _) | :discard(seen) => {
+      if @calls.get(seen.number - 1) != seen { fail Refusal.changed }
+      seen.number
+    }
+  }
+
+  match request {
+    :submit(source, report) => @record(:taken(source, report), now)
+    :amend(_, report) => @record(:amended(number, report), now)
+    :discard(_) => @record(:discarded(number), now)
+    :release(seen, waived) => {
+      found = @doubts_about(@held_call(seen.number))
+      if not found.all(doubt => doubt.can_be_waived()) { fail Refusal.impossible }
+      if not found.all(doubt => waived.has(doubt)) { fail Refusal.new_doubt }
+      @record(:aired(number), now)
+    }
+  }
+
+  call = @calls[number - 1]
+  if call.status is :held and @doubts_about(call).is_empty() { @record(:aired(number), now) }
+  @calls[number - 1]
+}
+
+// Applies an event, whether it's new or was saved. Fails with a Refusal.
+pub fn Desk.record(edit self, event: Event, at: Moment) {
+  claim if fails or event is not :aired(_) { @count == old @count }
+
+  // A call goes on the air at most once, and is then never changed.
+  claim if succeeds and event is :aired(number) {
+    (old @calls)[number - 1].status is :held and @calls[number - 1].status is :on_air(_)
+  }
+
+  claim every index, call in old @calls { call.status is :held or @calls[index] == call }
+
+  match event {
+    :taken(source, report) => {
+      @check_ballot(report)
+      @calls.push(Call { number: @next_number(), at, source, report })
+    }
+    :amended(number, report) => {
+      @check_ballot(report)
+      call = Call { ..@held_call(number), report }
+      @calls[number - 1] = call
+    }
+    :discarded(number) => {
+      call = Call { ..@held_call(number), status: :discarded }
+      @calls[number - 1] = call
+    }
+    :aired(number) => {
+      call = @held_call(number)
+      before = @count.tally(call.source)
+      totals = call.report.totals_after(before)
+      change = List.filled_by(totals.size, candidate => totals[candidate] - before.votes[candidate])
+      @count.add(call.source, call.report) catch _ { fail Refusal.impossible }
+      @calls[number - 1].status = :on_air(change)
+    }
+  }
+
+  @history.push((at, event))
+}
+
+fn Desk.held_call(self, number: Size) -> Call {
+  call = @calls.get(number - 1) else fail Refusal.not_held
+  if call.status is not :held { fail Refusal.not_held }
+  call
+}
+
+fn Desk.check_ballot(self, report: Report) {
+  if report.figures.size != @count.candidates { fail Refusal.wrong_ballot }
+}
