@@ -28,6 +28,9 @@ pub spec fn Report.corrects(self, tally: Tally) -> Bool {
 pub type Conflict =
   // Nobody can tell whether an area's batch has already come from one of its places.
   | addition_from_area
+  // A batch that was missed or discarded would leave the final count short, with nothing
+  // outstanding.
+  | final_addition
   | falls(candidate: Size)
   | already_final
   // The tally has changed since the clerk confirmed the correction.
@@ -189,6 +192,7 @@ pub fn AreaCount.with_report(self, place: Size?, report: Report) -> AreaCount {
   }
 
   if place is none and report.kind is :addition { fail Conflict.addition_from_area }
+  if report.is_final and report.kind is :addition { fail Conflict.final_addition }
   before = @tally(place)
   after = next_tally(before, report, @electorate(place))
   var office = @office, places = @places

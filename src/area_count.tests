@@ -29,6 +29,10 @@ test "an area can't send an addition" {
   expect after([(office, addition([1, 1]))]) fails :addition_from_area
 }
 
+test "an addition can't close a count" {
+  expect after([(mill, Report { ..addition([1, 1]), is_final: true })]) fails :final_addition
+}
+
 test "one candidate's fall needs a correction, even if the sum rises" {
   place = each(mill, office)
   area = after([(place, total([100, 50]))])

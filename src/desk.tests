@@ -1,4 +1,5 @@
-import ./fixtures { addition, correction, mill, north, school, total, vale }
+import ./district { Votes }
+import ./fixtures { addition, correction, final_total, mill, millpond, north, school, total, vale }
 import ./results
 
 const now = Moment.epoch()
@@ -97,4 +98,90 @@ test "a release waives only the doubts that the clerk saw" {
   seen = desk.doubts_about(second)
   _ = desk.release(first)
   expect desk.handle(:release(second, seen), now) fails :new_doubt
+}
+
+// A night at the counting tables, where the real votes are known. Callers tell the truth, but in
+// any order, and sometimes twice. Clerks release or discard held calls whenever they like.
+table Table | source: Source    | voters: Int {
+  mill      | fixtures.mill     | 1000
+  school    | fixtures.school   | 500
+  millpond  | fixtures.millpond | 200
+}
+
+type Batch = Int where 0 <= it <= 150
+
+type Step =
+  | count(Table, [Batch; 3])
+  | phone_addition(Table, is_repeated: Bool)
+  | phone_total(Table, is_final: Bool)
+  | phone_north
+  | release(u8)
+  | discard(u8)
+
+type Pile { cast: List<Votes> = [0, 0, 0], phoned: List<Votes> = [0, 0, 0], is_over: Bool = false }
+
+fn cast_in(piles: [Pile]) -> List<Votes> {
+  List.filled_by(3, at => Votes(piles.sum(pile => pile.cast[at])))
+}
+
+fn play(step: Step, edit piles: List<Pile>, edit desk: Desk) {
+  match step {
+    :count(place, batch) => {
+      edit pile = piles[Int(place)]
+      if pile.is_over or pile.cast.sum() + batch.sum() > place.voters { return }
+      for at, votes in batch { pile.cast[at] += votes }
+    }
+    :phone_addition(place, is_repeated) => {
+      edit pile = piles[Int(place)]
+      batch = addition(List.filled_by(3, at => Votes(pile.cast[at] - pile.phoned[at])))
+      _ = desk.submit(place.source, batch)
+      if is_repeated { _ = desk.submit(place.source, batch) }
+      pile.phoned = pile.cast
+    }
+    :phone_total(place, is_final) => {
+      edit pile = piles[Int(place)]
+      _ = desk.submit(place.source, Report { ..total(pile.cast), is_final })
+      pile.phoned = pile.cast
+      pile.is_over = pile.is_over or is_final
+    }
+    :phone_north => _ = desk.submit(north, total(cast_in(piles[..2])))
+    :release(choice) | :discard(choice) => {
+      held = desk.calls.filter(call => call.status is :held)
+      if held.is_empty() { return }
+      call = held[choice % held.size]
+      found = desk.doubts_about(call)
+
+      // Ringing back shows up a repeat, so no clerk waives that.
+      if step is :release(_)
+          and found.all(doubt => doubt.can_be_waived() and doubt is not :repeats(_)) {
+        _ = desk.release(call)
+      } else {
+        _ = desk.handle(:discard(call), now)
+      }
+    }
+  }
+}
+
+test "the air never runs ahead of the ballots, or calls the wrong winner" (steps: List<Step>) {
+  var desk = Desk.new(vale()), piles = List.filled(3, Pile {}), called = Set<Size>()
+  var lowest_ceiling = 1700
+  for step in steps {
+    before = desk.count.votes()
+    play(step, edit piles, edit desk)
+    for at, votes in desk.count.votes() { expect before[at] <= votes <= cast_in(piles)[at] }
+    lowest_ceiling = min(lowest_ceiling, desk.count.votes().sum() + desk.count.outstanding())
+    if desk.count.standing() is :unassailable(leader, _) { called.add(leader) }
+  }
+
+  cast = cast_in(piles)
+  expect cast.sum() <= lowest_ceiling
+  for leader in called { expect cast.count(votes => votes >= cast[leader]) == 1 }
+
+  // Once every place has rung with its final total, the air is exact.
+  for place in Table.all {
+    call = desk.submit(place.source, final_total(piles[Int(place)].cast))
+    if call.status is :held { _ = desk.release(call) }
+  }
+
+  expect desk.count.votes() == cast.map(votes => Int(votes)) and desk.count.outstanding() == 0
 }
