@@ -21,6 +21,8 @@ pub type Event =
   | aired(call: Size)
   | discarded(call: Size)
 
+pub data Entry { at: Moment, event: Event }
+
 // What a clerk asks for. Each carries what was on that clerk's screen, in case another clerk has
 // acted since.
 pub type Request =
@@ -31,6 +33,7 @@ pub type Request =
 
 pub table Refusal | message: Str {
   not_held        | "that call isn't held"
+  unknown_caller  | "there's no such caller"
   wrong_ballot    | "the figures don't match the ballot"
   changed         | "another clerk has just changed that call"
   new_doubt       | "there's a new doubt about that call"
@@ -41,7 +44,7 @@ pub type Desk {
   pub readonly district: District,
   pub readonly count: Count,
   pub readonly calls: List<Call> = [],
-  pub readonly history: List<(Moment, Event)> = [],
+  pub readonly history: List<Entry> = [],
 }
   claim every at, call in @calls { call.number == at + 1 }
 
@@ -142,6 +145,7 @@ pub fn Desk.record(edit self, event: Event, at: Moment) {
 
   match event {
     :taken(source, report) => {
+      if not @district.has(source) { fail Refusal.unknown_caller }
       @check_ballot(report)
       @calls.push(Call { number: @next_number(), at, source, report })
     }
@@ -164,7 +168,7 @@ pub fn Desk.record(edit self, event: Event, at: Moment) {
     }
   }
 
-  @history.push((at, event))
+  @history.push(Entry { at, event })
 }
 
 fn Desk.held_call(self, number: Size) -> Call {

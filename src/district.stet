@@ -62,6 +62,11 @@ fn District.flaw(self) -> Text? {
   none
 }
 
+pub fn District.has(self, source: Source) -> Bool {
+  area = @areas.get(source.area) else return false
+  if source.place is some(at) { at < area.places.size } else { true }
+}
+
 pub fn District.caller(self, source: Source) -> Caller {
   area = @areas[source.area]
   if source.place is some(at) {

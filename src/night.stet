@@ -1,0 +1,154 @@
+// The folder that holds one election night, which any number of clerks may have open.
+//
+// The calls file is the record. The results file is saved after it, and is made again by any desk
+// that finds it out of date, so a crash between the two loses nothing.
+import io
+import json { Json }
+import ./desk { Call, Desk, Entry, Request }
+import ./district { District }
+import ./results
+
+const lock_wait = 5s
+
+// Saved calls name candidates and callers by position, so they only make sense with this layout.
+data Layout { candidates: List<Text> = [], codes: List<List<Text>> = [] }
+
+data CallsFile { layout: Layout, history: List<Entry> }
+
+CallsFile is Json { is_saved = true }
+
+pub data Trouble { message: Text }
+
+// A desk, with the files that it was made from and the results that it gives.
+type Loaded { desk: Desk, district_json: List<u8>, calls_json: List<u8>, results_json: Text }
+
+pub type Night {
+  folder: Path,
+  loaded: Frozen<Loaded>,
+  // Why the results file may be out of date.
+  pub readonly warning: Text? = none,
+}
+
+// Begins a night with no calls, for the folder's district or else the sample one.
+pub fn begin(folder: Path) {
+  {
+    io.make_folders(folder)
+    io.save_new(
+      "{folder}/district.json",
+      district.sample_json,
+    ) catch io.Error { reason: :exists, .. } {}
+    io.save_new("{folder}/calls.json", json.encode(CallsFile { layout: Layout {}, history: [] }))
+  } catch e {
+    if e.reason is :exists {
+      fail Trouble { message: "that night has already begun, so leave out --new" }
+    }
+
+    fail trouble(e)
+  }
+}
+
+pub fn Night.open(folder: Path) -> Night {
+  loaded = load(read_from(folder, "district.json"), read_from(folder, "calls.json"))
+  var night = Night { folder, loaded: Frozen.of(loaded) }
+  night.refresh()
+  night
+}
+
+pub fn Night.desk(self) -> read Desk { @loaded.desk }
+
+// Picks up other clerks' calls, and mends the results file if it needs it.
+pub fn Night.refresh(edit self) {
+  {
+    _lock = lock(@folder)
+    @catch_up()
+    @publish()
+  } catch e {
+    @warning = e.message
+  }
+}
+
+// Carries out a request against every clerk's latest calls, and returns once it's saved. Fails with
+// a Trouble.
+pub fn Night.send(edit self, request: Request) -> Call {
+  _lock = lock(@folder)
+  @catch_up()
+  var desk = @loaded.desk
+  call = desk.handle(request, Clock.now()) catch refusal {
+    fail Trouble { message: refusal.message }
+  }
+
+  calls_json = json.encode(CallsFile { layout: layout_of(desk.district), history: desk.history })
+  io.save("{@folder}/calls.json", calls_json) catch e { fail trouble(e) }
+  @loaded = Frozen.of(Loaded.new(desk, @loaded.district_json, calls_json))
+  @publish()
+  call
+}
+
+// The caller holds the lock for this and for `publish`.
+fn Night.catch_up(edit self) {
+  district_json = read_from(@folder, "district.json")
+  calls_json = read_from(@folder, "calls.json")
+  if district_json != @loaded.district_json or calls_json != @loaded.calls_json {
+    @loaded = Frozen.of(load(district_json, calls_json))
+  }
+}
+
+fn Night.publish(edit self) {
+  path: Path = "{@folder}/results.json"
+  @warning = none
+  {
+    published = io.read(path) catch io.Error { reason: :missing, .. } { [] }
+    if published != @loaded.results_json.bytes { io.save(path, @loaded.results_json) }
+  } catch e {
+    @warning = e.unquoted()
+  }
+}
+
+fn load(district_json: [u8], calls_json: [u8]) -> Loaded {
+  described = district.parse(district_json) catch e {
+    fail Trouble { message: "district.json: {e.reason}" }
+  }
+
+  saved = json.decode_saved<CallsFile>(calls_json) catch e {
+    fail Trouble { message: "calls.json: {e}" }
+  }
+
+  if not saved.history.is_empty() and saved.layout != layout_of(described) {
+    fail Trouble {
+      message: "district.json: the candidates and codes can't change after the first call",
+    }
+  }
+
+  var desk = Desk.new(described)
+  for index, entry in saved.history {
+    desk.record(entry.event, entry.at) catch refusal {
+      fail Trouble {
+        message: "calls.json: entry {index + 1} doesn't fit district.json: {refusal.message}",
+      }
+    }
+  }
+
+  Loaded.new(desk, district_json, calls_json)
+}
+
+fn Loaded.new(take desk: Desk, district_json: [u8], calls_json: [u8]) -> Loaded {
+  results_json = results.file_text(desk.district, desk.count)
+  Loaded { desk, district_json, calls_json, results_json }
+}
+
+fn layout_of(described: District) -> Layout {
+  Layout {
+    candidates: described.candidates.map(name => "{name}"),
+    codes: described.areas.map(area => ["{area.code}"] + area.places.map(place => "{place.code}")),
+  }
+}
+
+fn read_from(folder: Path, name: Str) -> List<u8> {
+  io.read("{folder}/{name}") catch e { fail trouble(e) }
+}
+
+fn lock(folder: Path) -> io.Lock {
+  io.lock("{folder}/", lock_wait) catch e { fail trouble(e) }
+}
+
+fn trouble(e: io.Error) -> Trouble { Trouble { message: e.unquoted() } }

@@ -1,0 +1,139 @@
+import sim
+import system { FakeDisk }
+import tasks
+import ./fixtures { addition, correction, mill, school, total, vale_json }
+import ./results { Results }
+
+with Fs, Disk, FileInfo, FileControl = FakeDisk.new()
+
+fn new_night() -> Night {
+  io.make_folders("night")
+  io.save("night/district.json", vale_json)
+  begin("night")
+  Night.open("night")
+}
+
+fn published() -> List<Int> {
+  json.decode<Results>(io.read("night/results.json")).candidates.map(candidate => candidate.votes)
+}
+
+fn rewrite(name: Str, from: Str, to: Str) {
+  io.save("night/{name}", io.read_text("night/{name}").replace(from, to))
+}
+
+fn complaint() -> Text {
+  _ = Night.open("night") catch e { return e.message }
+  "no complaint"
+}
+
+test "a night carries on where it stopped, with its held calls still held" {
+  var night = new_night()
+  expect published() == [0, 0, 0]
+  _ = night.send(:submit(school, total([40, 40, 10])))
+  _ = night.send(:submit(mill, total([30, 60, 10])))
+  expect begin("night") fails Trouble { .. }
+
+  io.remove("night/results.json")
+  reopened = Night.open("night")
+  expect reopened.desk().calls == night.desk().calls and reopened.desk().held_count() == 1
+  expect published() == [40, 40, 10]
+}
+
+test "files that don't fit together are refused, and the results are left alone" {
+  var night = new_night()
+  _ = night.send(:submit(school, total([40, 40, 10])))
+  (name, from, to, expected) = each(
+    ("district.json", `"Ash", "Birch"`, `"Birch", "Ash"`, "can't change after the first call"),
+    ("district.json", "500", "50", "entry 2 doesn't fit"),
+    ("calls.json", `"area":0`, `"area":7`, "no such caller"),
+    ("calls.json", "[40,40,10]", "[40,40]", "don't match the ballot"),
+    ("calls.json", `"aired":1`, `"aired":0`, "isn't held"),
+    ("calls.json", "]", "", "calls.json: "),
+  )
+  rewrite(name, from, to)
+  expect complaint().contains(expected)
+  expect night.send(:submit(mill, total([6, 3, 1]))) fails Trouble { .. }
+  night.refresh()
+  expect night.warning is not none and published() == [40, 40, 10]
+}
+
+test "a calls file that goes missing doesn't wipe the results" {
+  var night = new_night()
+  _ = night.send(:submit(school, total([40, 40, 10])))
+  io.remove("night/calls.json")
+  night.refresh()
+  expect night.warning is not none and published() == [40, 40, 10]
+}
+
+test "a wrong electorate can be mended during the night" {
+  var night = new_night()
+  call = night.send(:submit(school, total([400, 400, 10])))
+  rewrite("district.json", "500", "1500")
+  night.refresh()
+  expect published() == [0, 0, 0]
+  _ = night.send(:release(call, []))
+  expect published() == [400, 400, 10]
+}
+
+test "a call that can't be saved doesn't go on the air" {
+  var night = new_night()
+  Fs.free_bytes = 0
+  expect night.send(:submit(mill, total([6, 3, 1]))) fails Trouble { .. }
+  expect night.desk().calls.is_empty() and published() == [0, 0, 0]
+}
+
+test "a results file that can't be written is reported, and mended later" {
+  var night = new_night()
+  Fs.denied = ["night/results.json"]
+  _ = night.send(:submit(mill, total([6, 3, 1])))
+  expect night.warning is not none
+  Fs.denied = []
+  night.refresh()
+  expect night.warning is none and published() == [6, 3, 1]
+}
+
+test "a correction is held if another clerk has changed what it withdraws" {
+  var first = new_night()
+  _ = first.send(:submit(mill, total([60, 30, 10])))
+  var second = Night.open("night")
+  _ = second.send(:submit(mill, total([120, 60, 20])))
+  call = first.send(:submit(mill, correction(first.desk().count.tally(mill), [59, 30, 10])))
+  expect call.status is :held and published() == [120, 60, 20]
+}
+
+test "clerks who send at once lose nothing and double nothing, whatever fails" {
+  opened = new_night()
+  requests: List<Request> = [
+    :submit(mill, addition([6, 3, 1])),
+    :submit(mill, addition([6, 3, 1])),
+    :submit(school, addition([40, 40, 10])),
+  ]
+  answers = simulate(() => tasks.map_index(requests.size, at => {
+    var night = copy opened
+    some(night.send(requests[at])) catch _ { none }
+  }))
+
+  Disk.restart(Sim.below(9))
+
+  reopened = Night.open("night")
+  calls = reopened.desk().calls
+  for answer in answers {
+    if answer is some(call) { expect calls.has(call) }
+  }
+
+  from_mill = if calls.any(call => call.source == mill) { 6 } else { 0 }
+  from_school = if calls.any(call => call.source == school) { 40 } else { 0 }
+  expect published()[0] == from_mill + from_school
+}
+
+test "a power cut during a save leaves the results no further on than the calls" {
+  var night = new_night()
+  Disk.power_loss_after = each(0..14)
+  is_saved = (night.send(:submit(mill, total([6, 3, 1]))).number == 1) catch _ { false }
+  Disk.restart(each(0..10))
+
+  before_reopening = published()
+  votes = Night.open("night").desk().count.votes()
+  expect votes == [6, 3, 1] or (votes == [0, 0, 0] and not is_saved)
+  expect before_reopening <= votes and published() == votes
+}
