@@ -2,7 +2,6 @@
 import json { Json }
 import unicode
 
-pub const max_digits = 9
 pub const max_votes = 999_999_999
 pub const sample_json: [u8] = embed "sample_district.json"
 

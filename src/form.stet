@@ -1,0 +1,154 @@
+// The form for one call, driven by single keys: the kind, the figures, and then the read-back.
+import extra/tui { Key }
+import ./area_count { Kind, Report }
+import ./desk { Call, Desk, Request }
+import ./district { Source, Votes }
+import ./doubts { Doubt }
+
+pub type Stage =
+  | kind
+  | figures
+  | read_back
+  // A correction's second confirmation. It has a key of its own, so a doubled `y` can't give it.
+  | withdrawal
+
+pub type Outcome = open | abandoned | finished(Request)
+
+pub type Form {
+  pub readonly source: Source,
+  // The held call that this form changes, unless it's for a new call.
+  pub readonly amends: Call? = none,
+  pub readonly stage: Stage = :kind,
+  pub readonly kind: Kind = :running_total,
+  pub readonly is_final: Bool = false,
+  pub readonly typed: List<Votes?>,
+  pub readonly row: Size = 0,
+  // On arriving at a row, the first digit replaces what's there.
+  is_fresh: Bool = true,
+}
+  claim @stage is not :withdrawal or @kind is :correction(_)
+
+pub fn Form.new(source: Source, candidates: Size) -> Form {
+  Form { source, typed: List.filled(candidates, none) }
+}
+
+pub fn Form.amending(call: Call) -> Form {
+  Form {
+    source: call.source,
+    amends: call,
+    stage: :read_back,
+    kind: call.report.kind,
+    is_final: call.report.is_final,
+    typed: call.report.figures.map(votes => some(votes)),
+  }
+}
+
+// This is none until every candidate has a figure, since a blank is never taken for a zero.
+pub fn Form.report(self) -> Report? {
+  var figures = List<Votes>()
+  for figure in @typed { figures.push(try figure) }
+  Report { kind: @kind, figures, is_final: @is_final }
+}
+
+pub fn Form.doubts(self, desk: Desk) -> List<Doubt> {
+  report = @report() else return []
+  desk.doubts(@amends?.number else desk.next_number(), @source, report)
+}
+
+pub fn Form.suspected_swap(self, desk: Desk) -> (Size, Size)? {
+  for doubt in @doubts(desk) {
+    if doubt is :swapped(first, second) { return (first, second) }
+  }
+
+  none
+}
+
+pub fn Form.press(edit self, key: Key, desk: Desk) -> Outcome {
+  // Nothing is sent without a read-back, and a correction has to be confirmed after that.
+  claim if result is :finished(:submit(_, report) | :amend(_, report)) {
+    if report.kind is :correction(_) {
+      old @stage is :withdrawal and key is :char('w')
+    } else {
+      old @stage is :read_back and key is :char('y')
+    }
+  }
+
+  claim if @stage is :withdrawal {
+    @typed == old @typed
+      and @kind == old @kind
+      and (old @stage is :withdrawal or (old @stage is :read_back and key is :char('y')))
+  }
+
+  match (@stage, key) {
+    (:withdrawal, :char('w')) => return :finished(@request())
+    (:withdrawal, :escape | :char('n')) => @stage = :read_back
+    (:withdrawal, _) => {}
+    (:kind | :figures, :escape) => return :abandoned
+    (_, :char('a')) => if @source.place is not none { @choose(:addition) }
+    (_, :char('t')) => @choose(:running_total)
+    (_, :char('c')) => @choose(:correction(desk.count.tally(@source)))
+    (:kind, _) => {}
+    (_, :char('f')) => @is_final = not @is_final and @kind is not :addition
+    (:figures, _) => @edit_figures(key)
+    (:read_back, :char('y')) => {
+      if @kind is not :correction(_) { return :finished(@request()) }
+      @stage = :withdrawal
+    }
+    (:read_back, :char('n') | :escape) => @stage = :figures
+    (:read_back, :char('s')) => if @suspected_swap(desk) is some((first, second)) {
+      @typed.swap(first, second)
+    }
+    (:read_back, _) => @move(key)
+  }
+
+  :open
+}
+
+fn Form.choose(edit self, take kind: Kind) {
+  require @stage is not :withdrawal
+
+  if kind is :addition { @is_final = false }
+  if @stage is :kind { @stage = :figures }
+  @kind = kind
+}
+
+fn Form.edit_figures(edit self, key: Key) {
+  match key {
+    :char(char) if char.to_digit(10) is some(digit) => {
+      so_far = if @is_fresh { 0 } else { @typed[@row] else 0 }
+      @typed[@row] = Votes.of(so_far * 10 + digit) else return
+      @is_fresh = false
+    }
+    :backspace => {
+      votes = @typed[@row] else return @move(:up)
+      @typed[@row] = if votes < 10 { none } else { votes / 10 }
+      @is_fresh = false
+    }
+    :enter | :char(' ') => @advance()
+    else => @move(key)
+  }
+}
+
+// Goes down the ballot, then to any row that was skipped, and then to the read-back.
+fn Form.advance(edit self) {
+  if @typed[@row] is none { return }
+  if @row + 1 < @typed.size { return @move(:down) }
+  if @typed.find_where(figure => figure is none) is some(skipped) { return @go_to(skipped) }
+  @go_to(0)
+  @stage = :read_back
+}
+
+fn Form.move(edit self, key: Key) {
+  if key is :up and @row > 0 { @go_to(@row - 1) }
+  if key is :down and @row + 1 < @typed.size { @go_to(@row + 1) }
+}
+
+fn Form.go_to(edit self, row: Size) {
+  @row = row
+  @is_fresh = true
+}
+
+fn Form.request(self) -> Request {
+  report = @report() else panic("a form that's being read back has every figure")
+  if @amends is some(call) { :amend(call, report) } else { :submit(@source, report) }
+}
