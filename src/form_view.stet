@@ -1,0 +1,156 @@
+// Draws the form for one call.
+import extra/term_ui as ui
+import ./desk { Desk }
+import ./district { Source }
+import ./doubts { Doubt }
+import ./form { Form }
+import ./styles
+import ./wording
+
+pub fn show(form: Form, desk: Desk) {
+  caller = desk.district.caller(form.source)
+  amending = if form.amends is some(call) { ", amending call {call.number}" } else { "" }
+  ui.panel("{caller.code} {caller.name}{amending}", width: :fill, padding: (1, 0), () => {
+    if form.stage is :kind { return kind_menu(form.source, desk) }
+
+    prompt = if form.stage is :figures { "Figures in ballot order" } else { "READ BACK" }
+    ui.label("{prompt}: {wording.kind(form.kind, form.is_final)}", style: styles.strong)
+    ballot(form, desk)
+    if form.stage is :figures { return }
+
+    effect(form, desk)
+    found = form.doubts(desk)
+    list_doubts(found, desk)
+    if not found.is_empty() {
+      ui.label("It will be held off the air.", style: styles.strong)
+    }
+
+    if form.stage is :withdrawal {
+      ui.text("Does the caller withdraw the old figures?", style: styles.bad)
+    } else if found.is_empty() {
+      ui.label("All checks pass. It will go on the air.", style: styles.good)
+    }
+  })
+}
+
+pub fn keys(form: Form, desk: Desk) -> List<(Text, Text)> {
+  var changes: List<(Text, Text)> = [
+    (if form.source.place is none { "t/c" } else { "a/t/c" }, "kind"),
+  ]
+  if form.kind is not :addition {
+    changes.push(("f", if form.is_final { "not final" } else { "final" }))
+  }
+
+  match form.stage {
+    :kind => [("Esc", "drop call")]
+    :figures => [("Enter", "next"), ("↑↓", "move")] + changes + [("Esc", "drop call")]
+    :read_back => {
+      if form.suspected_swap(desk) is not none { changes.insert(0, ("s", "swap")) }
+      [("y", "agreed"), ("n", "retype")] + changes
+    }
+    :withdrawal => [("w", "withdraw them"), ("Esc", "back")]
+  }
+}
+
+fn kind_menu(source: Source, desk: Desk) {
+  ui.label("What kind of report is it?", style: styles.strong)
+  ui.label("")
+  if source.place is not none { menu_item("a", "Addition", "votes since their last call") }
+  menu_item("t", "Running total", "all their votes so far")
+  menu_item("c", "Correction", "replaces a wrong total")
+  ui.spacer()
+  if source.place is none {
+    ui.text(
+      "An area total includes its places' reports, and isn't added to them.",
+      style: styles.muted,
+    )
+  }
+
+  if desk.count.tally(source).is_final {
+    ui.label("This count is already final.", style: styles.doubtful)
+  }
+}
+
+fn menu_item(key: Str, name: Str, meaning: Str) {
+  ui.row(() => {
+    ui.label(key, style: styles.accent, width: :fixed(3))
+    ui.label(name, width: :fixed(15))
+    ui.label(meaning, style: styles.muted)
+  })
+}
+
+// A row for each candidate: what the caller had, what they've said, and what that comes to.
+fn ballot(form: Form, desk: Desk) {
+  before = if form.kind is :correction(withdrawn) {
+    withdrawn
+  } else {
+    desk.count.tally(form.source)
+  }
+
+  (old_title, said_title, outcome_title) = match form.kind {
+    :addition => ("So far", "Adds", "Makes")
+    :running_total => ("So far", "Total", "Change")
+    :correction(_) => ("Was", "Now", "Change")
+  }
+
+  // There's room for any figure, even one far above the electorate, with a sign or the cursor.
+  largest = desk.district.caller(form.source).electorate + form.typed.sum(figure => figure else 0)
+  width: ui.Length = :fixed(max(largest.with_commas().size + 1, 7))
+  columns = [
+    ui.TableColumn { title: "" },
+    ui.TableColumn { title: old_title, width, align: :right },
+    ui.TableColumn { title: said_title, width, align: :right },
+    ui.TableColumn { title: outcome_title, width, align: :right },
+  ]
+  _ = ui.table_list("ballot", columns, form.typed.size, form.row, (row, column) => match column {
+    0 => ui.label("{row + 1} {desk.district.candidates[row]}")
+    1 => ui.label(before.votes[row].with_commas(), style: styles.muted, align: :right)
+    2 => {
+      figure = form.typed[row].map(votes => votes.with_commas()) else ""
+      cursor = if form.stage is :figures and row == form.row { "_" } else { "" }
+      ui.label("{figure}{cursor}", style: styles.strong, align: :right)
+    }
+    else => if form.typed[row] is some(figure) {
+      ui.label(outcome(form, before.votes[row], figure), style: styles.muted, align: :right)
+    }
+  })
+}
+
+fn outcome(form: Form, before: Int, figure: Int) -> Text {
+  if form.kind is :addition { return (before + figure).with_commas() }
+  "{if figure > before { "+" } else { "" }}{(figure - before).with_commas()}"
+}
+
+// The turnout, and how the report overlaps what's already on the air.
+fn effect(form: Form, desk: Desk) {
+  report = form.report() else return
+  area = desk.count.areas[form.source.area]
+  before = desk.count.tally(form.source)
+  votes = report.totals_after(before).sum()
+  voters = area.electorate(form.source.place)
+  turnout = wording.percent(votes, voters)
+  ui.label("In all {votes.with_commas()} of {voters.with_commas()} voters  {turnout}")
+  if report.kind is :correction(_) { return }
+
+  // A Conflict is shown among the doubts.
+  next = area.with_report(form.source.place, report) catch _ { return }
+  new_votes = next.counted() - area.counted()
+  overlap = votes - before.votes.sum() - new_votes
+  if overlap > 0 {
+    from = if form.source.place is none { "its places" } else { "the area" }
+    ui.text(
+      "Already in from {from}: {overlap.with_commas()}. New: {new_votes.with_commas()}.",
+      style: styles.accent,
+    )
+  }
+}
+
+pub fn list_doubts(found: [Doubt], desk: Desk) {
+  for doubt in found {
+    (mark, style) = if doubt.can_be_waived() { ("?", styles.doubtful) } else { ("!", styles.bad) }
+    ui.row(style: style, () => {
+      ui.label(mark, width: :fixed(2))
+      ui.text(wording.doubt(desk.district, doubt), width: :fill)
+    })
+  }
+}

@@ -1,0 +1,50 @@
+// How the desk's findings are put to a clerk.
+import ./area_count { Conflict, Kind }
+import ./district { District }
+import ./doubts { Doubt }
+
+pub fn kind(report_kind: Kind, is_final: Bool) -> Text {
+  name = match report_kind {
+    :addition => "Addition"
+    :running_total => "Running total"
+    :correction(_) => "Correction"
+  }
+
+  if is_final { "{name}, FINAL" } else { name }
+}
+
+pub fn doubt(district: District, found: Doubt) -> Text {
+  names = district.candidates
+  match found {
+    :conflict(reason) => conflict(district, reason)
+    :swapped(first, second) => "{names[first]} and {names[second]} look swapped."
+    :high_turnout(share) => "Turnout would be {share}%, which is very high."
+    :low_turnout(share) => "A final turnout of {share}% is very low."
+    :looks_like_total => "This looks like a running total. Is it one?"
+    :behind_places(at, votes) =>
+      "Its places have already reported {votes.with_commas()} for {names[at]}."
+    :repeats(call) => "Call {call} already brought these same votes."
+    :follows_held(call) => "It adds to call {call}, which is still held."
+    :overtaken(call) => "Call {call} is newer, and is on the air. Ask for a fresh total."
+  }
+}
+
+fn conflict(district: District, reason: Conflict) -> Text {
+  match reason {
+    :addition_from_area => "An area has to give its running total."
+    :final_addition => "A final count has to be given as a total."
+    :falls(at) => "{district.candidates[at]}'s total would fall, which takes a correction."
+    :already_final => "This count is final, so a change takes a correction."
+    :stale_correction => "The figures on the air have changed. Choose correction again to see them."
+    :over_electorate(votes, voters) =>
+      "That makes {votes.with_commas()} votes from {voters.with_commas()} voters."
+    :area_disagrees(votes, ceiling) => {
+      "The area and its places would have {votes.with_commas()} votes, "
+        + "with room for only {ceiling.with_commas()}. One needs correcting."
+    }
+  }
+}
+
+pub fn percent(part: Int, whole: Int) -> Text {
+  if whole == 0 { "" } else { "{(F64(part) * 100.0 / F64(whole)).to_fixed(1)}%" }
+}
