@@ -48,6 +48,11 @@ pub fn begin(folder: Path) {
 }
 
 pub fn Night.open(folder: Path) -> Night {
+  has_begun = io.exists("{folder}/calls.json") catch e { fail trouble(e) }
+  if not has_begun {
+    fail Trouble { message: "that folder has no calls.json. To begin a night, add --new" }
+  }
+
   loaded = load(read_from(folder, "district.json"), read_from(folder, "calls.json"))
   var night = Night { folder, loaded: Frozen.of(loaded) }
   night.refresh()

@@ -1,4 +1,5 @@
 import extra/tui { Style }
+import ./desk { Status }
 
 pub const plain = Style {}
 pub const strong = Style { bold: true }
@@ -7,3 +8,9 @@ pub const accent = Style { color: :cyan, bold: true }
 pub const good = Style { color: :green }
 pub const doubtful = Style { color: :yellow }
 pub const bad = Style { color: :red, bold: true }
+
+pub table status(of: Status) -> (Str, Style) {
+  :held      => ("HELD", doubtful)
+  :on_air(_) => ("on air", good)
+  :discarded => ("discarded", muted)
+}
