@@ -80,6 +80,10 @@ pub fn Desk.doubts_about(self, call: Call) -> List<Doubt> {
   @doubts(call.number, call.source, call.report)
 }
 
+pub fn Desk.can_release(self, call: Call) -> Bool {
+  @doubts_about(call).all(doubt => doubt.can_be_waived())
+}
+
 // Whether this call makes an earlier report unsafe to use. Only additions can go in any order.
 fn Call.overtakes(self, source: Source, earlier: Report) -> Bool {
   if @status is not :on_air(_) { return false }
@@ -120,9 +124,8 @@ pub fn Desk.handle(edit self, request: Request, now: Moment) -> Call {
     :amend(_, report) => @record(:amended(number, report), now)
     :discard(_) => @record(:discarded(number), now)
     :release(seen, waived) => {
-      found = @doubts_about(@held_call(seen.number))
-      if not found.all(doubt => doubt.can_be_waived()) { fail Refusal.impossible }
-      if not found.all(doubt => waived.has(doubt)) { fail Refusal.new_doubt }
+      if not @can_release(@held_call(number)) { fail Refusal.impossible }
+      if not @doubts_about(seen).all(doubt => waived.has(doubt)) { fail Refusal.new_doubt }
       @record(:aired(number), now)
     }
   }

@@ -1,4 +1,5 @@
 // A small district with round numbers, and short ways to write reports.
+import extra/tui { Key }
 import ./area_count { Report, Tally }
 import ./count { Count }
 import ./district { District, Source, Votes }
@@ -32,4 +33,15 @@ pub fn count_after(reports: [(Source, Report)]) -> Count {
   var count = Count.new(vale())
   for (source, report) in reports { count.add(source, report) }
   count
+}
+
+// Lets a test write any key as one character.
+pub table key_for(char: Char) -> Key {
+  '\r' => :enter
+  '\t' => :tab
+  '<'  => :backspace
+  '^'  => :up
+  'v'  => :down
+  '!'  => :escape
+  else => :char(char)
 }

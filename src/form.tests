@@ -1,14 +1,5 @@
 import ./area_count { Tally }
-import ./fixtures { addition, correction, final_total, mill, north, total, vale }
-
-table key_for(char: Char) -> Key {
-  '\r' => :enter
-  '<'  => :backspace
-  '^'  => :up
-  'v'  => :down
-  '!'  => :escape
-  else => :char(char)
-}
+import ./fixtures { addition, correction, final_total, key_for, mill, north, total, vale }
 
 fn outcome(keys: Str, source: Source = mill) -> Outcome {
   desk = Desk.new(vale())

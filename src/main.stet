@@ -46,7 +46,7 @@ fn State.show(edit self) {
   })
 
   if ui.every("refresh", refresh_interval) { @night.refresh() }
-  view.show(@app, @night.desk(), @night.warning)
+  view.show(@app, @night.desk(), @night.warning, Clock.now())
 }
 
 fn run(options: Options) -> ui.Ending {

@@ -1,7 +1,6 @@
 import extra/tui { Style }
 import ./desk { Status }
 
-pub const plain = Style {}
 pub const strong = Style { bold: true }
 pub const muted = Style { dim: true }
 pub const accent = Style { color: :cyan, bold: true }

@@ -1,7 +1,8 @@
 // The whole screen: the clerk's work on the left, and what's on the air on the right.
 import extra/term_ui as ui
 import extra/tui { Run }
-import ./app { App, Notice }
+import ./app { App, Notice, Tab }
+import ./calls_view
 import ./desk { Desk }
 import ./district { Caller }
 import ./form_view
@@ -12,14 +13,21 @@ import ./wording
 // In a narrower terminal, the form gets the whole width.
 const min_columns_for_results = 80
 
-pub fn show(app: App, desk: Desk, warning: Text?) {
-  header(desk)
+pub fn show(app: App, desk: Desk, warning: Text?, now: Moment) {
+  header(app.tab, desk)
   if warning is some(reason) {
     ui.text("RESULTS FILE NOT UPDATED: {reason}", style: styles.bad)
   }
 
   ui.with_size((columns, _) => ui.row(height: :fill, () => {
-    if app.form is some(form) { form_view.show(form, desk) } else { directory(app, desk) }
+    if app.tab is not :phone {
+      calls_view.show(app, desk, now)
+    } else if app.form is some(form) {
+      form_view.show(form, desk)
+    } else {
+      directory(app, desk)
+    }
+
     if columns >= min_columns_for_results { on_air(desk) }
   }))
 
@@ -27,10 +35,15 @@ pub fn show(app: App, desk: Desk, warning: Text?) {
   key_line(keys(app, desk))
 }
 
-fn header(desk: Desk) {
-  ui.row(gap: 2, padding: (1, 0), () => {
+fn header(current: Tab, desk: Desk) {
+  ui.row(gap: 1, padding: (1, 0), () => {
     ui.label(desk.district.name, style: styles.strong, width: :fill)
-    ui.label("{desk.held_count()} held")
+    for tab in Tab.all {
+      ui.label(" {tab.title} ", style: tui.Style { reverse: tab == current })
+    }
+
+    held = desk.held_count()
+    ui.label("{held} held", style: if held > 0 { styles.doubtful } else { styles.muted })
   })
 }
 
@@ -48,9 +61,14 @@ fn directory(app: App, desk: Desk) {
       return ui.label("No caller matches.", style: styles.doubtful)
     }
 
-    _ = ui.table_list("callers", columns, found.size, app.caller_row, (row, column) => {
-      caller_cell(found[row], column, desk)
-    })
+    _ = ui.table_list(
+      "callers",
+      columns,
+      found.size,
+      app.caller_row else 0,
+      takes_focus: app.caller_row is not none,
+      (row, column) => { caller_cell(found[row], column, desk) },
+    )
   })
 }
 
@@ -113,8 +131,9 @@ fn notice_line(notice: Notice, desk: Desk) {
 }
 
 fn keys(app: App, desk: Desk) -> List<(Text, Text)> {
+  if app.tab is not :phone { return calls_view.keys(app, desk) }
   if app.form is some(form) { return form_view.keys(form, desk) }
-  [("Enter", "take call"), ("↑↓", "choose"), ("Ctrl-Q", "quit")]
+  [("Enter", "take call"), ("↑↓", "choose"), ("Tab", "held calls"), ("Ctrl-Q", "quit")]
 }
 
 fn key_line(shortcuts: [(Text, Text)]) {

@@ -48,3 +48,8 @@ fn conflict(district: District, reason: Conflict) -> Text {
 pub fn percent(part: Int, whole: Int) -> Text {
   if whole == 0 { "" } else { "{(F64(part) * 100.0 / F64(whole)).to_fixed(1)}%" }
 }
+
+pub fn age(elapsed: Duration) -> Text {
+  minutes = elapsed.seconds() / 60
+  if minutes < 60 { "{minutes}m" } else { "{minutes / 60}h{(minutes % 60).zero_pad(2)}" }
+}

@@ -1,0 +1,81 @@
+// Draws the held calls, or the log of them all, with the details of the chosen one.
+import extra/term_ui as ui
+import ./app { App }
+import ./desk { Call, Desk, Request }
+import ./form_view { list_doubts }
+import ./styles
+import ./wording
+
+const columns = [
+  ui.TableColumn { title: "#", width: :fit, align: :right },
+  ui.TableColumn { title: "Age", width: :fit, align: :right },
+  ui.TableColumn { title: "Caller" },
+  ui.TableColumn { title: "", width: :fixed(9) },
+]
+
+pub fn show(app: App, desk: Desk, now: Moment) {
+  title = if app.tab is :held { "Held off the air" } else { "Every call" }
+  ui.panel(title, width: :fill, padding: (1, 0), () => {
+    if app.pending is some(request) { return question(request, desk) }
+    selected = app.selected_call(desk) else return ui.label("There are none.", style: styles.muted)
+
+    listed = app.listed_calls(desk)
+    _ = ui.table_list(title, columns, listed.size, app.call_row(listed), (row, column) => {
+      call = desk.calls[listed[row] - 1]
+      (status, style) = styles.status(call.status)
+      match column {
+        0 => ui.label("{call.number}", align: :right)
+        1 => ui.label(wording.age(now - call.at), align: :right)
+        2 => ui.label(desk.district.caller(call.source).name)
+        else => ui.label(status, style: style)
+      }
+    })
+
+    ui.separator()
+    details(selected, desk)
+    if selected.status is :held { list_doubts(desk.doubts_about(selected), desk) }
+  })
+}
+
+pub fn keys(app: App, desk: Desk) -> List<(Text, Text)> {
+  if app.pending is not none { return [("y", "yes"), ("n", "no")] }
+  var actions = List<(Text, Text)>()
+  if app.selected_call(desk) is some(call) and call.status is :held {
+    if desk.can_release(call) { actions.push(("r", "release")) }
+    if app.form is none { actions.push(("e", "amend")) }
+    actions.push(("d", "discard"))
+  }
+
+  actions + [("↑↓", "choose"), ("Tab", "next tab"), ("Esc", "phone")]
+}
+
+// This draws the request and not the selection, so the clerk agrees to exactly what will be sent.
+fn question(request: Request, desk: Desk) {
+  if request is :release(call, waived) {
+    details(call, desk)
+    list_doubts(waived, desk)
+    ui.text("\nHave you rung back, and do they stand by it?", style: styles.accent)
+  } else if request is :discard(call) {
+    details(call, desk)
+    ui.text("\nDiscard this call for good?", style: styles.accent)
+  }
+}
+
+fn details(call: Call, desk: Desk) {
+  kind = wording.kind(call.report.kind, call.report.is_final)
+  ui.text(
+    "Call {call.number}, {desk.district.caller(call.source).name}: {kind}",
+    style: styles.strong,
+  )
+  figures = List.filled_by(call.report.figures.size, at => {
+    "{desk.district.candidates[at]} {call.report.figures[at].with_commas()}"
+  })
+
+  ui.text(figures.join(if figures.size <= 6 { "\n" } else { "; " }))
+  if call.report.kind is :correction(withdrawn) {
+    ui.text(
+      "Withdraws {withdrawn.votes.map(votes => votes.with_commas()).join(" / ")}",
+      style: styles.muted,
+    )
+  }
+}

@@ -1,0 +1,85 @@
+// These tests drive the keys and the screen together, with no terminal and no files.
+import extra/tui { Key }
+import ./fixtures { vale }
+
+type Clerk { app: App = App {}, desk: Desk }
+
+fn Clerk.press(edit self, key: Key) {
+  request = @app.press(key, @desk) else return
+  @app.saved(@desk.handle(request, Moment.epoch()))
+}
+
+fn Clerk.enter(edit self, typed: Str) {
+  for char in typed.chars { @press(fixtures.key_for(char)) }
+}
+
+fn Clerk.screen(self, size: (Int, Int) = (80, 24)) -> Text {
+  var session = ui.Session.new(size)
+  frame = session.render((edit provider) => with ui.View = edit provider {
+    show(@app, @desk, none, Moment.epoch() + 65m)
+  })
+
+  frame.text().words().list().join(" ")
+}
+
+fn after(typed: Str) -> Clerk {
+  var clerk = Clerk { desk: Desk.new(vale()) }
+  clerk.enter(typed)
+  clerk
+}
+
+const swapped_call = "11\rt30 60 10 y"
+
+test "a stray Enter chooses no caller, but the arrows do" {
+  expect after("\r").app.form is none and after("1<\r").app.form is none
+  expect after("99\r").screen().contains("No caller matches.")
+  expect after("vv\r").app.form?.source == fixtures.mill
+}
+
+test "a held call is released only after the clerk says that they've rung back" {
+  var clerk = after("{swapped_call}\t")
+  expect clerk.screen().contains("1 1h05 Mill HELD") and clerk.screen().contains("look swapped")
+  clerk.enter("rnyr")
+  expect clerk.screen().contains("Have you rung back") and clerk.desk.count.votes() == [0, 0, 0]
+  clerk.enter("y")
+  expect clerk.desk.count.votes() == [30, 60, 10] and clerk.screen().contains("There are none.")
+}
+
+test "an impossible call can be discarded but not released, and stays in the log" {
+  var clerk = after("2\rt900 5 5 y\try")
+  expect clerk.desk.held_count() == 1 and not clerk.screen().contains("release")
+  clerk.enter("dy\t")
+  expect clerk.screen().contains("Millpond discarded") and clerk.desk.count.votes() == [0, 0, 0]
+}
+
+test "an amended call keeps its number, and goes on the air if it's now sound" {
+  clerk = after("{swapped_call}\tesy")
+  expect clerk.screen().contains("Call 1 from Mill: on air.")
+  expect clerk.desk.count.votes() == [60, 30, 10]
+}
+
+test "a call that's half taken survives a visit to the held calls" {
+  clerk = after("{swapped_call}12\rt40 4\tedy!0 10 y")
+  expect clerk.desk.count.votes() == [40, 40, 10] and clerk.desk.held_count() == 0
+}
+
+const bursts = [
+  "11\r", "10\r", "2\r", "a", "t", "c", "f", "60 30 10 ", "30 60 10 ", "999999999", "y", "y", "yw",
+  "n", "s", "\t", "r", "d", "e", "^", "v", "<", "!", "\r",
+]
+
+test "no keys break the screen, or lower a total without the key that withdraws" (
+  choices: List<u8>,
+  columns: u8,
+  rows: u8,
+) {
+  var clerk = after("12\rt40 40 10 y{swapped_call}")
+  for choice in choices {
+    burst = bursts[choice % bursts.size]
+    before = clerk.desk.count.votes()
+    clerk.enter(burst)
+    for at, votes in clerk.desk.count.votes() { expect votes >= before[at] or burst == "yw" }
+  }
+
+  _ = clerk.screen((Int(columns), Int(rows)))
+}
