@@ -12,7 +12,15 @@ pub type Status =
   | discarded
 
 // Calls are numbered from 1.
-pub data Call { number: Size, at: Moment, source: Source, report: Report, status: Status = :held }
+pub data Call {
+  number: Size,
+  at: Moment,
+  source: Source,
+  report: Report,
+  status: Status = :held,
+  // The latest call's number when this one was last amended. Its figures may be as new as that.
+  amended_after: Size = 0,
+}
 
 // One step of the night's history. It records a decision, so replaying it makes no new ones.
 pub type Event =
@@ -55,8 +63,7 @@ pub fn Desk.next_number(self) -> Size { @calls.size + 1 }
 
 // The doubts about a report, if it were the call with this number.
 pub fn Desk.doubts(self, number: Size, source: Source, report: Report) -> List<Doubt> {
-  later = @calls.last_items(max(@calls.size - number, 0))
-  if later.last_where(call => call.overtakes(source, report)) is some(call) {
+  if @calls.last_where(call => call.overtakes(number, source, report)) is some(call) {
     return [:overtaken(call.number)]
   }
 
@@ -85,8 +92,9 @@ pub fn Desk.can_release(self, call: Call) -> Bool {
 }
 
 // Whether this call makes an earlier report unsafe to use. Only additions can go in any order.
-fn Call.overtakes(self, source: Source, earlier: Report) -> Bool {
-  if @status is not :on_air(_) { return false }
+fn Call.overtakes(self, number: Size, source: Source, earlier: Report) -> Bool {
+  is_newer = @number > number or @amended_after >= number
+  if not is_newer or @status is not :on_air(_) { return false }
   if @source == source {
     return not (@report.kind is :addition and earlier.kind is :addition)
   }
@@ -154,7 +162,7 @@ pub fn Desk.record(edit self, event: Event, at: Moment) {
     }
     :amended(number, report) => {
       @check_ballot(report)
-      call = Call { ..@held_call(number), report }
+      call = Call { ..@held_call(number), report, amended_after: @calls.size }
       @calls[number - 1] = call
     }
     :discarded(number) => {

@@ -83,6 +83,15 @@ test "a held batch can't be released on top of a later total" {
   expect desk.release(batch) fails :impossible
 }
 
+test "a held batch can't be released on top of a total that was amended after it" {
+  var desk = Desk.new(vale())
+  first = desk.submit(mill, total([30, 60, 10]))
+  batch = desk.submit(mill, addition([6, 3, 1]))
+  _ = desk.handle(:amend(first, total([66, 33, 11])), now)
+  expect desk.doubts_about(batch) == [:overtaken(1)]
+  expect desk.submit(mill, total([70, 35, 12])).status is :on_air(_)
+}
+
 test "a held area total can't bring back votes that a place has since withdrawn" {
   var desk = Desk.new(vale())
   _ = desk.submit(mill, total([600, 200, 50]))
