@@ -15,8 +15,8 @@ const min_sample = 50
 pub type Doubt =
   | conflict(Conflict)
   | swapped(first: Size, second: Size)
-  | high_turnout(percent: Int)
-  | low_turnout(percent: Int)
+  | high_turnout(votes: Int, electorate: Int)
+  | low_turnout(votes: Int, electorate: Int)
   // An addition that's at least the caller's total so far, for every candidate.
   | looks_like_total
   // An area total that's lower than its places have already reported.
@@ -69,12 +69,10 @@ pub fn about_figures(
 // More votes than voters is a Conflict, so it isn't reported again here.
 fn turnout_doubt(votes: Int, electorate: Int, is_final: Bool) -> Doubt? {
   if votes > electorate { return none }
-  if votes * 100 > electorate * high_turnout_percent {
-    return :high_turnout((votes * 100).ceil_div(electorate))
-  }
+  if votes * 100 > electorate * high_turnout_percent { return :high_turnout(votes, electorate) }
 
   if is_final and votes * 100 < electorate * low_turnout_percent {
-    return :low_turnout(votes * 100 / electorate)
+    return :low_turnout(votes, electorate)
   }
 
   none

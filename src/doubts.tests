@@ -16,14 +16,14 @@ fn mill_corrects(earlier: [Votes], figures: [Votes]) -> List<Doubt> {
 
 test "turnout is doubted above 90%, and impossible above 100%" {
   expect first_call(mill, total([600, 200, 100])) == []
-  expect first_call(mill, total([601, 200, 100])) == [:high_turnout(91)]
+  expect first_call(mill, total([601, 200, 100])) == [:high_turnout(901, 1000)]
   expect first_call(mill, total([701, 200, 100])) == [:conflict(:over_electorate(1001, 1000))]
-  expect mill_again([600, 200, 100], addition([10, 10, 0])) == [:high_turnout(92)]
+  expect mill_again([600, 200, 100], addition([10, 10, 0])) == [:high_turnout(920, 1000)]
 }
 
 test "turnout under 20% is doubted only in a final count" {
   expect first_call(mill, total([120, 60, 19])) == []
-  expect first_call(mill, final_total([120, 60, 19])) == [:low_turnout(19)]
+  expect first_call(mill, final_total([120, 60, 19])) == [:low_turnout(199, 1000)]
   expect first_call(mill, final_total([120, 60, 20])) == []
 }
 

@@ -37,3 +37,7 @@ test "the read-back says how much of a report is already in" {
   late_place = drawn((north, total([100, 50, 20])), mill, "t60 30 10 ")
   expect late_place.contains("Already in from the area: 100. New: 0.")
 }
+
+test "a doubtful turnout is given as it is in the sum" {
+  expect mill_again("t601 200 100 ").contains("Turnout would be 90.1%")
+}

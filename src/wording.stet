@@ -18,8 +18,8 @@ pub fn doubt(district: District, found: Doubt) -> Text {
   match found {
     :conflict(reason) => conflict(district, reason)
     :swapped(first, second) => "{names[first]} and {names[second]} look swapped."
-    :high_turnout(share) => "Turnout would be {share}%, which is very high."
-    :low_turnout(share) => "A final turnout of {share}% is very low."
+    :high_turnout(votes, voters) => "Turnout would be {percent(votes, voters)}, which is very high."
+    :low_turnout(votes, voters) => "A final turnout of {percent(votes, voters)} is very low."
     :looks_like_total => "This looks like a running total. Is it one?"
     :behind_places(at, votes) =>
       "Its places have already reported {votes.with_commas()} for {names[at]}."
