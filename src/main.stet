@@ -66,6 +66,11 @@ fn run(options: Options) -> ui.Ending {
 
   // If a signal stopped the program, it exits by that signal once main has returned.
   if received is some(signal) { Signals.exit_with_signal(signal) }
+  if state.night.warning is not none { state.night.refresh() }
+  if state.night.warning is some(reason) {
+    fail Trouble { message: "the results file may be out of date: {reason}" }
+  }
+
   ending
 }
 

@@ -101,3 +101,14 @@ test "Ctrl-C ends it without sending a call that's half taken" with scenarios {
     expect clerk.wait_for_exit(1s) == 130 and published_votes() == [0, 0, 0]
   })
 }
+
+test "a results file that can't be kept up is reported on the screen and at the end"
+    with scenarios {
+  scenarios.run(main, autostart: false, () => {
+    clerk = first_clerk()
+    write_file("night/calls.json", "damaged")
+    press(clerk, "", "RESULTS FILE NOT UPDATED")
+    clerk.type_text(ctrl_q)
+    expect clerk.wait_for_exit(1s) == 1 and read_file("night/calls.json") == "damaged"
+  })
+}
