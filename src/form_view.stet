@@ -46,7 +46,7 @@ pub fn keys(form: Form, desk: Desk) -> List<(Text, Text)> {
     :figures => [("Enter", "next"), ("↑↓", "move")] + changes + [("Esc", "drop call")]
     :read_back => {
       if form.suspected_swap(desk) is not none { changes.insert(0, ("s", "swap")) }
-      [("y", "agreed"), ("n", "retype")] + changes
+      [("y", "agreed"), ("n", "retype"), ("↑↓", "move")] + changes
     }
     :withdrawal => [("w", "withdraw them"), ("Esc", "back")]
   }
@@ -93,14 +93,13 @@ fn ballot(form: Form, desk: Desk) {
     :correction(_) => ("Was", "Now", "Change")
   }
 
-  // There's room for any figure, even one far above the electorate, with a sign or the cursor.
-  largest = desk.district.caller(form.source).electorate + form.typed.sum(figure => figure else 0)
-  width: ui.Length = :fixed(max(largest.with_commas().size + 1, 7))
+  most_before = before.votes.max() else 0
+  most_typed = form.typed.filter_map(figure => figure).max() else 0
   columns = [
     ui.TableColumn { title: "" },
-    ui.TableColumn { title: old_title, width, align: :right },
-    ui.TableColumn { title: said_title, width, align: :right },
-    ui.TableColumn { title: outcome_title, width, align: :right },
+    figure_column(old_title, most_before),
+    figure_column(said_title, most_typed),
+    figure_column(outcome_title, most_before + most_typed),
   ]
   _ = ui.table_list("ballot", columns, form.typed.size, form.row, (row, column) => match column {
     0 => ui.label("{row + 1} {desk.district.candidates[row]}")
@@ -114,6 +113,11 @@ fn ballot(form: Form, desk: Desk) {
       ui.label(outcome(form, before.votes[row], figure), style: styles.muted, align: :right)
     }
   })
+}
+
+// A figure is never cut short, and has room for a sign or the cursor.
+fn figure_column(title: Str, largest: Int) -> ui.TableColumn {
+  ui.TableColumn { title, width: :fixed(max(largest.with_commas().size + 1, 7)), align: :right }
 }
 
 fn outcome(form: Form, before: Int, figure: Int) -> Text {

@@ -88,34 +88,36 @@ fn caller_cell(caller: Caller, column: Size, desk: Desk) {
 
 fn on_air(desk: Desk) {
   votes = desk.count.votes()
-  counted = votes.sum()
   (verdict, style) = match desk.count.standing() {
     :unassailable(_, _) => ("UNASSAILABLE", tui.Style { ..styles.good, reverse: true })
     :level | :ahead(_, _) => ("NOT DECIDED", styles.strong)
   }
 
   ui.panel("On the air", width: :percent(36), padding: (1, 0), () => {
-    // The leaders come first, in case a long ballot doesn't fit.
-    ranked = List.filled_by(votes.size, at => at).sorted_by(at => -votes[at])
-    ui.column(
-      height: :fill,
-      () => for at in ranked {
-        ui.row(gap: 1, () => {
-          ui.label(desk.district.candidates[at], width: :fill)
-          ui.label(votes[at].with_commas(), style: styles.strong)
-        })
-
-        ui.row(() => {
-          ui.progress_bar(votes[at], max(counted, 1), style: styles.accent)
-          ui.label(wording.percent(votes[at], counted), align: :right, width: :fixed(7))
-        })
-      },
-    )
-    ui.label("Counted: {counted.with_commas()}")
+    ui.with_size((_, rows) => ranking(desk, votes, rows))
+    ui.label("Counted: {votes.sum().with_commas()}")
     ui.separator()
     ui.label(verdict, style: style, align: :center)
     ui.text(results.summary(desk.district, desk.count))
   })
+}
+
+// If a long ballot doesn't fit, the bars are left out, and then whoever has the fewest votes.
+fn ranking(desk: Desk, votes: [Int], rows: Size) {
+  counted = votes.sum()
+  ranked = List.filled_by(votes.size, at => at).sorted_by(at => -votes[at])
+  for at in ranked.first_items(rows) {
+    ui.row(gap: 1, () => {
+      ui.label(desk.district.candidates[at], width: :fill)
+      ui.label(votes[at].with_commas(), style: styles.strong)
+    })
+
+    if rows < 2 * votes.size { continue }
+    ui.row(() => {
+      ui.progress_bar(votes[at], max(counted, 1), style: styles.accent)
+      ui.label(wording.percent(votes[at], counted), align: :right, width: :fixed(7))
+    })
+  }
 }
 
 fn notice_line(notice: Notice, desk: Desk) {

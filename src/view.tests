@@ -1,4 +1,5 @@
 // These tests drive the keys and the screen together, with no terminal and no files.
+import json
 import extra/tui { Key }
 import ./fixtures { vale }
 
@@ -61,6 +62,23 @@ test "an amended call keeps its number, and goes on the air if it's now sound" {
 test "a call that's half taken survives a visit to the held calls" {
   clerk = after("{swapped_call}12\rt40 4\tedy!0 10 y")
   expect clerk.desk.count.votes() == [40, 40, 10] and clerk.desk.held_count() == 0
+}
+
+test "a long ballot scrolls, and its leader and verdict stay in sight" {
+  names = json.encode(List.filled_by(30, at => "Name{at + 1}"))
+  places = `[{"code": "11", "name": "Hall", "electorate": 9000}]`
+  long = district.parse(
+    `{"name": "Long", "candidates": `
+      + names
+      + `, "areas": [{"code": "10", "name": "All", "places": `
+      + places
+      + "}]}"
+  )
+  var clerk = Clerk { desk: Desk.new(long) }
+  clerk.enter("11\rt{"1 ".repeat(29)}4321")
+  expect clerk.screen().contains("30 Name30 0 4,321_")
+  clerk.enter(" fy")
+  expect clerk.screen().contains("Name30 4,321") and clerk.screen().contains("UNASSAILABLE")
 }
 
 const bursts = [
