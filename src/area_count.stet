@@ -82,7 +82,11 @@ pub fn AreaCount.votes(self) -> List<Int> {
   List.filled_by(@office.votes.size, candidate => @votes_for(candidate))
 }
 
-pub fn AreaCount.counted(self) -> Int { @votes().sum() }
+pub fn AreaCount.counted(self) -> Int {
+  claim result == range_list(0, @office.votes.size).sum(candidate => @exact_votes(candidate))
+
+  @votes().sum()
+}
 
 fn PlaceCount.ceiling(self) -> Int {
   if @tally.is_final { @tally.votes.sum() } else { @electorate }

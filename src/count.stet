@@ -31,6 +31,7 @@ pub fn Count.standing(self) -> Standing { Standing.of(@votes(), @outstanding()) 
 // Fails with a Conflict if the report can't be right.
 pub fn Count.add(edit self, source: Source, report: Report) {
   claim if fails { self == old self }
+  claim every at, area in old @areas { at == source.area or @areas[at] == area }
   claim if succeeds and not report.corrects((old self).tally(source)) {
     nobody_falls(old self, self)
   }
