@@ -10,6 +10,9 @@
   can reopen a count, and so can take back a call of "unassailable".
 - **Should a held report delay a call of "unassailable"?** It doesn't, even if it disputes a final
   count, because held reports must not reach the results file.
+- **Can a repeated batch always be recognized?** Only by its figures, since batches have no numbers.
+  One that was a mere part of an earlier total looks new, so the read-back gives what it would make.
+- **Does an area total include a place's correction?** One that's phoned in after it is taken to.
 - **Who may release a held report?** Any clerk, after ringing back. There are no accounts.
 
 ## Rules that must always hold
@@ -20,3 +23,28 @@
 4. A lead is called unassailable only when it exceeds every possible outstanding vote.
 5. No place or area has more votes on the air than it has voters.
 6. A call that the clerk was told is saved is never lost, whatever other clerks are doing.
+
+## Other rules
+
+- An area can't send an addition, and an addition can't be final.
+- A final count changes only by a correction, which reopens it unless it's marked final too.
+- What a place's correction withdraws also comes off its area's total, which stops being final.
+- A correction is held if the figures that it withdraws have changed since the clerk saw them.
+- A report can't go on the air if it would give an area more votes than its final counts allow.
+- These are held, and can be released:
+  - a turnout over 90%, or a final one under 20%;
+  - a report of 50 votes or more in which a gap of 10 points between two candidates has become one
+    of 10 points the other way, going by the caller's earlier figures or else the expected ones;
+  - an addition that equals what another of the caller's calls added, that's at least the caller's
+    total so far for every candidate, or that follows a held call from the same caller;
+  - an area total that's below its places' sum for any candidate. Releasing it doesn't lower them.
+- A held call can only be discarded once newer figures from its caller are on the air, unless both
+  are additions. The same goes for an area's held call after a correction from one of its places.
+- A held call never goes on the air by itself, even if its doubts have gone. An amended one keeps
+  its number, and is checked afresh.
+- A tie for first place has no leader, even when no votes remain.
+- A figure has at most nine digits, and an area has under a billion voters. A blank isn't a zero.
+- After the first call, the candidates and codes in district.json can't change. Place names,
+  electorates and expected figures can, so long as the calls on the air still fit.
+- The exit code is 0 after Ctrl-Q, 130 after Ctrl-C and 2 for a bad command line. It's 1 if the night
+  or the terminal can't be opened, or the results file may be out of date.
