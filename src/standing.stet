@@ -23,6 +23,8 @@ pub fn Standing.of(votes: [Int], outstanding: Int) -> Standing {
   if votes[1] > votes[0] { (leader, second) = (1, 0) }
   for at in 2..votes.size {
     invariant leader < at and second < at and leader != second and votes[second] <= votes[leader]
+
+    // `second` is the best of the rest, so the lead over it is the smallest.
     invariant every seen in 0..at { seen == leader or votes[seen] <= votes[second] }
 
     if votes[at] > votes[leader] {
