@@ -49,7 +49,8 @@ pub fn App.press(edit self, key: Key, desk: Desk) -> Request? {
 }
 
 pub fn App.saved(edit self, take call: Call) {
-  if @tab is :phone { @form = none }
+  // A form on another tab is kept, unless the call that it was amending has just been settled.
+  if @tab is :phone or @form?.amends?.number == call.number { @form = none }
   @notice = :saved(call)
 }
 

@@ -64,6 +64,11 @@ test "a call that's half taken survives a visit to the held calls" {
   expect clerk.desk.count.votes() == [40, 40, 10] and clerk.desk.held_count() == 0
 }
 
+test "settling a call closes the form that was amending it" {
+  clerk = after("{swapped_call}\te\t{each("r", "d")}y!y")
+  expect clerk.app.form is none and clerk.desk.held_count() == 0
+}
+
 test "a long ballot scrolls, and its leader and verdict stay in sight" {
   names = json.encode(List.filled_by(30, at => "Name{at + 1}"))
   places = `[{"code": "11", "name": "Hall", "electorate": 9000}]`
