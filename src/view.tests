@@ -1,6 +1,7 @@
 // These tests drive the keys and the screen together, with no terminal and no files.
 import json
 import extra/tui { Key }
+import ./area_count { Report }
 import ./fixtures { vale }
 
 type Clerk { app: App = App {}, desk: Desk }
@@ -69,6 +70,13 @@ test "settling a call closes the form that was amending it" {
   expect clerk.app.form is none and clerk.desk.held_count() == 0
 }
 
+test "a confirmed correction that's held lowers the total when it's released" {
+  var clerk = after("11\rt60 30 10 y11\rc30 60 10 yw")
+  expect clerk.desk.count.votes() == [60, 30, 10]
+  clerk.enter("\try")
+  expect clerk.desk.count.votes() == [30, 60, 10]
+}
+
 test "a long ballot scrolls, and its leader and verdict stay in sight" {
   names = json.encode(List.filled_by(30, at => "Name{at + 1}"))
   places = `[{"code": "11", "name": "Hall", "electorate": 9000}]`
@@ -97,11 +105,21 @@ test "no keys break the screen, or lower a total without the key that withdraws"
   rows: u8,
 ) {
   var clerk = after("12\rt40 40 10 y{swapped_call}")
+  var confirmed = List<(Size, Report)>()
   for choice in choices {
     burst = bursts[choice % bursts.size]
     before = clerk.desk.count.votes()
+    events = clerk.desk.history.size
     clerk.enter(burst)
-    for at, votes in clerk.desk.count.votes() { expect votes >= before[at] or burst == "yw" }
+    saved = if clerk.app.notice is some(:saved(call)) { some(call) } else { none }
+    if burst == "yw" and saved is some(call) and call.report.kind is :correction(_) {
+      confirmed.push((call.number, call.report))
+    }
+
+    is_confirmed = clerk.desk.history.size > events
+      and saved is some(call)
+      and confirmed.has((call.number, call.report))
+    for at, votes in clerk.desk.count.votes() { expect votes >= before[at] or is_confirmed }
   }
 
   _ = clerk.screen((Int(columns), Int(rows)))
