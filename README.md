@@ -44,7 +44,9 @@ Try these on the sample, with Enter after each number:
 Proved, for calls into the code that don't panic:
 
 - If no caller's tally overstates its own count, an area never shows more votes for a candidate
-  than were cast, however its total overlaps its places'. It shows no fewer than either reported.
+  than were cast, however its total overlaps its places'. It shows no fewer than either holds now,
+  which after a place's correction can be fewer than the area reported.
+- A place's correction takes off its area's total exactly what each candidate lost, down to zero.
 - An accepted addition adds to its caller's tally, a total replaces it, and no other place's changes.
 - No candidate's total falls, except by a correction that names the figures it withdraws. The form
   sends a correction only after `y` and then `w`.

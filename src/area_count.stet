@@ -25,6 +25,16 @@ pub spec fn Report.corrects(self, tally: Tally) -> Bool {
   @kind is :correction(withdrawn) and withdrawn == tally
 }
 
+pub spec fn Tally.votes_for(self, candidate: Int) -> Int { @votes.get(candidate) else 0 }
+
+// Whether this is the tally that a caller's report makes of its earlier one.
+pub spec fn Tally.follows(self, before: Tally, report: Report) -> Bool {
+  kept = if report.kind is :addition { before.votes } else { [] }
+  @votes.size == report.figures.size
+    and every at, figure in report.figures { @votes[at] == figure + (kept.get(at) else 0) }
+    and @is_final == (report.is_final or (before.is_final and report.kind is not :correction(_)))
+}
+
 pub type Conflict =
   // Nobody can tell whether an area's batch has already come from one of its places.
   | addition_from_area
@@ -115,12 +125,7 @@ fn next_tally(before: Tally, report: Report, electorate: Int) -> Tally {
     result.votes.size == before.votes.size and result.votes.sum() <= electorate
   }
 
-  claim if succeeds {
-    every at, figure in report.figures {
-      result.votes[at] == figure + if report.kind is :addition { before.votes[at] } else { 0 }
-    }
-  }
-
+  claim if succeeds { result.follows(before, report) }
   claim if succeeds and not report.corrects(before) {
     every at, earlier in before.votes { result.votes[at] >= earlier }
   }
@@ -145,6 +150,7 @@ fn next_tally(before: Tally, report: Report, electorate: Int) -> Tally {
 // total too, and that total is no longer final. If it never had them, its next call puts them back.
 fn without_withdrawn(office: Tally, before: Tally, after: Tally) -> Tally {
   require before.votes.size == office.votes.size, after.votes.size == office.votes.size
+  claim result.is_lowered_from(office, before, after)
 
   votes = List.filled_by(office.votes.size, at => {
     withdrawn = max(before.votes[at] - after.votes[at], 0)
@@ -154,9 +160,35 @@ fn without_withdrawn(office: Tally, before: Tally, after: Tally) -> Tally {
   Tally { votes }
 }
 
+// Whether this is an office's tally once a place's has been corrected from `before` to `after`.
+// Each candidate loses what they lost at that place, down to zero, and gains nothing.
+pub spec fn Tally.is_lowered_from(self, office: Tally, before: Tally, after: Tally) -> Bool {
+  not @is_final and @votes.size == office.votes.size and every at, had in office.votes {
+    lost = before.votes_for(at) - after.votes_for(at)
+    @votes[at] == if lost <= 0 { had } else if lost >= had { 0 } else { had - lost }
+  }
+}
+
+// Whether this is what a report makes of an area. It leaves no figure open.
+pub spec fn AreaCount.follows(self, before: AreaCount, place: Size?, report: Report) -> Bool {
+  at = place else return @office.follows(before.office, report) and @places == before.places
+  if at >= @places.size or @places.size != before.places.size { return false }
+
+  (was, now) = (before.places[at], @places[at])
+  now.tally.follows(was.tally, report)
+    and now.electorate == was.electorate
+    and every other, count in before.places { other == at or @places[other] == count }
+    and if report.kind is :correction(_) and now.tally != was.tally {
+      @office.is_lowered_from(before.office, was.tally, now.tally)
+    } else {
+      @office == before.office
+    }
+}
+
 // Returns the count as it would be with this report, or fails with a Conflict.
 pub fn AreaCount.with_report(self, place: Size?, report: Report) -> AreaCount {
   require report.figures.size == @office.votes.size
+  claim if succeeds { result.follows(self, place, report) }
 
   // The caller's tally is what was reported, and no other place's changes.
   claim if succeeds {
@@ -182,6 +214,11 @@ pub fn AreaCount.with_report(self, place: Size?, report: Report) -> AreaCount {
   // A count is final only if its own caller has said so.
   claim if succeeds and result.tally(place).is_final { report.is_final or @tally(place).is_final }
   claim if succeeds and result.office.is_final { place is none or @office.is_final }
+
+  // A final count changes only by a correction, and a correction only replaces what was confirmed.
+  claim if succeeds and (@tally(place).is_final or report.kind is :correction(_)) {
+    report.corrects(@tally(place)) or result.tally(place) == @tally(place)
+  }
 
   // Nobody's total falls unless the clerk confirmed that the caller's current figures were wrong.
   claim if succeeds and not report.corrects(@tally(place)) {
@@ -215,7 +252,7 @@ pub fn AreaCount.with_report(self, place: Size?, report: Report) -> AreaCount {
 }
 
 // `cast` is how many votes a candidate really has at each place. If no caller overstates its own
-// count, the area never shows more than were cast, nor fewer than either view has reported.
+// count, the area never shows more than were cast, nor fewer than either view now holds.
 pub proof fn no_vote_is_counted_twice(area: AreaCount, candidate: Size, cast: [Int]) {
   require candidate < area.office.votes.size, cast.size == area.places.size
   require every at, place in area.places { place.tally.votes[candidate] <= cast[at] }
@@ -225,6 +262,24 @@ pub proof fn no_vote_is_counted_twice(area: AreaCount, candidate: Size, cast: [I
       and shown >= area.office.votes[candidate]
       and shown >= area.places.sum(place => place.tally.votes[candidate])
   }
+}
+
+// An office may have added a place's wrong figure to the `elsewhere` votes of its other places.
+// Once that place has corrected it, no trace of it is left, and none of the others' votes have
+// gone.
+pub proof fn a_correction_leaves_no_trace(
+  before: AreaCount,
+  after: AreaCount,
+  place: Size,
+  report: Report,
+  candidate: Size,
+  elsewhere: Int,
+) {
+  require after.follows(before, place, report), report.kind is :correction(_)
+  require candidate < report.figures.size, elsewhere >= 0
+  require before.office.votes_for(candidate)
+    == before.places[place].tally.votes_for(candidate) + elsewhere
+  claim elsewhere <= after.office.votes_for(candidate) <= elsewhere + report.figures[candidate]
 }
 
 // `turnouts` is how many votes each place really ends with. However many that is, within its

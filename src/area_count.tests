@@ -53,6 +53,16 @@ test "a place's correction comes off the area total, and reopens it" {
   expect area.with_report(mill, correction(area.tally(mill), [100, 50])) == area
 }
 
+test "an area can show fewer than it reported, once a place has withdrawn some of them" {
+  area = after([(mill, total([900, 50])), (office, total([1000, 500]))])
+  expect area.with_report(mill, correction(area.tally(mill), [90, 50])).votes() == [190, 500]
+}
+
+test "a correction takes an area's total no lower than zero" {
+  area = after([(office, total([30, 20])), (mill, total([900, 10]))])
+  expect area.with_report(mill, correction(area.tally(mill), [90, 10])).office.votes == [0, 20]
+}
+
 test "every voter may vote, but no more" {
   expect after([(school, total([499, 1]))]).counted() == 500
   expect after([(school, total([499, 1])), (school, addition([0, 1]))]) fails :over_electorate(
