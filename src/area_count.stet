@@ -27,6 +27,10 @@ pub spec fn Report.corrects(self, tally: Tally) -> Bool {
 
 pub spec fn Tally.votes_for(self, candidate: Int) -> Int { @votes.get(candidate) else 0 }
 
+pub spec fn Tally.is_blank(self) -> Bool {
+  not @is_final and every votes in @votes { votes == 0 }
+}
+
 // Whether this is the tally that a caller's report makes of its earlier one.
 pub spec fn Tally.follows(self, before: Tally, report: Report) -> Bool {
   kept = if report.kind is :addition { before.votes } else { [] }
@@ -56,6 +60,8 @@ pub type AreaCount { pub readonly office: Tally, pub readonly places: List<Place
   claim every place in @places { place.tally.votes.sum() <= place.electorate }
 
 pub fn AreaCount.new(candidates: Size, electorates: [Votes]) -> AreaCount {
+  claim result.office.is_blank() and every place in result.places { place.tally.is_blank() }
+
   tally = Tally { votes: List.filled(candidates, 0) }
   AreaCount {
     office: tally,

@@ -7,6 +7,8 @@ pub type Count { pub readonly candidates: Size, pub readonly areas: List<AreaCou
   claim every area in @areas { area.office.votes.size == @candidates }
 
 pub fn Count.new(district: District) -> Count {
+  claim result.fits(district) and result.is_made_of([])
+
   candidates = district.candidates.size
   areas = district.areas.map(area => {
     AreaCount.new(candidates, area.places.map(place => place.electorate))
@@ -31,12 +33,43 @@ pub fn Count.standing(self) -> Standing { Standing.of(@votes(), @outstanding()) 
 // Fails with a Conflict if the report can't be right.
 pub fn Count.add(edit self, source: Source, report: Report) {
   claim if fails { self == old self }
+  claim if succeeds { @follows(old self, source, report) }
   claim every at, area in old @areas { at == source.area or @areas[at] == area }
   claim if succeeds and not report.corrects((old self).tally(source)) {
     nobody_falls(old self, self)
   }
 
   @areas[source.area] = @areas[source.area].with_report(source.place, report)
+}
+
+// Whether this count has the district's ballot, places and electorates.
+pub spec fn Count.fits(self, district: District) -> Bool {
+  @candidates == district.candidates.size
+    and @areas.size == district.areas.size
+    and every at, area in @areas {
+      described = district.areas[at].places
+      area.places.size == described.size
+        and every row, place in area.places { place.electorate == described[row].electorate }
+    }
+}
+
+// Whether this is what one report makes of an earlier count.
+pub spec fn Count.follows(self, before: Count, source: Source, report: Report) -> Bool {
+  @candidates == before.candidates
+    and source.area < @areas.size == before.areas.size
+    and @areas[source.area].follows(before.areas[source.area], source.place, report)
+    and every at, area in before.areas { at == source.area or @areas[at] == area }
+}
+
+// Whether this is what these reports make of a blank count, in this order.
+pub spec fn Count.is_made_of(self, reports: [(Source, Report)]) -> Bool {
+  (source, report) = reports.last() else return every area in @areas {
+    area.office.is_blank() and every place in area.places { place.tally.is_blank() }
+  }
+
+  any before: Count {
+    @follows(before, source, report) and before.is_made_of(reports[..reports.size - 1])
+  }
 }
 
 pub spec fn Count.exact_votes(self, candidate: Int) -> Int {

@@ -53,8 +53,18 @@ pub type Desk {
   pub readonly count: Count,
   pub readonly calls: List<Call> = [],
   pub readonly history: List<Entry> = [],
+  // The calls that are on the air, in the order that they went on.
+  aired: ProofOnly<List<Call>> = proof_only([]),
 }
   claim every at, call in @calls { call.number == at + 1 }
+  claim @count.fits(@district)
+
+  // The count is made of the calls that are on the air, once each, and of nothing else.
+  claim @count.is_made_of(@aired.map(call => (call.source, call.report)))
+  claim every call in @aired {
+    call.status is :on_air(_) and @calls.get(call.number - 1) == call
+  }
+  claim every call in @calls { call.status is not :on_air(_) or @aired.count_of(call) == 1 }
 
 pub fn Desk.new(take district: District) -> Desk { Desk { count: Count.new(district), district } }
 
@@ -109,13 +119,41 @@ fn Call.added(self, batch: Report) -> Bool {
     and change == batch.figures.map(votes => Int(votes))
 }
 
+spec fn Call.answers(self, request: Request) -> Bool {
+  match request {
+    :submit(source, report) => @source == source and @report == report and @status is not :discarded
+    :amend(seen, report) => {
+      @number == seen.number
+        and @source == seen.source
+        and @report == report
+        and @status is not :discarded
+    }
+    :release(seen, _) => @status is :on_air(_) and self == Call { ..seen, status: @status }
+    :discard(seen) => self == Call { ..seen, status: :discarded }
+  }
+}
+
 // Carries out a request, and returns its call as that now stands. Fails with a Refusal.
 pub fn Desk.handle(edit self, request: Request, now: Moment) -> Call {
   // A request that's refused, or leaves its call held or discarded, doesn't touch the count.
   claim if fails or result.status is not :on_air(_) { @count == old @count }
 
+  // One that leaves its call on the air changes the count by that call's report.
+  claim if succeeds and result.status is :on_air(_) {
+    @count.follows(old @count, result.source, result.report)
+  }
+
+  // The call has the caller and the figures that the clerk sent or saw, and no other call changes.
+  claim if succeeds {
+    result.answers(request) and @calls.get(result.number - 1) == result
+  }
+
+  claim if succeeds {
+    every at, call in old @calls { call.number == result.number or @calls[at] == call }
+  }
+
   // Nobody's total falls without a confirmed correction.
-  claim if succeeds and result.report.kind is not :correction(_) {
+  claim if succeeds and not result.report.corrects((old @count).tally(result.source)) {
     nobody_falls(old @count, @count)
   }
 
@@ -154,6 +192,15 @@ pub fn Desk.record(edit self, event: Event, at: Moment) {
 
   claim every index, call in old @calls { call.status is :held or @calls[index] == call }
 
+  // Airing a call changes the count by that call's report.
+  claim if succeeds and event is :aired(number) {
+    call = (old @calls)[number - 1]
+    @count.follows(old @count, call.source, call.report)
+  }
+
+  claim if fails { @calls == old @calls and @history == old @history }
+  claim if succeeds { @history == old @history + [Entry { at, event }] }
+
   match event {
     :taken(source, report) => {
       if not @district.has(source) { fail Refusal.unknown_caller }
@@ -176,6 +223,7 @@ pub fn Desk.record(edit self, event: Event, at: Moment) {
       change = List.filled_by(totals.size, candidate => totals[candidate] - before.votes[candidate])
       @count.add(call.source, call.report) catch _ { fail Refusal.impossible }
       @calls[number - 1].status = :on_air(change)
+      @aired = proof_only(@aired + [@calls[number - 1]])
     }
   }
 
