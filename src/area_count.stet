@@ -98,8 +98,12 @@ pub fn AreaCount.votes(self) -> List<Int> {
   List.filled_by(@office.votes.size, candidate => @votes_for(candidate))
 }
 
+pub spec fn AreaCount.exact_counted(self) -> Int {
+  range_list(0, @office.votes.size).sum(candidate => @exact_votes(candidate))
+}
+
 pub fn AreaCount.counted(self) -> Int {
-  claim result == range_list(0, @office.votes.size).sum(candidate => @exact_votes(candidate))
+  claim result == @exact_counted()
 
   @votes().sum()
 }
@@ -110,11 +114,30 @@ fn PlaceCount.ceiling(self) -> Int {
 
 // The most votes that the area could end the night with.
 pub fn AreaCount.ceiling(self) -> Int {
+  claim result == @exact_ceiling()
+
   by_places = @places.sum(place => place.ceiling())
   if @office.is_final { min(by_places, @office.votes.sum()) } else { by_places }
 }
 
-pub fn AreaCount.outstanding(self) -> Int { @ceiling() - @counted() }
+// Only a count that has been called final rules out any voters.
+pub spec fn AreaCount.exact_ceiling(self) -> Int {
+  by_places = @places.sum(place => if place.tally.is_final {
+    place.tally.votes.sum()
+  } else {
+    place.electorate
+  })
+
+  if @office.is_final and @office.votes.sum() < by_places { @office.votes.sum() } else { by_places }
+}
+
+pub fn AreaCount.outstanding(self) -> Int {
+  claim result == @exact_outstanding()
+
+  @ceiling() - @counted()
+}
+
+pub spec fn AreaCount.exact_outstanding(self) -> Int { @exact_ceiling() - @exact_counted() }
 
 // What the caller's running total would be after this report.
 pub fn Report.totals_after(self, before: Tally) -> List<Int> {
@@ -235,7 +258,7 @@ pub fn AreaCount.with_report(self, place: Size?, report: Report) -> AreaCount {
 
   // There are never more votes than voters.
   claim if succeeds {
-    result.counted() <= result.ceiling() <= @places.sum(each => each.electorate)
+    result.exact_counted() <= result.exact_ceiling() <= @places.sum(each => each.electorate)
   }
 
   if place is none and report.kind is :addition { fail Conflict.addition_from_area }

@@ -5,6 +5,7 @@ import ./standing { Standing }
 
 pub type Count { pub readonly candidates: Size, pub readonly areas: List<AreaCount> }
   claim every area in @areas { area.office.votes.size == @candidates }
+  claim every area in @areas { area.exact_outstanding() >= 0 }
 
 pub fn Count.new(district: District) -> Count {
   claim result.fits(district) and result.is_made_of([])
@@ -25,9 +26,20 @@ pub fn Count.votes_for(self, candidate: Size) -> Int {
   @areas.sum(area => area.votes_for(candidate))
 }
 
-pub fn Count.votes(self) -> List<Int> { List.filled_by(@candidates, at => @votes_for(at)) }
+pub fn Count.votes(self) -> List<Int> {
+  claim result == @exact_totals()
+
+  List.filled_by(@candidates, at => @votes_for(at))
+}
+
 pub fn Count.electorate(self) -> Int { @areas.sum(area => area.electorate(none)) }
-pub fn Count.outstanding(self) -> Int { @areas.sum(area => area.outstanding()) }
+
+pub fn Count.outstanding(self) -> Int {
+  claim result == @exact_outstanding()
+
+  @areas.sum(area => area.outstanding())
+}
+
 pub fn Count.standing(self) -> Standing { Standing.of(@votes(), @outstanding()) }
 
 // Fails with a Conflict if the report can't be right.
@@ -75,6 +87,12 @@ pub spec fn Count.is_made_of(self, reports: [(Source, Report)]) -> Bool {
 pub spec fn Count.exact_votes(self, candidate: Int) -> Int {
   @areas.sum(area => area.exact_votes(candidate))
 }
+
+pub spec fn Count.exact_totals(self) -> [Int] {
+  range_list(0, @candidates).map(candidate => @exact_votes(candidate))
+}
+
+pub spec fn Count.exact_outstanding(self) -> Int { @areas.sum(area => area.exact_outstanding()) }
 
 pub spec fn nobody_falls(before: Count, after: Count) -> Bool {
   every at in 0..before.candidates { after.exact_votes(at) >= before.exact_votes(at) }

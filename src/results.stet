@@ -2,7 +2,7 @@
 import json { Json }
 import ./count { Count }
 import ./district { District }
-import ./standing { is_exact_lead }
+import ./standing { is_exact_lead, leads_by_more_than }
 
 pub data CandidateResult { name: Text, votes: Int }
 pub data AreaResult { name: Text, votes: List<Int>, most_outstanding: Int }
@@ -22,21 +22,69 @@ pub data Results {
 
 pub Results is Json { writes_null = true }
 
-pub fn Results.of(district: District, count: Count) -> Results {
-  claim result.candidates.size == count.candidates
-  claim every at, candidate in result.candidates {
-    candidate.name == district.candidates[at] and candidate.votes == count.exact_votes(at)
+pub spec fn Results.has_figures_of(self, district: District, count: Count) -> Bool {
+  if @candidates.size != count.candidates or @candidates.size > district.candidates.size {
+    return false
   }
 
-  claim result.most_outstanding == count.outstanding()
-  claim result.unassailable == (result.lead > result.most_outstanding)
-  claim if result.leader is some(name) {
-    any at in 0..count.candidates {
-      name == district.candidates[at] and is_exact_lead(count.votes(), at, result.lead)
+  if @areas.size != count.areas.size or @areas.size > district.areas.size { return false }
+
+  @district == district.name
+    and @counted == count.exact_totals().sum()
+    and @most_outstanding == count.exact_outstanding()
+    and @electorate == count.areas.sum(area => area.places.sum(place => place.electorate))
+    and every at, candidate in @candidates {
+      candidate.name == district.candidates[at] and candidate.votes == count.exact_votes(at)
     }
+    and every at, area in @areas {
+      area.name == district.areas[at].name
+        and area.most_outstanding == count.areas[at].exact_outstanding()
+        and area.votes.size == count.candidates
+        and every candidate, votes in area.votes { votes == count.areas[at].exact_votes(candidate) }
+    }
+}
+
+// There's a leader exactly when one candidate is ahead of all the others.
+pub spec fn Results.has_verdict_on(self, count: Count) -> Bool {
+  totals = count.exact_totals()
+  @unassailable == (@lead > count.exact_outstanding())
+    and if @leader is some(name) {
+      @lead > 0 and any at, candidate in @candidates {
+        candidate.name == name and is_exact_lead(totals, at, @lead)
+      }
+    } else {
+      @lead == 0 and every at in 0..totals.size { not leads_by_more_than(totals, at, 0) }
+    }
+}
+
+// What the summary has to say, going by the other fields.
+pub spec fn Results.in_words(self) -> [u8] {
+  noun = if @most_outstanding == 1 { " vote" } else { " votes" }
+  remainder = if @most_outstanding == 0 {
+    "No votes remain.".bytes
   } else {
-    not result.unassailable
+    "At most ".bytes + decimal_with_commas(@most_outstanding) + noun + " could remain."
   }
+
+  name = @leader
+    else return (if @counted == 0 { "No votes are in. " } else { "The lead is tied. " }).bytes
+      + remainder
+
+  verdict = if @unassailable {
+    " The lead is unassailable."
+  } else {
+    " The lead could still be lost."
+  }
+
+  name.bytes + " leads by " + decimal_with_commas(@lead) + ". " + remainder + verdict
+}
+
+pub fn Results.of(district: District, count: Count) -> Results {
+  claim result.has_figures_of(district, count) and result.has_verdict_on(count)
+  claim result.summary == result.in_words()
+
+  // The summary never calls a lead that the figures don't, whatever a candidate's name is.
+  claim result.summary.ends_with("unassailable.") == result.unassailable
 
   standing = count.standing()
   votes = count.votes()

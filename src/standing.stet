@@ -6,7 +6,7 @@ pub type Standing =
   | ahead(leader: Size, lead: Int)
   | unassailable(leader: Size, lead: Int)
 
-spec fn leads_by_more_than(votes: [Int], leader: Int, margin: Int) -> Bool {
+pub spec fn leads_by_more_than(votes: [Int], leader: Int, margin: Int) -> Bool {
   0 <= leader < votes.size
     and every rival in 0..votes.size { rival == leader or votes[leader] - votes[rival] > margin }
 }
