@@ -2,6 +2,7 @@
 import json { Json }
 import ./count { Count }
 import ./district { District }
+import ./endings { Ending }
 import ./standing { is_exact_lead, leads_by_more_than }
 
 pub data CandidateResult { name: Text, votes: Int }
@@ -134,6 +135,27 @@ pub fn summary(district: District, count: Count) -> Text {
   }
 }
 
+// Whether these results are borne out by the way that the count really ended.
+pub spec fn Results.holds_for(self, ending: Ending) -> Bool {
+  ending.turnout() <= @counted + @most_outstanding
+    and every at, candidate in @candidates { candidate.votes <= ending.votes_for(at) }
+    and (not @unassailable or any at, candidate in @candidates {
+      @leader == candidate.name and every rival in 0..@candidates.size {
+        rival == at or ending.votes_for(rival) < ending.votes_for(at)
+      }
+    })
+}
+
+// Whatever is still to be counted, the results overstate nobody and call no wrong winner.
+pub proof fn results_hold_for_every_ending(district: District, count: Count, ending: Ending) {
+  require ending.is_possible(count)
+  claim if Results.of(district, count) returns results { results.holds_for(ending) }
+
+  endings.the_air_bounds_every_ending(count, ending)
+}
+
 pub fn file_text(district: District, count: Count) -> Text {
+  claim json.means(result, Results.of(district, count))
+
   json.pretty(json.encode(Results.of(district, count))) + "\n"
 }
