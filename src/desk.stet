@@ -73,6 +73,28 @@ pub fn Desk.next_number(self) -> Size { @calls.size + 1 }
 
 // The doubts about a report, if it were the call with this number.
 pub fn Desk.doubts(self, number: Size, source: Source, report: Report) -> List<Doubt> {
+  claim result.any(doubt => doubt is :overtaken(_))
+    == @calls.any(call => call.is_newer_than(number) and call.supersedes(source, report))
+
+  // A report that isn't overtaken has every doubt about its figures, and a batch may have two more.
+  claim if not result.any(doubt => doubt is :overtaken(_)) {
+    every doubt in doubts.about_figures(@district, @count, source, report) {
+      result.has(doubt) or (doubt is :looks_like_total and result.any(each => each is :repeats(_)))
+    }
+  }
+
+  claim if not result.any(doubt => doubt is :overtaken(_)) {
+    result.any(doubt => doubt is :repeats(_))
+      == @calls.any(call => call.is_repeated_by(source, report))
+  }
+
+  claim if not result.any(doubt => doubt is :overtaken(_)) {
+    result.any(doubt => doubt is :follows_held(_))
+      == (report.kind is :addition and @calls.any(call => {
+        call.number < number and call.source == source and call.status is :held
+      }))
+  }
+
   if @calls.last_where(call => call.overtakes(number, source, report)) is some(call) {
     return [:overtaken(call.number)]
   }
@@ -101,6 +123,28 @@ pub fn Desk.can_release(self, call: Call) -> Bool {
   @doubts_about(call).all(doubt => doubt.can_be_waived())
 }
 
+spec fn Call.is_newer_than(self, number: Size) -> Bool {
+  max(@number - 1, @amended_after) >= number
+}
+
+// Whether this call is on the air, and may include or withdraw the votes of an earlier report.
+spec fn Call.supersedes(self, source: Source, earlier: Report) -> Bool {
+  @status is :on_air(_) and @source.area == source.area and match @report.kind {
+    :addition => @source.place == source.place and earlier.kind is not :addition
+    :running_total => @source.place == source.place
+    :correction(_) => @source.place == source.place or source.place is none
+  }
+}
+
+spec fn Call.is_repeated_by(self, source: Source, batch: Report) -> Bool {
+  batch.kind is :addition
+    and @source == source
+    and @status is :on_air(change)
+    and change.sum() > 0
+    and change.size == batch.figures.size
+    and every at, figure in batch.figures { change[at] == figure }
+}
+
 // Whether this call makes an earlier report unsafe to use. Only additions can go in any order.
 fn Call.overtakes(self, number: Size, source: Source, earlier: Report) -> Bool {
   is_newer = @number > number or @amended_after >= number
@@ -115,7 +159,7 @@ fn Call.overtakes(self, number: Size, source: Source, earlier: Report) -> Bool {
 // Whether this call added exactly the votes in this batch.
 fn Call.added(self, batch: Report) -> Bool {
   @status is :on_air(change)
-    and change.sum() > 0
+    and change.any(votes => votes > 0)
     and change == batch.figures.map(votes => Int(votes))
 }
 
@@ -151,6 +195,19 @@ pub fn Desk.handle(edit self, request: Request, now: Moment) -> Call {
   claim if succeeds {
     every at, call in old @calls { call.number == result.number or @calls[at] == call }
   }
+
+  // A report with a doubt stays held until a release waives that very doubt. These are the doubts
+  // on the desk as it was, which are those that the read-back shows.
+  claim if succeeds and result.status is :on_air(_) {
+    every doubt in (old self).doubts_about(result) {
+      doubt is not :conflict(_) | :overtaken(_)
+        and request is :release(_, waived)
+        and waived.has(doubt)
+    }
+  }
+
+  // A call is only left held if there's a doubt about it.
+  claim if succeeds and result.status is :held { not @doubts_about(result).is_empty() }
 
   // Nobody's total falls without a confirmed correction.
   claim if succeeds and not result.report.corrects((old @count).tally(result.source)) {
@@ -196,6 +253,18 @@ pub fn Desk.record(edit self, event: Event, at: Moment) {
   claim if succeeds and event is :aired(number) {
     call = (old @calls)[number - 1]
     @count.follows(old @count, call.source, call.report)
+  }
+
+  // A repeated batch is recognized by this record of what each call added.
+  claim if succeeds and event is :aired(number) and @calls[number - 1].status is :on_air(change) {
+    source = @calls[number - 1].source
+    change.size == @count.candidates and every candidate, votes in change {
+      votes == @count.tally(source).votes[candidate] - (old @count).tally(source).votes[candidate]
+    }
+  }
+
+  claim if succeeds and event is :amended(number, _) {
+    @calls[number - 1].amended_after == @calls.size
   }
 
   claim if fails { @calls == old @calls and @history == old @history }

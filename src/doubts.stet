@@ -37,9 +37,24 @@ pub fn about_figures(
   source: Source,
   report: Report,
 ) -> List<Doubt> {
+  claim every doubt in result { doubt is not :repeats(_) | :follows_held(_) | :overtaken(_) }
+
+  // There's a Conflict among them exactly when the count would refuse the report.
+  claim result.any(doubt => doubt is :conflict(_))
+    == not (count.areas[source.area].with_report(source.place, report) returns _)
+
+  // Turnout is doubted above 90%, and in a final count below 20%.
+  spec voters = count.areas[source.area].electorate(source.place)
+  spec voted = report.figures.sum()
+    + if report.kind is :addition { count.tally(source).votes.sum() } else { 0 }
+  claim result.any(doubt => doubt is :high_turnout(_, _))
+    == (voters * 9 < voted * 10 <= voters * 10)
+  claim result.any(doubt => doubt is :low_turnout(_, _)) == (report.is_final and voted * 5 < voters)
+
   area = count.areas[source.area]
   before = count.tally(source)
   totals = report.totals_after(before)
+  prove totals.sum() == voted
   var doubts = List<Doubt>()
   _ = area.with_report(source.place, report) catch conflict { doubts.push(:conflict(conflict)) }
 
