@@ -12,6 +12,8 @@ pub table Tab | title: Str {
 
 pub type Notice = saved(Call) | failed(Text) | dropped
 
+pub type Settlement = Request where it is :release(_, _) | :discard(_)
+
 pub data App {
   tab: Tab = :phone,
   // The code or name that's being typed, and the chosen row of what it finds. At first none is
@@ -22,11 +24,27 @@ pub data App {
   // This is a call's number and not a row, since other clerks add and remove rows.
   chosen_call: Size = 0,
   // A release or a discard that's waiting for a yes.
-  pending: Request? = none,
+  pending: Settlement? = none,
   notice: Notice? = none,
 }
 
 pub fn App.press(edit self, key: Key, desk: Desk) -> Request? {
+  // Figures are only sent as they stand on the form, and a correction only by its own key.
+  claim if result is some(:submit(_, report) | :amend(_, report)) {
+    old @form is some(form)
+      and form.report() == report
+      and if report.kind is :correction(_) {
+        form.stage is :withdrawal and key is :char('w')
+      } else {
+        form.stage is :read_back and key is :char('y')
+      }
+  }
+
+  // A held call is only released or discarded by a yes to that very question.
+  claim if result is some(:release(_, _) | :discard(_)) {
+    result == old @pending and key is :char('y')
+  }
+
   if @pending is not none {
     if key is :char('y') { return @pending.take() }
     if key is :char('n') | :escape { @pending = none }

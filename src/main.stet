@@ -9,8 +9,21 @@ import terminal
 import extra/term_ui as ui
 import extra/tui { Key }
 import ./app { App }
+import ./desk
 import ./night { Night, Trouble }
 import ./view
+
+// Only the desk's own checks, or the replay of saved decisions, can put a call on the air.
+claim never uses desk.Desk.record except [desk.Desk.handle, night.load]
+
+// No other code writes to the night's folder.
+claim never uses files except [
+  files.read,
+  night.begin,
+  night.lock,
+  night.Night.send,
+  night.Night.publish,
+]
 
 // Takes phoned-in vote counts, and keeps FOLDER/results.json up to date.
 data Options {

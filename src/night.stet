@@ -21,6 +21,8 @@ pub data Trouble { message: Text }
 
 // A desk, with the files that it was made from and the results that it gives.
 type Loaded { desk: Desk, district_json: List<u8>, calls_json: List<u8>, results_json: Text }
+  claim @results_json == results.file_text(@desk.district, @desk.count)
+  claim not @results_json.is_empty()  // `publish` reads a missing file as an empty one.
 
 pub type Night {
   folder: Path,
@@ -75,6 +77,25 @@ pub fn Night.refresh(edit self) {
 // Carries out a request against every clerk's latest calls, and returns once it's saved. Fails with
 // a Trouble.
 pub fn Night.send(edit self, request: Request) -> Call {
+  // The clerk is only told of a call once a history that has it has been saved to last.
+  claim if succeeds {
+    @loaded.desk.calls.get(result.number - 1) == result
+      and any io.save(_, contents, durable) returned _ {
+        durable and any saved: CallsFile {
+          json.spells(contents, saved) and saved.history == @loaded.desk.history
+        }
+      }
+  }
+
+  claim if succeeds {
+    any Desk.handle(_, asked, _) returned call { asked == request and call == result }
+  }
+
+  // Nothing is decided before the other clerks' calls are read, or published before it's saved.
+  claim before Night.catch_up(_) { lock returned _ }
+  claim before Desk.handle(_, _, _) { Night.catch_up returned _ }
+  claim before Night.publish(_) { io.save returned _ }
+
   _lock = lock(@folder)
   @catch_up()
   var desk = @loaded.desk
@@ -99,6 +120,13 @@ fn Night.catch_up(edit self) {
 }
 
 fn Night.publish(edit self) {
+  claim before io.save(_, contents, _) { contents == (old self).loaded.results_json.bytes }
+
+  // Unless there's a warning, the file was found or saved with the results of this desk.
+  claim @warning is not none
+    or any io.read(_, _) returned contents { contents == @loaded.results_json.bytes }
+    or io.save returned _
+
   path: Path = "{@folder}/results.json"
   @warning = none
   {

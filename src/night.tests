@@ -1,7 +1,7 @@
 import sim
 import system { FakeDisk }
 import tasks
-import ./fixtures { addition, correction, mill, school, total, vale_json }
+import ./fixtures { addition, correction, final_total, mill, north, school, total, vale_json }
 import ./results { Results }
 
 with Fs, Disk, FileInfo, FileControl = FakeDisk.new()
@@ -136,4 +136,61 @@ test "a power cut during a save leaves the results no further on than the calls"
   votes = Night.open("night").desk().count.votes()
   expect votes == [6, 3, 1] or (votes == [0, 0, 0] and not is_saved)
   expect before_reopening <= votes and published() == votes
+}
+
+// Four clerks settle the night's first call at once. Each gets its answer, or none if that failed.
+fn settle_at_once(opened: Night) -> List<Call?> {
+  held = opened.desk().calls[0]
+  waived = opened.desk().doubts_about(held)
+  requests: List<Request> = [
+    :release(held, waived),
+    :release(held, waived),
+    :amend(held, addition([60, 30, 10])),
+    :discard(held),
+  ]
+  tasks.map_index(requests.size, at => {
+    var night = copy opened
+    some(night.send(requests[at])) catch _ { none }
+  })
+}
+
+test "of the clerks who settle the same held call at once, exactly one does" {
+  var opened = new_night()
+  _ = opened.send(:submit(mill, addition([30, 60, 10])))
+  answers = simulate(only: [], () => settle_at_once(opened))
+  expect answers.filter_map(answer => answer) == Night.open("night").desk().calls
+}
+
+test "a held call is settled at most once, whatever fails" {
+  var opened = new_night()
+  _ = opened.send(:submit(mill, addition([30, 60, 10])))
+  answers = simulate(() => settle_at_once(opened))
+  Disk.restart(Sim.below(9))
+
+  [call] = copy Night.open("night").desk().calls else panic("only one call was taken")
+  settled = answers.filter_map(answer => answer)
+  expect settled == [] or settled == [call]
+  on_air = if call.status is :on_air(_) {
+    call.report.figures.map(votes => Int(votes))
+  } else {
+    [0, 0, 0]
+  }
+
+  expect published() == on_air
+}
+
+test "a night with every kind of decision reads back the same" {
+  var night = new_night()
+  swapped = night.send(:submit(mill, total([30, 60, 10])))
+  batch = night.send(:submit(mill, addition([6, 3, 1])))
+  _ = night.send(:amend(swapped, total([66, 33, 11])))
+  _ = night.send(:discard(batch))
+  low = night.send(:submit(north, final_total([100, 70, 20])))
+  _ = night.send(:release(low, night.desk().doubts_about(low)))
+  _ = night.send(:submit(mill, correction(night.desk().count.tally(mill), [56, 33, 11])))
+
+  io.remove("night/results.json")
+  reopened = Night.open("night")
+  expect reopened.desk().calls == night.desk().calls and reopened.desk().count == night.desk().count
+  expect published() == [90, 70, 20]
 }
