@@ -4,7 +4,11 @@
 
 - **Which places does an area total include?** The spec doesn't say that callers know. The desk
   assumes that it may include any of them, and takes, for each candidate, the larger of the area's
-  total and its places' sum. That can run behind the real count, but never ahead of it.
+  total and its places' sum. If their figures are right, that can run behind the real count,
+  but never ahead of it.
+- **What if an area's total is itself wrong?** It stands until the area corrects it, even if it copied
+  a swap that a place's held call had and that was then amended. While it stands, a swapped pair can
+  both show the larger figure, unless final counts rule that out.
 - **Is a caller's "final" to be trusted?** The desk trusts it: a finished count has no votes
   outstanding. Otherwise everyone who stayed at home would be outstanding all night. A correction
   can reopen a count, and so can take back a call of "unassailable".
@@ -12,7 +16,8 @@
   count, because held reports must not reach the results file.
 - **Can a repeated batch always be recognized?** Only by its figures, since batches have no numbers.
   One that was a mere part of an earlier total looks new, so the read-back gives what it would make.
-- **Does an area total include a place's correction?** One that's phoned in after it is taken to.
+- **Does an area total include a place's correction?** One that's phoned in after it is taken to. But
+  if the correction was held meanwhile, releasing it lowers that total too, until the area next rings.
 - **Who may release a held report?** Any clerk, after ringing back. There are no accounts.
 
 ## Rules that must always hold

@@ -100,6 +100,28 @@ test "a held area total can't bring back votes that a place has since withdrawn"
   expect desk.doubts_about(area) == [:overtaken(3)]
 }
 
+test "a held correction also comes off an area total that was phoned in after it" {
+  var desk = Desk.new(vale())
+  _ = desk.submit(mill, total([60, 30, 10]))
+  upset = desk.submit(mill, correction(desk.count.tally(mill), [30, 60, 10]))
+  _ = desk.submit(north, total([230, 160, 40]))
+  _ = desk.release(upset)
+  expect desk.count.votes() == [200, 160, 40]
+}
+
+test "amending a place's held call takes nothing off its area's total" {
+  var desk = Desk.new(vale())
+  swapped = desk.submit(mill, total([30, 60, 10]))
+  _ = desk.submit(north, total([70, 100, 20]))
+  _ = desk.submit(school, total([40, 40, 10]))
+  _ = desk.release(desk.calls[1])
+  _ = desk.handle(:amend(swapped, total([60, 30, 10])), now)
+  expect desk.count.votes() == [100, 100, 20]
+
+  _ = desk.submit(north, correction(desk.count.tally(north), [100, 70, 20]))
+  expect desk.count.votes() == [100, 70, 20]
+}
+
 test "a release waives only the doubts that the clerk saw" {
   var desk = Desk.new(vale())
   first = desk.submit(mill, addition([30, 60, 10]))
