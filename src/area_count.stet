@@ -39,6 +39,15 @@ pub spec fn Tally.follows(self, before: Tally, report: Report) -> Bool {
     and @is_final == (report.is_final or (before.is_final and report.kind is not :correction(_)))
 }
 
+// Whether this kind of report may do what it would do to its caller's tally.
+pub spec fn Report.suits(self, before: Tally) -> Bool {
+  if @kind is :correction(_) { return @corrects(before) }
+  every at, figure in @figures {
+    gain = if @kind is :addition { figure } else { figure - before.votes_for(at) }
+    gain == 0 or (gain > 0 and not before.is_final)
+  }
+}
+
 pub type Conflict =
   // Nobody can tell whether an area's batch has already come from one of its places.
   | addition_from_area
@@ -154,7 +163,13 @@ fn next_tally(before: Tally, report: Report, electorate: Int) -> Tally {
     result.votes.size == before.votes.size and result.votes.sum() <= electorate
   }
 
-  claim if succeeds { result.follows(before, report) }
+  claim if succeeds { report.suits(before) and result.follows(before, report) }
+  claim if fails and report.suits(before) {
+    every next: Tally {
+      not next.follows(before, report) or next.votes.sum() > electorate
+    }
+  }
+
   claim if succeeds and not report.corrects(before) {
     every at, earlier in before.votes { result.votes[at] >= earlier }
   }
@@ -216,8 +231,18 @@ pub spec fn AreaCount.follows(self, before: AreaCount, place: Size?, report: Rep
 
 // Returns the count as it would be with this report, or fails with a Conflict.
 pub fn AreaCount.with_report(self, place: Size?, report: Report) -> AreaCount {
-  require report.figures.size == @office.votes.size
+  require report.figures.size == @office.votes.size, place is not some(at) or at < @places.size
   claim if succeeds { result.follows(self, place, report) }
+
+  // A report of the right kind is only refused if there's no room for its votes.
+  spec is_right_kind = report.suits(@tally(place))
+    and (report.kind is not :addition or (place is not none and not report.is_final))
+  claim if succeeds { is_right_kind }
+  claim if fails and is_right_kind {
+    every next: AreaCount {
+      not next.follows(self, place, report) or next.exact_outstanding() < 0
+    }
+  }
 
   // The caller's tally is what was reported, and no other place's changes.
   claim if succeeds {
