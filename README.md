@@ -41,24 +41,52 @@ Try these on the sample, with Enter after each number:
 
 ## What's proved, and what isn't
 
-Proved, for calls into the code that don't panic:
+The proofs cover calls into the code that don't panic.
 
-- If no caller's tally overstates its own count, an area never shows more votes for a candidate
-  than were cast, however its total overlaps its places'. It shows no fewer than either holds now,
-  which after a place's correction can be fewer than the area reported.
-- A place's correction takes off its area's total exactly what each candidate lost, down to zero.
-- An accepted addition adds to its caller's tally, a total replaces it, and no other place's changes.
-- No candidate's total falls, except by a correction that names the figures it withdraws. The form
-  sends a correction only after `y` and then `w`.
-- A call that's held or discarded leaves the count as it was, and no call goes on the air twice.
-- The results say "unassailable" exactly when the lead exceeds the votes outstanding, and no sharing
-  of those votes lets a rival even tie.
-- An area's outstanding votes cover every way that its count could end, if the electorates are right
-  and the counts that were called final are.
+**The count**
 
-Checked on every call: no place or area has more votes than voters.
+- It's made of the calls that are on the air, each exactly once. A call that's held or discarded
+  leaves it as it was.
+- An addition adds to its caller's tally, a total or a correction replaces it, and no other place's
+  changes. A report of the right kind only conflicts with the count if there's no room for its votes.
+- For each candidate, an area shows the larger of its own total and its places' sum, as they now
+  stand. That can be fewer than the area reported, since a place's correction takes off the area's
+  total exactly what each candidate lost at that place, down to zero.
+- No candidate's total falls, and no final count at a place changes, except by a correction that
+  names the figures it withdraws. The form sends a correction only after `y` and then `w`.
 
-Only tested: which reports are doubted, including a batch that's phoned in twice; adding up the
-areas' outstanding votes; writing the results to their file; saving through full disks, power cuts
-and several clerks at once; and the screen. With 1,000 places, 12 candidates, 10,000 calls and four
-clerks, a call took about 40 ms to save.
+**Held calls**
+
+- A report with a doubt stays held until a release waives that very doubt. A conflict with the count,
+  or newer figures on the air, can't be waived. A report is only left held if it has a doubt.
+- A held call is overtaken by newer figures just when NOTES.md says. Any other report is doubted if
+  it conflicts with the count, has an odd turnout, or is a batch that follows a held call or equals
+  what another of its caller's calls added. Spotting swaps, totals that are announced as additions
+  and area totals that are behind their places is only tested.
+
+**The results**
+
+- The text that's saved as the results reads back as the count's own figures, by candidate and by
+  area. It names a leader exactly when there is one, and says "unassailable" exactly when the lead
+  exceeds the votes outstanding. The summary says the same.
+- However the real counts end, no candidate has fewer votes than the results show, no more arrive than
+  they call outstanding, and an unassailable leader wins outright. So no overlap is counted twice.
+  This holds if the electorates are right, no tally on the air overstates its caller's count, and the
+  counts that were called final are. A wrong figure that's on the air can break it until it's
+  corrected, and so can a repeated batch that's waived or that the desk can't recognize.
+- A clerk is only told that a call is saved after the desk's history has been written to last, and the
+  call's results are only written after that.
+
+**Checked on every call:** no place or area has more votes than voters.
+
+**Only tested:**
+
+- that the right files are read and written under the lock, and that a saved night reads back the
+  same, through full disks, power cuts and several clerks at once;
+- whole nights against the real ballots, with wrong figures, corrections, amendments, final area
+  totals and held calls that are released in any order;
+- the checks on district.json, turning keys into figures, and the screen.
+
+A calls.json that's edited or replaced by hand is replayed as it stands, without its doubts being
+judged again. With 1,000 places, 12 candidates, 10,000 calls and four clerks, a call took about 40 ms
+to save.
