@@ -65,6 +65,32 @@ test "a calls file that goes missing doesn't wipe the results" {
   expect night.warning is not none and published() == [40, 40, 10]
 }
 
+test "an open desk refuses an older calls file, and carries on once the latest is back" {
+  var night = new_night()
+  _ = night.send(:submit(school, total([40, 40, 10])))
+  older = io.read("night/calls.json")
+  _ = night.send(:submit(mill, total([60, 30, 10])))
+  latest = io.read("night/calls.json")
+
+  io.save("night/calls.json", older)
+  night.refresh()
+  expect published() == [100, 70, 20] and night.warning is not none
+  expect night.send(:submit(mill, addition([6, 3, 1]))) fails Trouble { .. }
+
+  io.save("night/calls.json", latest)
+  _ = night.send(:submit(mill, addition([6, 3, 1])))
+  expect published() == [106, 73, 21] and night.warning is none
+}
+
+test "an open desk keeps its calls if the night is begun again under it" {
+  var night = new_night()
+  _ = night.send(:submit(school, total([40, 40, 10])))
+  io.remove("night/calls.json")
+  begin("night")
+  night.refresh()
+  expect night.desk().calls.size == 1 and night.warning is not none
+}
+
 test "a wrong electorate can be mended during the night" {
   var night = new_night()
   call = night.send(:submit(school, total([400, 400, 10])))
