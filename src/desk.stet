@@ -66,6 +66,9 @@ pub type Desk {
   }
   claim every call in @calls { call.status is not :on_air(_) or @aired.count_of(call) == 1 }
 
+  // The history is only ever added to.
+  claim every method { @history.starts_with(old @history) }
+
 pub fn Desk.new(take district: District) -> Desk { Desk { count: Count.new(district), district } }
 
 pub fn Desk.held_count(self) -> Size { @calls.count(call => call.status is :held) }

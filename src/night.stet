@@ -30,6 +30,8 @@ pub type Night {
   // Why the results file may be out of date.
   pub readonly warning: Text? = none,
 }
+  // Whatever happens to the files, an open night never loses or rewrites a step that it has seen.
+  claim every method { @loaded.desk.history.starts_with(old @loaded.desk.history) }
 
 // Begins a night with no calls, for the folder's district or else the sample one.
 pub fn begin(folder: Path) {
