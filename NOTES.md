@@ -51,5 +51,8 @@
 - A figure has at most nine digits, and an area has under a billion voters. A blank isn't a zero.
 - After the first call, the candidates and codes in district.json can't change. Place names,
   electorates and expected figures can, so long as the calls on the air still fit.
+- If calls.json loses or changes a call that an open desk has seen, that desk warns, and saves
+  nothing until the file is put back or the desk is started again.
+- `--new` refuses a folder that has a results.json, even if its calls.json is missing.
 - The exit code is 0 after Ctrl-Q, 130 after Ctrl-C and 2 for a bad command line. It's 1 if the night
   or the terminal can't be opened, or the results file may be out of date.

@@ -35,6 +35,13 @@ pub type Night {
 
 // Begins a night with no calls, for the folder's district or else the sample one.
 pub fn begin(folder: Path) {
+  if has_file(folder, "results.json") and not has_file(folder, "calls.json") {
+    fail Trouble {
+      message: "that folder has results but no calls.json. Put it back, "
+        + "or remove results.json to begin again from zero",
+    }
+  }
+
   {
     io.make_folders(folder)
     io.save_new(
@@ -52,8 +59,7 @@ pub fn begin(folder: Path) {
 }
 
 pub fn Night.open(folder: Path) -> Night {
-  has_begun = io.exists("{folder}/calls.json") catch e { fail trouble(e) }
-  if not has_begun {
+  if not has_file(folder, "calls.json") {
     fail Trouble { message: "that folder has no calls.json. To begin a night, add --new" }
   }
 
@@ -116,9 +122,17 @@ pub fn Night.send(edit self, request: Request) -> Call {
 fn Night.catch_up(edit self) {
   district_json = read_from(@folder, "district.json")
   calls_json = read_from(@folder, "calls.json")
-  if district_json != @loaded.district_json or calls_json != @loaded.calls_json {
-    @loaded = Frozen.of(load(district_json, calls_json))
+  if district_json == @loaded.district_json and calls_json == @loaded.calls_json { return }
+
+  latest = load(district_json, calls_json)
+  if not latest.desk.history.starts_with(@loaded.desk.history) {
+    fail Trouble {
+      message: "calls.json has lost calls that are in this desk's log. Put the latest copy back, "
+        + "or start the desk again to go on without them",
+    }
   }
+
+  @loaded = Frozen.of(latest)
 }
 
 fn Night.publish(edit self) {
@@ -176,6 +190,10 @@ fn layout_of(described: District) -> Layout {
     candidates: described.candidates.map(name => "{name}"),
     codes: described.areas.map(area => ["{area.code}"] + area.places.map(place => "{place.code}")),
   }
+}
+
+fn has_file(folder: Path, name: Str) -> Bool {
+  io.exists("{folder}/{name}") catch e { fail trouble(e) }
 }
 
 fn read_from(folder: Path, name: Str) -> List<u8> {

@@ -86,6 +86,10 @@ test "an open desk keeps its calls if the night is begun again under it" {
   var night = new_night()
   _ = night.send(:submit(school, total([40, 40, 10])))
   io.remove("night/calls.json")
+  expect begin("night") fails Trouble { .. }
+  expect published() == [40, 40, 10]
+
+  io.remove("night/results.json")
   begin("night")
   night.refresh()
   expect night.desk().calls.size == 1 and night.warning is not none
