@@ -5,6 +5,7 @@ import server/scenarios {
   HostProcess, becomes_true, power_loss, read_file, run_command, set_disk_fault, start_command,
   write_file,
 }
+import ./district
 import ./fixtures { vale_json }
 import ./results { Results }
 
@@ -78,6 +79,27 @@ test "a call that can't be saved stays on the form, to be sent again" with scena
     press(clerk, "11\ra60 30 10 y", "Couldn't save")
     set_disk_fault(:ok)
     press(clerk, "y", "Call 1 from Mill: on air.")
+  })
+}
+
+test "a call isn't saved under other names if the district changes while it's taken"
+    with scenarios {
+  scenarios.run(main, autostart: false, () => {
+    clerk = first_clerk()
+    press(clerk, "12\rt40 35 10 ", "All checks pass")
+    edited = each(
+      vale_json.replace(`"Ash", "Birch"`, `"Birch", "Ash"`),
+      vale_json.replace(`"12", "name": "School"`, `"13", "name": "Chapel"`),
+      vale_json.replace(`"Cedar"`, `"Cedar", "Damson"`).replace("10]", "10, 5]"),
+    )
+    write_file("night/district.json", edited)
+    press(clerk, "y", "Couldn't save")
+    expect screen(clerk).contains("12 School") and published().counted == 0
+
+    // No call has been taken, so a desk that's started now takes the new district.
+    _ = sit_down()
+    expect published().candidates.map(candidate => candidate.name)
+      == district.parse(edited).candidates.map(name => "{name}")
   })
 }
 
