@@ -66,8 +66,10 @@ pub type Desk {
   }
   claim every call in @calls { call.status is not :on_air(_) or @aired.count_of(call) == 1 }
 
-  // The history is only ever added to.
-  claim every method { @history.starts_with(old @history) }
+  // The history is only ever added to, and the district stays as it is.
+  claim every method {
+    @history.starts_with(old @history) and @district == old @district
+  }
 
 pub fn Desk.new(take district: District) -> Desk { Desk { count: Count.new(district), district } }
 

@@ -66,6 +66,16 @@ pub fn District.has(self, source: Source) -> Bool {
   if source.place is some(at) { at < area.places.size } else { true }
 }
 
+// Whether each position stands for the same candidate, or the same code, in both.
+pub spec fn District.is_laid_out_like(self, other: District) -> Bool {
+  @candidates == other.candidates and @areas.size == other.areas.size and every at, area in @areas {
+    places = other.areas[at].places
+    area.code == other.areas[at].code
+      and area.places.size == places.size
+      and every row, place in area.places { place.code == places[row].code }
+  }
+}
+
 pub fn District.caller(self, source: Source) -> Caller {
   area = @areas[source.area]
   if source.place is some(at) {

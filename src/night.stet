@@ -33,6 +33,11 @@ pub type Night {
   // Whatever happens to the files, an open night never loses or rewrites a step that it has seen.
   claim every method { @loaded.desk.history.starts_with(old @loaded.desk.history) }
 
+  // A form or a request that was made from it earlier still means the same caller and candidates.
+  claim every method {
+    @loaded.desk.district.is_laid_out_like(old @loaded.desk.district)
+  }
+
 // Begins a night with no calls, for the folder's district or else the sample one.
 pub fn begin(folder: Path) {
   if has_file(folder, "results.json") and not has_file(folder, "calls.json") {
