@@ -49,8 +49,9 @@
   its number, and is checked afresh.
 - A tie for first place has no leader, even when no votes remain.
 - A figure has at most nine digits, and an area has under a billion voters. A blank isn't a zero.
-- After the first call, the candidates and codes in district.json can't change. Place names,
-  electorates and expected figures can, so long as the calls on the air still fit.
+- After the first call, the candidates and codes in district.json can't change. Before it, a desk
+  that's open has to be started again to take such a change, and saves nothing until then.
+- Place names, electorates and expected figures can change, so long as the calls on the air still fit.
 - If calls.json loses or changes a call that an open desk has seen, that desk warns, and saves
   nothing until the file is put back or the desk is started again.
 - `--new` refuses a folder that has a results.json, even if its calls.json is missing.

@@ -137,6 +137,10 @@ fn Night.catch_up(edit self) {
     }
   }
 
+  if layout_of(latest.desk.district) != layout_of(@loaded.desk.district) {
+    fail Trouble { message: "district.json has new candidates or codes, so start the desk again" }
+  }
+
   @loaded = Frozen.of(latest)
 }
 
