@@ -53,6 +53,28 @@ test "a correction is doubted only if it brings a new swap" {
   expect mill_corrects([200, 100, 20], [100, 198, 20]) == [:swapped(0, 1)]
 }
 
+// The swap that's suspected in a correction from a district's only place.
+fn swap_in_correction(expected: [Votes], earlier: [Votes], figures: [Votes]) -> (Size, Size)? {
+  hall = district.Place { code: "11", name: "Hall", electorate: 9000, expected }
+  town = District {
+    name: "Town",
+    candidates: ["Ash", "Birch", "Cedar", "Damson"],
+    areas: [district.Area { code: "10", name: "All", places: [hall] }],
+  }
+
+  var count = Count.new(town)
+  count.add(mill, total(earlier))
+  for doubt in about_figures(town, count, mill, correction(count.tally(mill), figures)) {
+    if doubt is :swapped(first, second) { return (first, second) }
+  }
+
+  none
+}
+
+test "an upset that's on the air doesn't hide a correction's swap of two others" {
+  expect swap_in_correction([200, 500, 250, 50], [500, 200, 250, 50], [500, 200, 50, 250]) == (2, 3)
+}
+
 test "a running total that's announced as an addition is doubted" {
   expect mill_again([100, 50, 10], addition([130, 60, 10])) == [:looks_like_total]
   expect mill_again([100, 50, 10], addition([130, 60, 9])) == []
