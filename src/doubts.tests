@@ -75,6 +75,38 @@ test "an upset that's on the air doesn't hide a correction's swap of two others"
   expect swap_in_correction([200, 500, 250, 50], [500, 200, 250, 50], [500, 200, 50, 250]) == (2, 3)
 }
 
+type Pile = Votes where it <= 999
+
+fn is_clearly_ahead(votes: [Votes], ahead: Size, behind: Size) -> Bool {
+  votes.sum() > 0 and (votes[ahead] - votes[behind]) * 10 >= votes.sum()
+}
+
+test "a correction is doubted for any swap that it brings, and for none that was on the air" (
+  usual: [Pile; 4],
+  on_air: [Pile; 4],
+  corrected: [Pile; 4],
+) {
+  expected = usual.map(votes => Votes(votes))
+  earlier = on_air.map(votes => Votes(votes))
+  figures = corrected.map(votes => Votes(votes))
+  var brought = List<(Size, Size)>()
+  for ahead in 0..4 {
+    for behind in 0..4 {
+      was_upset = earlier.sum() >= 50 and is_clearly_ahead(earlier, behind, ahead)
+      is_upset = figures.sum() >= 50 and is_clearly_ahead(figures, behind, ahead)
+      if is_clearly_ahead(expected, ahead, behind) and is_upset and not was_upset {
+        brought.push((min(ahead, behind), max(ahead, behind)))
+      }
+    }
+  }
+
+  if swap_in_correction(expected, earlier, figures) is some(pair) {
+    expect brought.has(pair)
+  } else {
+    expect brought.is_empty()
+  }
+}
+
 test "a running total that's announced as an addition is doubted" {
   expect mill_again([100, 50, 10], addition([130, 60, 10])) == [:looks_like_total]
   expect mill_again([100, 50, 10], addition([130, 60, 9])) == []
