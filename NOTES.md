@@ -39,7 +39,9 @@
 - These are held, and can be released:
   - a turnout over 90%, or a final one under 20%;
   - a report of 50 votes or more in which a gap of 10 points between two candidates has become one
-    of 10 points the other way, going by the caller's earlier figures or else the expected ones;
+    of 10 points the other way, going by the caller's earlier figures or else the expected ones.
+    A correction goes by the expected ones alone, apart from any pair that's already reversed on
+    the air;
   - an addition that equals what another of the caller's calls added, that's at least the caller's
     total so far for every candidate, or that follows a held call from the same caller;
   - an area total that's below its places' sum for any candidate. Releasing it doesn't lower them.

@@ -106,11 +106,11 @@ fn suspected_swap(
   if report.kind is :correction(withdrawn) {
     // The withdrawn figures are no guide, but an upset that's already on the air is no surprise.
     expected = expected_pattern(district, count, source)
-    pair = swapped_pair(report.figures, expected)
-    return if pair == swapped_pair(withdrawn.votes, expected) { none } else { pair }
+    upsets = reversed_pairs(withdrawn.votes, expected)
+    return reversed_pairs(report.figures, expected).first_where(pair => not upsets.has(pair))
   }
 
-  swapped_pair(report.figures, usual_pattern(district, count, source))
+  reversed_pairs(report.figures, usual_pattern(district, count, source)).first()
 }
 
 // The caller's own earlier figures are the best guide, once there are enough of them.
@@ -135,23 +135,22 @@ fn expected_pattern(district: District, count: Count, source: Source) -> List<In
   blend
 }
 
-// Finds the two candidates whose order has been most clearly reversed.
-fn swapped_pair(figures: [Votes], pattern: [Int]) -> (Size, Size)? {
+// Finds the pairs of candidates whose order has been reversed, with the clearest first.
+fn reversed_pairs(figures: [Votes], pattern: [Int]) -> List<(Size, Size)> {
   (reported, usual) = (figures.sum(), pattern.sum())
-  if reported < min_sample or usual == 0 { return none }
+  if reported < min_sample or usual == 0 { return [] }
 
-  var pair: (Size, Size)? = none, clearest = swap_gap_points - 1
+  var found = List<(Int, Size, Size)>()
   for first in 0..figures.size {
     for second in first + 1..figures.size {
       usual_gap = (pattern[first] - pattern[second]) * 100 / usual
       gap = (figures[first] - figures[second]) * 100 / reported
       reversal = min(usual_gap.abs(), gap.abs())
-      if usual_gap.sign() != gap.sign() and reversal > clearest {
-        pair = (first, second)
-        clearest = reversal
+      if usual_gap.sign() != gap.sign() and reversal >= swap_gap_points {
+        found.push((reversal, first, second))
       }
     }
   }
 
-  pair
+  found.sorted_by(((reversal, _, _)) => -reversal).map(((_, first, second)) => (first, second))
 }
