@@ -77,6 +77,20 @@ test "a confirmed correction that's held lowers the total when it's released" {
   expect clerk.desk.count.votes() == [30, 60, 10]
 }
 
+// Only codes have to be unique, and here all three places have the same name.
+fn among_namesakes(typed: Str) -> Clerk {
+  renamed =
+    fixtures.vale_json.replace("Millpond", "Hall").replace("Mill", "Hall").replace("School", "Hall")
+  var clerk = Clerk { desk: Desk.new(district.parse(renamed)) }
+  clerk.enter(typed)
+  clerk
+}
+
+test "a held call says which of two places with the same name to ring back" {
+  screen = among_namesakes("12\rt1 1 1 fy\t").screen()
+  expect screen.contains("1 1h05 12 Hall HELD") and screen.contains("Call 1, 12 Hall:")
+}
+
 test "a long ballot scrolls, and its leader and verdict stay in sight" {
   names = json.encode(List.filled_by(30, at => "Name{at + 1}"))
   places = `[{"code": "11", "name": "Hall", "electorate": 9000}]`
