@@ -91,6 +91,17 @@ test "a held call says which of two places with the same name to ring back" {
   expect screen.contains("1 1h05 12 Hall HELD") and screen.contains("Call 1, 12 Hall:")
 }
 
+test "no screen about a call looks the same for two callers" {
+  // The held calls, the two questions and the log.
+  keys = each("\t", "\tr", "\td", "\t\t")
+  (code, other) = each(("11", "12"), ("11", "2"), ("12", "2"))
+
+  // A final count of nothing is held, with the same doubt at every place.
+  screens = [code, other].map(caller => { among_namesakes("{caller}\rt0 0 0 fy{keys}").screen() })
+
+  expect screens[0] != screens[1]
+}
+
 test "a long ballot scrolls, and its leader and verdict stay in sight" {
   names = json.encode(List.filled_by(30, at => "Name{at + 1}"))
   places = `[{"code": "11", "name": "Hall", "electorate": 9000}]`
