@@ -26,7 +26,7 @@ pub fn show(app: App, desk: Desk, now: Moment) {
       match column {
         0 => ui.label("{call.number}", align: :right)
         1 => ui.label(wording.age(now - call.at), align: :right)
-        2 => ui.label(desk.district.caller(call.source).name)
+        2 => ui.label(wording.caller(desk.district, call.source))
         else => ui.label(status, style: style)
       }
     })
@@ -64,7 +64,7 @@ fn question(request: Request, desk: Desk) {
 fn details(call: Call, desk: Desk) {
   kind = wording.kind(call.report.kind, call.report.is_final)
   ui.text(
-    "Call {call.number}, {desk.district.caller(call.source).name}: {kind}",
+    "Call {call.number}, {wording.caller(desk.district, call.source)}: {kind}",
     style: styles.strong,
   )
   figures = List.filled_by(call.report.figures.size, at => {

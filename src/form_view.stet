@@ -8,9 +8,9 @@ import ./styles
 import ./wording
 
 pub fn show(form: Form, desk: Desk) {
-  caller = desk.district.caller(form.source)
+  caller = wording.caller(desk.district, form.source)
   amending = if form.amends is some(call) { ", amending call {call.number}" } else { "" }
-  ui.panel("{caller.code} {caller.name}{amending}", width: :fill, padding: (1, 0), () => {
+  ui.panel("{caller}{amending}", width: :fill, padding: (1, 0), () => {
     if form.stage is :kind { return kind_menu(form.source, desk) }
 
     prompt = if form.stage is :figures { "Figures in ballot order" } else { "READ BACK" }

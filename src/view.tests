@@ -40,7 +40,7 @@ test "a stray Enter chooses no caller, but the arrows do" {
 
 test "a held call is released only after the clerk says that they've rung back" {
   var clerk = after("{swapped_call}\t")
-  expect clerk.screen().contains("1 1h05 Mill HELD") and clerk.screen().contains("look swapped")
+  expect clerk.screen().contains("1 1h05 11 Mill HELD") and clerk.screen().contains("look swapped")
   clerk.enter("rnyr")
   expect clerk.screen().contains("Have you rung back") and clerk.desk.count.votes() == [0, 0, 0]
   clerk.enter("y")

@@ -1,7 +1,13 @@
 // How the desk's findings are put to a clerk.
 import ./area_count { Conflict, Kind }
-import ./district { District }
+import ./district { District, Source }
 import ./doubts { Doubt }
+
+// Two places may have the same name, so this gives the code too.
+pub fn caller(district: District, source: Source) -> Text {
+  found = district.caller(source)
+  "{found.code} {found.name}"
+}
 
 pub fn kind(report_kind: Kind, is_final: Bool) -> Text {
   name = match report_kind {
