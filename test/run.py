@@ -54,38 +54,43 @@ def sample_night():
     assert results("sample")["counted"] == 1640, results("sample")
 
 
-def large_night():
-    """Four clerks work at once, 10,000 calls into a night with 1,000 places and 12 candidates."""
+def large_night(area_count, clerk_count, calls_each):
+    """Clerks work at once, 10,000 calls into a night with 1,000 places and 12 candidates."""
+    folder = f"large{area_count}"
+    size = 1000 // area_count
     names = [f"Candidate {at}" for at in range(12)]
-    codes = [[f"{area}{place:02}" for place in range(51)] for area in range(10, 30)]
+    codes = [[f"{10 + area}{place:04}" for place in range(size + 1)] for area in range(area_count)]
     areas = [
         {"code": area, "name": area, "places": [{"code": c, "name": c, "electorate": 5000} for c in places]}
         for area, *places in codes
     ]
     events = []
     for call in range(10_000):
-        source = {"area": call % 1000 // 50, "place": call % 50}
+        source = {"area": call % 1000 // size, "place": call % size}
         report = {"kind": "running_total", "figures": [10 * (call // 1000 + 1)] * 12}
         events += [{"taken": [source, report]}, {"aired": call + 1}]
     history = [{"at": "2027-01-07T22:00:00Z", "event": event} for event in events]
 
-    os.mkdir("large")
-    with open("large/district.json", "w") as file:
+    os.mkdir(folder)
+    with open(f"{folder}/district.json", "w") as file:
         json.dump({"name": "Large", "candidates": names, "areas": areas}, file)
-    with open("large/calls.json", "w") as file:
+    with open(f"{folder}/calls.json", "w") as file:
         json.dump({"layout": {"candidates": names, "codes": codes}, "history": history}, file)
 
-    clerks = [Clerk("large") for _ in range(4)]
+    clerks = [Clerk(folder) for _ in range(clerk_count)]
+    calls = clerk_count * calls_each
+    callers = [code for area in codes for code in area[1:]]
     start = time.monotonic()
-    for clerk, area in zip(clerks, codes):
-        for code in area[1:6]:
-            clerk.type(f"{code}\ra" + "7\r" * 12 + "y")
+    for at, code in enumerate(callers[:calls]):
+        clerks[at % clerk_count].type(f"{code}\ra" + "7\r" * 12 + "y")
     for clerk in clerks:
         clerk.leave()
-    print(f"20 calls took {time.monotonic() - start:.2f} s")
-    assert [each["votes"] for each in results("large")["candidates"]] == [100_140] * 12
+    print(f"{calls} calls took {time.monotonic() - start:.2f} s")
+    votes = [each["votes"] for each in results(folder)["candidates"]]
+    assert votes == [100_000 + 7 * calls] * 12, votes
 
 
 signal.alarm(240)
 sample_night()
-large_night()
+large_night(area_count=20, clerk_count=4, calls_each=5)
+large_night(area_count=1, clerk_count=8, calls_each=3)
