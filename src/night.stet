@@ -125,6 +125,9 @@ pub fn Night.send(edit self, request: Request) -> Call {
 
 // The caller holds the lock for this and for `publish`.
 fn Night.catch_up(edit self) {
+  // Other clerks are waiting, so the night is only replayed from its start for a changed district.
+  claim if succeeds and @loaded.district_json == old @loaded.district_json { Desk.new never called }
+
   district_json = read_from(@folder, "district.json")
   calls_json = read_from(@folder, "calls.json")
   if district_json == @loaded.district_json and calls_json == @loaded.calls_json { return }
