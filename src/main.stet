@@ -14,7 +14,7 @@ import ./night { Night, Trouble }
 import ./view
 
 // Only the desk's own checks, or the replay of saved decisions, can put a call on the air.
-claim never uses desk.Desk.record except [desk.Desk.handle, night.load]
+claim never uses desk.Desk.record except [desk.Desk.handle, night.replay]
 
 // No other code writes to the night's folder.
 claim never uses files except [

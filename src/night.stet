@@ -68,8 +68,11 @@ pub fn Night.open(folder: Path) -> Night {
     fail Trouble { message: "that folder has no calls.json. To begin a night, add --new" }
   }
 
-  loaded = load(read_from(folder, "district.json"), read_from(folder, "calls.json"))
-  var night = Night { folder, loaded: Frozen.of(loaded) }
+  (district_json, calls_json) =
+    (read_from(folder, "district.json"), read_from(folder, "calls.json"))
+  (described, history) = parse(district_json, calls_json)
+  desk = replay(Desk.new(described), history)
+  var night = Night { folder, loaded: Frozen.of(Loaded.new(desk, district_json, calls_json)) }
   night.refresh()
   night
 }
@@ -132,19 +135,21 @@ fn Night.catch_up(edit self) {
   calls_json = read_from(@folder, "calls.json")
   if district_json == @loaded.district_json and calls_json == @loaded.calls_json { return }
 
-  latest = load(district_json, calls_json)
-  if not latest.desk.history.starts_with(@loaded.desk.history) {
+  (described, history) = parse(district_json, calls_json)
+  if not history.starts_with(@loaded.desk.history) {
     fail Trouble {
       message: "calls.json has lost calls that are in this desk's log. Put the latest copy back, "
         + "or start the desk again to go on without them",
     }
   }
 
-  if layout_of(latest.desk.district) != layout_of(@loaded.desk.district) {
+  if layout_of(described) != layout_of(@loaded.desk.district) {
     fail Trouble { message: "district.json has new candidates or codes, so start the desk again" }
   }
 
-  @loaded = Frozen.of(latest)
+  earlier = if district_json == @loaded.district_json { @loaded.desk } else { Desk.new(described) }
+  desk = replay(earlier, history[earlier.history.size..])
+  @loaded = Frozen.of(Loaded.new(desk, district_json, calls_json))
 }
 
 fn Night.publish(edit self) {
@@ -165,7 +170,7 @@ fn Night.publish(edit self) {
   }
 }
 
-fn load(district_json: [u8], calls_json: [u8]) -> Loaded {
+fn parse(district_json: [u8], calls_json: [u8]) -> (District, List<Entry>) {
   described = district.parse(district_json) catch e {
     fail Trouble { message: "district.json: {e.reason}" }
   }
@@ -180,16 +185,26 @@ fn load(district_json: [u8], calls_json: [u8]) -> Loaded {
     }
   }
 
-  var desk = Desk.new(described)
-  for index, entry in saved.history {
+  (described, saved.history)
+}
+
+// Carries a desk forward by saved steps that it hasn't seen.
+fn replay(earlier: Desk, entries: [Entry]) -> Desk {
+  claim if succeeds {
+    result.history == earlier.history + entries and result.district == earlier.district
+  }
+
+  var desk = earlier
+  for entry in entries {
     desk.record(entry.event, entry.at) catch refusal {
+      number = desk.history.size + 1
       fail Trouble {
-        message: "calls.json: entry {index + 1} doesn't fit district.json: {refusal.message}",
+        message: "calls.json: entry {number} doesn't fit district.json: {refusal.message}",
       }
     }
   }
 
-  Loaded.new(desk, district_json, calls_json)
+  desk
 }
 
 fn Loaded.new(take desk: Desk, district_json: [u8], calls_json: [u8]) -> Loaded {

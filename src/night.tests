@@ -224,3 +224,20 @@ test "a night with every kind of decision reads back the same" {
   expect reopened.desk().calls == night.desk().calls and reopened.desk().count == night.desk().count
   expect published() == [90, 70, 20]
 }
+
+test "a desk that follows another's calls ends up as one that's opened afterwards" {
+  var night = new_night(), watcher = Night.open("night")
+  swapped = night.send(:submit(mill, total([30, 60, 10])))
+  watcher.refresh()
+  _ = night.send(:submit(north, total([100, 70, 20])))
+  if each(false, true) { rewrite("district.json", "500", "600") }
+  _ = night.send(:amend(swapped, total([60, 30, 10])))
+  watcher.refresh()
+  _ = night.send(:submit(mill, correction(night.desk().count.tally(mill), [50, 30, 10])))
+  watcher.refresh()
+
+  reopened = Night.open("night")
+  expect watcher.desk().calls == reopened.desk().calls
+  expect watcher.desk().count == reopened.desk().count
+  expect watcher.warning is none and published() == [90, 70, 20]
+}
