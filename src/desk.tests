@@ -122,6 +122,32 @@ test "amending a place's held call takes nothing off its area's total" {
   expect desk.count.votes() == [100, 70, 20]
 }
 
+test "a place's correction comes off an area total that was phoned in before the slip" {
+  var desk = Desk.new(vale())
+  _ = desk.submit(north, total([500, 200, 40]))
+  _ = desk.submit(mill, total([600, 30, 10]))
+  _ = desk.submit(mill, correction(desk.count.tally(mill), [60, 30, 10]))
+  expect desk.count.votes() == [60, 200, 40]
+}
+
+test "an area that repeats its old total brings back what a place has withdrawn" {
+  var desk = Desk.new(vale())
+  _ = desk.submit(mill, total([600, 30, 10]))
+  _ = desk.submit(north, total([700, 100, 20]))
+  _ = desk.submit(mill, correction(desk.count.tally(mill), [60, 30, 10]))
+  expect desk.count.votes() == [160, 100, 20]
+  _ = desk.submit(north, total([700, 100, 20]))
+  expect desk.count.votes() == [700, 100, 20]
+}
+
+test "a batch that was mistyped and then corrected looks new if it's phoned in again" {
+  var desk = Desk.new(vale())
+  _ = desk.submit(mill, total([200, 100, 20]))
+  _ = desk.submit(mill, addition([160, 30, 10]))
+  _ = desk.submit(mill, correction(desk.count.tally(mill), [260, 130, 30]))
+  expect desk.submit(mill, addition([60, 30, 10])).status is :on_air(_)
+}
+
 test "a release waives only the doubts that the clerk saw" {
   var desk = Desk.new(vale())
   first = desk.submit(mill, addition([30, 60, 10]))

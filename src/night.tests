@@ -105,6 +105,22 @@ test "a wrong electorate can be mended during the night" {
   expect published() == [400, 400, 10]
 }
 
+test "an electorate can't be lowered below a figure that has since been corrected" {
+  var night = new_night()
+  _ = night.send(:submit(mill, total([600, 30, 10])))
+  _ = night.send(:submit(mill, correction(night.desk().count.tally(mill), [60, 30, 10])))
+  rewrite("district.json", "1000", "200")
+  expect complaint().contains("entry 2 doesn't fit")
+}
+
+test "a desk that's started on an older calls file takes it as it stands" {
+  var night = new_night()
+  older = io.read("night/calls.json")
+  _ = night.send(:submit(mill, total([60, 30, 10])))
+  io.save("night/calls.json", older)
+  expect Night.open("night").warning is none and published() == [0, 0, 0]
+}
+
 test "a call that can't be saved doesn't go on the air" {
   var night = new_night()
   Fs.free_bytes = 0
