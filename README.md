@@ -74,8 +74,13 @@ The proofs cover calls into the code that don't panic.
   This holds if the electorates are right, no tally on the air overstates its caller's count, and the
   counts that were called final are. A wrong figure that's on the air can break it until it's
   corrected, and so can a repeated batch that's waived or that the desk can't recognize.
+
+**The files**
+
 - A clerk is only told that a call is saved after the desk's history has been written to last, and the
   call's results are only written after that.
+- Whatever happens to the files, a desk that's open never drops or rewrites a step of its history, and
+  never changes its candidates or codes.
 
 **Checked on every call:** no place or area has more votes than voters.
 
@@ -87,6 +92,7 @@ The proofs cover calls into the code that don't panic.
   totals and held calls that are released in any order;
 - the checks on district.json, turning keys into figures, and the screen.
 
-A calls.json that's edited or replaced by hand is replayed as it stands, without its doubts being
-judged again. With 1,000 places, 12 candidates, 10,000 calls and four clerks, a call took about 40 ms
-to save.
+A desk that's started on a calls.json that was edited or replaced by hand replays it as it stands,
+without judging its doubts again, so an older copy lowers the totals with no correction.
+
+With 1,000 places, 12 candidates, 10,000 calls and four clerks, a call took about 40 ms to save.
