@@ -2,34 +2,16 @@
 
 ## Open questions
 
-- **Which places does an area total include?** The spec doesn't say that callers know. The desk
-  assumes that it may include any of them, and takes, for each candidate, the larger of the area's
-  total and its places' sum. If their figures are right, that can run behind the real count,
-  but never ahead of it.
-- **What if an area's total is itself wrong?** It stands until the area corrects it, even if it copied
-  a swap that a place's held call had and that was then amended. While it stands, a swapped pair can
-  both show the larger figure, unless final counts rule that out.
 - **Should a place's correction lower an area total that came before the slip?** It does, since the
   area may have had the wrong figure first. If the slip was only a clerk's, the area loses real votes
   until it next rings, and that can show the wrong leader. The other way would leave withdrawn votes
   on the air.
-- **Is a caller's "final" to be trusted?** The desk trusts it: a finished count has no votes
-  outstanding. Otherwise everyone who stayed at home would be outstanding all night. A correction
-  can reopen a count, and so can take back a call of "unassailable".
 - **Should a held report delay a call of "unassailable"?** It doesn't, even if it disputes a final
   count, because held reports must not reach the results file.
-- **Can a repeated batch always be recognized?** Only by its figures, since batches have no numbers.
-  One that was a mere part of an earlier total, or was mistyped and then corrected, looks new and is
-  counted twice, so the read-back gives what it would make. Taking only totals would rule that out.
 - **Does an area total include a place's correction?** One that's phoned in after it is taken to, so
   an area that repeats its old total puts the withdrawn votes back with no doubt raised. And if the
   correction was held meanwhile, releasing it lowers that total too, until the area next rings.
   Holding such totals for a ring back would be safer, but slower.
-- **Should a desk start on an older calls.json?** It does, and the results fall to match, which is
-  how a backup is restored. Only a desk that was already open can tell that calls are missing.
-- **Should a withdrawn figure stop an electorate being lowered?** It does, since every call is checked
-  again. The electorate then has to stay too high, which overstates the votes outstanding.
-- **Who may release a held report?** Any clerk, after ringing back. There are no accounts.
 
 ## Rules that must always hold
 
@@ -42,6 +24,11 @@
 
 ## Other rules
 
+- An area's total may include any of its places, so each candidate gets the larger of that total and
+  its places' sum. The total stands, even if swapped, until the area corrects it.
+- "Final" is trusted: a finished count has no votes outstanding.
+- Any clerk may release a held call. There are no accounts.
+- A repeated batch is recognized only by its figures.
 - An area can't send an addition, and an addition can't be final.
 - A final count changes only by a correction, which reopens it unless it's marked final too.
 - What a place's correction withdraws also comes off its area's total. That total stops being final
@@ -67,7 +54,8 @@
 - After the first call, the candidates and codes in district.json can't change. Before it, a desk
   that's open has to be started again to take such a change, and saves nothing until then.
 - Place names, electorates and expected figures can change, so long as every call that has gone on
-  the air would still have fitted.
+  the air would still have fitted. So an electorate can't be lowered below a figure that has aired.
+- A desk may start on an older calls.json, to restore a backup. The results fall to match.
 - If calls.json loses or changes a call that an open desk has seen, that desk warns, and saves
   nothing until the file is put back or the desk is started again.
 - `--new` refuses a folder that has a results.json, even if its calls.json is missing.

@@ -39,6 +39,21 @@ Try these on the sample, with Enter after each number:
   like [the sample](src/sample_district.json) there before `--new`. A place's `expected` figures are
   optional, and are only used to spot swaps.
 
+## What the desk can't do for you
+
+- **It doesn't know which places an area's total includes.** It shows the larger of that total and
+  the places' sum, so the air can run behind the real count.
+- **An area's wrong total stands until the area corrects it,** even after its places are put right.
+  If it has a swap, both candidates can show the larger figure.
+- **It trusts "final".** A count that's wrongly marked final can make a lead look unassailable.
+- **Any clerk may release a call.** Nothing checks that they rang back, or records who it was.
+- **It knows a repeated batch only by its figures.** One that was part of an earlier total, or was
+  mistyped and then corrected, looks new and is counted twice. If in doubt, ask for a total.
+- **It starts on an older calls.json without a warning,** so that a backup can be restored. The
+  results fall to match, and the later calls have to be taken again.
+- **An electorate can't be lowered below a figure that has aired,** even one that was corrected. It
+  then stays too high, which overstates the votes that could remain.
+
 ## What's proved, and what isn't
 
 The proofs cover calls into the code that don't panic.
