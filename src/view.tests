@@ -1,28 +1,8 @@
 // These tests drive the keys and the screen together, with no terminal and no files.
 import json
-import extra/tui { Key }
 import ./area_count { Report }
+import ./clerks { Clerk }
 import ./fixtures { vale }
-
-type Clerk { app: App = App {}, desk: Desk }
-
-fn Clerk.press(edit self, key: Key) {
-  request = @app.press(key, @desk) else return
-  @app.saved(@desk.handle(request, Moment.epoch()))
-}
-
-fn Clerk.enter(edit self, typed: Str) {
-  for char in typed.chars { @press(fixtures.key_for(char)) }
-}
-
-fn Clerk.screen(self, size: (Int, Int) = (80, 24)) -> Text {
-  var session = ui.Session.new(size)
-  frame = session.render((edit provider) => with ui.View = edit provider {
-    show(@app, @desk, none, Moment.epoch() + 65m)
-  })
-
-  frame.text().words().list().join(" ")
-}
 
 fn after(typed: Str) -> Clerk {
   var clerk = Clerk { desk: Desk.new(vale()) }

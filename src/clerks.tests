@@ -1,0 +1,27 @@
+// A clerk for tests that drive the keys and the screen together, with no terminal and no files.
+import extra/term_ui as ui
+import extra/tui { Key }
+import ./app { App }
+import ./desk { Desk }
+import ./fixtures
+import ./view
+
+pub data Clerk { app: App = App {}, desk: Desk }
+
+fn Clerk.press(edit self, key: Key) {
+  request = @app.press(key, @desk) else return
+  @app.saved(@desk.handle(request, Moment.epoch()))
+}
+
+pub fn Clerk.enter(edit self, typed: Str) {
+  for char in typed.chars { @press(fixtures.key_for(char)) }
+}
+
+pub fn Clerk.screen(self, size: (Int, Int) = (80, 24)) -> Text {
+  var session = ui.Session.new(size)
+  frame = session.render((edit provider) => with ui.View = edit provider {
+    view.show(@app, @desk, none, Moment.epoch() + 65m)
+  })
+
+  frame.text().words().list().join(" ")
+}
