@@ -2,10 +2,6 @@
 
 ## Open questions
 
-- **Should a place's correction lower an area total that came before the slip?** It does, since the
-  area may have had the wrong figure first. If the slip was only a clerk's, the area loses real votes
-  until it next rings, and that can show the wrong leader. The other way would leave withdrawn votes
-  on the air.
 - **Should a held report delay a call of "unassailable"?** It doesn't, even if it disputes a final
   count, because held reports must not reach the results file.
 - **Does an area total include a place's correction?** One that's phoned in after it is taken to, so
@@ -16,11 +12,12 @@
 ## Rules that must always hold
 
 1. No vote is counted twice when reports overlap.
-2. Nobody's total falls without a confirmed correction.
+2. Nobody's total falls without a correction, confirmed by a read-back and a second, different key.
 3. A held report never reaches the results file.
 4. A lead is called unassailable only when it exceeds every possible outstanding vote.
 5. No place or area has more votes on the air than it has voters.
 6. A call that the clerk was told is saved is never lost, whatever other clerks are doing.
+7. A correction never changes an area's own total if it's the desk's mistake at a place.
 
 ## Other rules
 
@@ -31,8 +28,13 @@
 - A repeated batch is recognized only by its figures.
 - An area can't send an addition, and an addition can't be final.
 - A final count changes only by a correction, which reopens it unless it's marked final too.
-- What a place's correction withdraws also comes off its area's total. That total stops being final
-  after any correction that changes the place's count, even one that only marks it final.
+- After the read-back, a place's correction is confirmed by `w` or `m`, and an area's by `w` alone.
+  Amending it asks again.
+  - `w` means that the caller withdraws figures that they gave out. What a place withdraws also comes
+    off its area's total. That total stops being final if the place's count changes at all, even if
+    it's only marked final.
+  - `m` means our mistake. It replaces the place's figures, with the same checks. The area's own total
+    stays as it is, final or not.
 - A correction is held if the figures that it withdraws have changed since the clerk saw them.
 - A report can't go on the air if it would give an area more votes than its final counts allow.
 - These are held, and can be released:
@@ -45,7 +47,7 @@
     total so far for every candidate, or that follows a held call from the same caller;
   - an area total that's below its places' sum for any candidate. Releasing it doesn't lower them.
 - A held call can only be discarded once newer figures from its caller are on the air, unless both
-  are additions. The same goes for an area's held call after a correction from one of its places.
+  are additions. The same goes for an area's held call after a `w` from one of its places.
   An amended call counts as newer than every call that was taken before the amendment.
 - A held call never goes on the air by itself, even if its doubts have gone. An amended one keeps
   its number, and is checked afresh.

@@ -16,7 +16,7 @@ exceeds the most votes that could remain.
 | The kind of report | `a` addition, `t` running total, `c` correction |
 | The figures, in ballot order | digits, then Enter or Space. `f` marks the count as final |
 | The read-back | `y` agreed, `n` retype, `s` swap a pair that looks swapped |
-| Only for a correction | `w` withdraws the old figures |
+| Only for a correction | `w` the caller withdraws the old figures, or at a place `m` our mistake |
 
 Tab goes to the held calls, where `r` releases one after you've rung back, `e` amends it and `d`
 discards it. A doubt marked `?` can be waived that way, and one marked `!` can't. Tab again shows

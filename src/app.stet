@@ -29,12 +29,12 @@ pub data App {
 }
 
 pub fn App.press(edit self, key: Key, desk: Desk) -> Request? {
-  // Figures are only sent as they stand on the form, and a correction only by its own key.
+  // Figures are only sent as they stand on the form, and a correction only by its own keys.
   claim if result is some(:submit(_, report) | :amend(_, report)) {
     old @form is some(form)
-      and form.report() == report
+      and form.report(is_our_mistake: key is :char('m')) == report
       and if report.kind is :correction(_) {
-        form.stage is :withdrawal and key is :char('w')
+        form.stage is :whose_slip and key is :char('w' | 'm')
       } else {
         form.stage is :read_back and key is :char('y')
       }

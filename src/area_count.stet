@@ -16,9 +16,18 @@ pub type Kind =
   // A total that may be lower. It holds the tally that the clerk confirmed was wrong.
   | correction(withdrawn: Tally)
 
-pub data Report { kind: Kind, figures: List<Votes>, is_final: Bool = false }
+pub data Report {
+  kind: Kind,
+  figures: List<Votes>,
+  is_final: Bool = false,
+  // Whether a place's correction mends what a clerk misheard or mistyped, which its area never had.
+  is_our_mistake: Bool = false,
+}
 
-pub Report is Json
+pub Report is Json { omits_defaults = true }
+
+// Whether the caller takes back figures that they gave out.
+pub fn Report.is_withdrawal(self) -> Bool { @kind is :correction(_) and not @is_our_mistake }
 
 // Whether this is a correction that was confirmed against exactly this tally.
 pub spec fn Report.corrects(self, tally: Tally) -> Bool {
@@ -222,7 +231,7 @@ pub spec fn AreaCount.follows(self, before: AreaCount, place: Size?, report: Rep
   now.tally.follows(was.tally, report)
     and now.electorate == was.electorate
     and every other, count in before.places { other == at or @places[other] == count }
-    and if report.kind is :correction(_) and now.tally != was.tally {
+    and if report.kind is :correction(_) and not report.is_our_mistake and now.tally != was.tally {
       @office.is_lowered_from(before.office, was.tally, now.tally)
     } else {
       @office == before.office
@@ -265,6 +274,9 @@ pub fn AreaCount.with_report(self, place: Size?, report: Report) -> AreaCount {
     every candidate, votes in @office.votes { result.office.votes[candidate] <= votes }
   }
 
+  // Mending our own mistake at a place costs the area's own total nothing.
+  claim if succeeds and place is not none and report.is_our_mistake { result.office == @office }
+
   // A count is final only if its own caller has said so.
   claim if succeeds and result.tally(place).is_final { report.is_final or @tally(place).is_final }
   claim if succeeds and result.office.is_final { place is none or @office.is_final }
@@ -293,7 +305,7 @@ pub fn AreaCount.with_report(self, place: Size?, report: Report) -> AreaCount {
   var office = @office, places = @places
   if place is some(at) {
     places[at].tally = after
-    if report.kind is :correction(_) and after != before {
+    if report.is_withdrawal() and after != before {
       office = without_withdrawn(office, before, after)
     }
   } else {
@@ -319,7 +331,7 @@ pub proof fn no_vote_is_counted_twice(area: AreaCount, candidate: Size, cast: [I
 }
 
 // An office may have added a place's wrong figure to the `elsewhere` votes of its other places.
-// Once that place has corrected it, no trace of it is left, and none of the others' votes have
+// Once that place has withdrawn it, no trace of it is left, and none of the others' votes have
 // gone.
 pub proof fn a_correction_leaves_no_trace(
   before: AreaCount,
@@ -329,7 +341,8 @@ pub proof fn a_correction_leaves_no_trace(
   candidate: Size,
   elsewhere: Int,
 ) {
-  require after.follows(before, place, report), report.kind is :correction(_)
+  require after.follows(before, place, report)
+  require report.kind is :correction(_), not report.is_our_mistake
   require candidate < report.figures.size, elsewhere >= 0
   require before.office.votes_for(candidate)
     == before.places[place].tally.votes_for(candidate) + elsewhere

@@ -137,7 +137,8 @@ spec fn Call.supersedes(self, source: Source, earlier: Report) -> Bool {
   @status is :on_air(_) and @source.area == source.area and match @report.kind {
     :addition => @source.place == source.place and earlier.kind is not :addition
     :running_total => @source.place == source.place
-    :correction(_) => @source.place == source.place or source.place is none
+    :correction(_) =>
+      @source.place == source.place or (source.place is none and not @report.is_our_mistake)
   }
 }
 
@@ -158,7 +159,7 @@ fn Call.overtakes(self, number: Size, source: Source, earlier: Report) -> Bool {
     return not (@report.kind is :addition and earlier.kind is :addition)
   }
 
-  source == Source { area: @source.area } and @report.kind is :correction(_)
+  source == Source { area: @source.area } and @report.is_withdrawal()
 }
 
 // Whether this call added exactly the votes in this batch.

@@ -122,7 +122,7 @@ test "amending a place's held call takes nothing off its area's total" {
   expect desk.count.votes() == [100, 70, 20]
 }
 
-test "a place's correction comes off an area total that was phoned in before the slip" {
+test "a place's withdrawal comes off an area total that was phoned in before the slip" {
   var desk = Desk.new(vale())
   _ = desk.submit(north, total([500, 200, 40]))
   _ = desk.submit(mill, total([600, 30, 10]))

@@ -9,8 +9,8 @@ pub type Stage =
   | kind
   | figures
   | read_back
-  // A correction's second confirmation. It has a key of its own, so a doubled `y` can't give it.
-  | withdrawal
+  // A correction's second confirmation. It has keys of its own, so a doubled `y` can't give it.
+  | whose_slip
 
 pub type Outcome = open | abandoned | finished(Request)
 
@@ -26,7 +26,7 @@ pub type Form {
   // On arriving at a row, the first digit replaces what's there.
   is_fresh: Bool = true,
 }
-  claim @stage is not :withdrawal or @kind is :correction(_)
+  claim @stage is not :whose_slip or @kind is :correction(_)
 
 pub fn Form.new(source: Source, candidates: Size) -> Form {
   Form { source, typed: List.filled(candidates, none) }
@@ -44,10 +44,14 @@ pub fn Form.amending(call: Call) -> Form {
 }
 
 // This is none until every candidate has a figure, since a blank is never taken for a zero.
-pub fn Form.report(self) -> Report? {
+pub fn Form.report(self, is_our_mistake: Bool = false) -> Report? {
   var figures = List<Votes>()
   for figure in @typed { figures.push(try figure) }
-  Report { kind: @kind, figures, is_final: @is_final }
+  Report { kind: @kind, figures, is_final: @is_final, is_our_mistake }
+}
+
+pub fn Form.may_be_our_mistake(self) -> Bool {
+  @kind is :correction(_) and @source.place is not none
 }
 
 pub fn Form.doubts(self, desk: Desk) -> List<Doubt> {
@@ -67,22 +71,29 @@ pub fn Form.press(edit self, key: Key, desk: Desk) -> Outcome {
   // Nothing is sent without a read-back, and a correction has to be confirmed after that.
   claim if result is :finished(:submit(_, report) | :amend(_, report)) {
     if report.kind is :correction(_) {
-      old @stage is :withdrawal and key is :char('w')
+      old @stage is :whose_slip
+        and if report.is_our_mistake {
+          key is :char('m') and @source.place is not none
+        } else {
+          key is :char('w')
+        }
     } else {
       old @stage is :read_back and key is :char('y')
     }
   }
 
-  claim if @stage is :withdrawal {
+  claim if @stage is :whose_slip {
     @typed == old @typed
       and @kind == old @kind
-      and (old @stage is :withdrawal or (old @stage is :read_back and key is :char('y')))
+      and (old @stage is :whose_slip or (old @stage is :read_back and key is :char('y')))
   }
 
   match (@stage, key) {
-    (:withdrawal, :char('w')) => return :finished(@request())
-    (:withdrawal, :escape | :char('n')) => @stage = :read_back
-    (:withdrawal, _) => {}
+    (:whose_slip, :char('w')) => return :finished(@request())
+    (:whose_slip, :char('m')) if @may_be_our_mistake() =>
+      return :finished(@request(is_our_mistake: true))
+    (:whose_slip, :escape | :char('n')) => @stage = :read_back
+    (:whose_slip, _) => {}
     (:kind | :figures, :escape) => return :abandoned
     (_, :char('a')) => if @source.place is not none { @choose(:addition) }
     (_, :char('t')) => @choose(:running_total)
@@ -92,7 +103,7 @@ pub fn Form.press(edit self, key: Key, desk: Desk) -> Outcome {
     (:figures, _) => @edit_figures(key)
     (:read_back, :char('y')) => {
       if @kind is not :correction(_) { return :finished(@request()) }
-      @stage = :withdrawal
+      @stage = :whose_slip
     }
     (:read_back, :char('n') | :escape) => @stage = :figures
     (:read_back, :char('s')) => if @suspected_swap(desk) is some((first, second)) {
@@ -105,7 +116,7 @@ pub fn Form.press(edit self, key: Key, desk: Desk) -> Outcome {
 }
 
 fn Form.choose(edit self, take kind: Kind) {
-  require @stage is not :withdrawal
+  require @stage is not :whose_slip
 
   if kind is :addition { @is_final = false }
   if @stage is :kind { @stage = :figures }
@@ -148,7 +159,7 @@ fn Form.go_to(edit self, row: Size) {
   @is_fresh = true
 }
 
-fn Form.request(self) -> Request {
-  report = @report() else panic("a form that's being read back has every figure")
+fn Form.request(self, is_our_mistake: Bool = false) -> Request {
+  report = @report(is_our_mistake) else panic("a form that's being read back has every figure")
   if @amends is some(call) { :amend(call, report) } else { :submit(@source, report) }
 }

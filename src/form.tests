@@ -46,6 +46,13 @@ test "a correction needs its own key after the read-back" {
   expect sent("c6 3 1 yw") == correction(Tally { votes: [0, 0, 0] }, [6, 3, 1])
 }
 
+test "only a place's correction can be our mistake, and only after the read-back" {
+  mended = Report { ..correction(Tally { votes: [0, 0, 0] }, [6, 3, 1]), is_our_mistake: true }
+  expect sent("c6 3 1 ym") == mended
+  expect outcome(each("c6 3 1 m", "c6 3 1 y!m", "t6 3 1 m")) == :open
+  expect outcome("c6 3 1 ym", north) == :open and outcome("c6 3 1 yw", north) is :finished(_)
+}
+
 test "s swaps only a pair that looks swapped" {
   expect sent("t30 60 10 sy") == total([60, 30, 10])
   expect sent("t60 30 10 sy") == total([60, 30, 10])

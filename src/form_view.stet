@@ -25,7 +25,7 @@ pub fn show(form: Form, desk: Desk) {
       ui.label("It will be held off the air.", style: styles.strong)
     }
 
-    if form.stage is :withdrawal {
+    if form.stage is :whose_slip {
       ui.text("Does the caller withdraw the old figures?", style: styles.bad)
     } else if found.is_empty() {
       ui.label("All checks pass. It will go on the air.", style: styles.good)
@@ -48,7 +48,12 @@ pub fn keys(form: Form, desk: Desk) -> List<(Text, Text)> {
       if form.suspected_swap(desk) is not none { changes.insert(0, ("s", "swap")) }
       [("y", "agreed"), ("n", "retype"), ("↑↓", "move")] + changes
     }
-    :withdrawal => [("w", "withdraw them"), ("Esc", "back")]
+    :whose_slip if form.may_be_our_mistake() => [
+      ("w", "withdraw them"),
+      ("m", "our mistake"),
+      ("Esc", "back"),
+    ]
+    :whose_slip => [("w", "withdraw them"), ("Esc", "back")]
   }
 }
 

@@ -59,6 +59,17 @@ test "a night goes from the first batch to an unassailable lead" with scenarios 
   })
 }
 
+test "an area keeps its total after our mistake at a place, through a restart" with scenarios {
+  scenarios.run(main, autostart: false, () => {
+    clerk = sit_down("--new night")
+    press(clerk, "11\rt900 50 20 10 y10\rt1000 500 170 80 y", "Call 2 from Harbour area: on air.")
+    press(clerk, "11\rc90 50 20 10 ym", "Call 3 from Custom House: on air.")
+    power_loss()
+    _ = sit_down()
+    expect published_votes() == [1000, 500, 170, 80]
+  })
+}
+
 test "two clerks who take the same batch count it once, through a power cut" with scenarios {
   scenarios.run(main, autostart: false, () => {
     clerks = [first_clerk(), sit_down()]

@@ -101,10 +101,10 @@ test "a long ballot scrolls, and its leader and verdict stay in sight" {
 
 const bursts = [
   "11\r", "10\r", "2\r", "a", "t", "c", "f", "60 30 10 ", "30 60 10 ", "999999999", "y", "y", "yw",
-  "n", "s", "\t", "r", "d", "e", "^", "v", "<", "!", "\r",
+  "ym", "n", "s", "\t", "r", "d", "e", "^", "v", "<", "!", "\r",
 ]
 
-test "no keys break the screen, or lower a total without the key that withdraws" (
+test "no keys break the screen, or lower a total without a key that confirms a correction" (
   choices: List<u8>,
   columns: u8,
   rows: u8,
@@ -117,7 +117,7 @@ test "no keys break the screen, or lower a total without the key that withdraws"
     events = clerk.desk.history.size
     clerk.enter(burst)
     saved = if clerk.app.notice is some(:saved(call)) { some(call) } else { none }
-    if burst == "yw" and saved is some(call) and call.report.kind is :correction(_) {
+    if burst is "yw" | "ym" and saved is some(call) and call.report.kind is :correction(_) {
       confirmed.push((call.number, call.report))
     }
 
