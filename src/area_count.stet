@@ -201,10 +201,15 @@ fn next_tally(before: Tally, report: Report, electorate: Int) -> Tally {
 
 // The office may have added up figures that a place has now withdrawn, so those votes come off its
 // total too, and that total is no longer final. If it never had them, its next call puts them back.
-fn without_withdrawn(office: Tally, before: Tally, after: Tally) -> Tally {
+pub fn without_withdrawn(office: Tally, before: Tally, after: Tally) -> Tally {
   require before.votes.size == office.votes.size, after.votes.size == office.votes.size
-  claim result.is_lowered_from(office, before, after)
+  claim if after == before {
+    result == office
+  } else {
+    result.is_lowered_from(office, before, after)
+  }
 
+  if after == before { return office }
   votes = List.filled_by(office.votes.size, at => {
     withdrawn = max(before.votes[at] - after.votes[at], 0)
     Votes(max(office.votes[at] - withdrawn, 0))
@@ -305,9 +310,7 @@ pub fn AreaCount.with_report(self, place: Size?, report: Report) -> AreaCount {
   var office = @office, places = @places
   if place is some(at) {
     places[at].tally = after
-    if report.is_withdrawal() and after != before {
-      office = without_withdrawn(office, before, after)
-    }
+    if report.is_withdrawal() { office = without_withdrawn(office, before, after) }
   } else {
     office = after
   }

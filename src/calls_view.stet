@@ -73,8 +73,14 @@ fn details(call: Call, desk: Desk) {
 
   ui.text(figures.join(if figures.size <= 6 { "\n" } else { "; " }))
   if call.report.kind is :correction(withdrawn) {
+    whose = if call.report.is_our_mistake {
+      "Our mistake. Replaces"
+    } else {
+      "Caller's slip. Withdraws"
+    }
+
     ui.text(
-      "Withdraws {withdrawn.votes.map(votes => votes.with_commas()).join(" / ")}",
+      "{whose} {withdrawn.votes.map(votes => votes.with_commas()).join(" / ")}",
       style: styles.muted,
     )
   }

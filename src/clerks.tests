@@ -17,11 +17,22 @@ pub fn Clerk.enter(edit self, typed: Str) {
   for char in typed.chars { @press(fixtures.key_for(char)) }
 }
 
-pub fn Clerk.screen(self, size: (Int, Int) = (80, 24)) -> Text {
+fn Clerk.drawn(self, size: (Int, Int)) -> Text {
   var session = ui.Session.new(size)
   frame = session.render((edit provider) => with ui.View = edit provider {
     view.show(@app, @desk, none, Moment.epoch() + 65m)
   })
 
-  frame.text().words().list().join(" ")
+  frame.text()
+}
+
+pub fn Clerk.screen(self, size: (Int, Int) = (80, 24)) -> Text {
+  @drawn(size).words().list().join(" ")
+}
+
+// The words in the left panel at 80x24, so that a sentence reads on where it wraps.
+pub fn Clerk.work(self) -> Text {
+  inside =
+    @drawn((80, 24)).lines().filter_map(line => line.split_text("│").get(1).map(part => "{part}"))
+  inside.join(" ").words().list().join(" ")
 }

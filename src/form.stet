@@ -54,8 +54,8 @@ pub fn Form.may_be_our_mistake(self) -> Bool {
   @kind is :correction(_) and @source.place is not none
 }
 
-pub fn Form.doubts(self, desk: Desk) -> List<Doubt> {
-  report = @report() else return []
+pub fn Form.doubts(self, desk: Desk, is_our_mistake: Bool = false) -> List<Doubt> {
+  report = @report(is_our_mistake) else return []
   desk.doubts(@amends?.number else desk.next_number(), @source, report)
 }
 

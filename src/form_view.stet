@@ -1,5 +1,6 @@
 // Draws the form for one call.
 import extra/term_ui as ui
+import ./area_count { Tally, without_withdrawn }
 import ./desk { Desk }
 import ./district { Source }
 import ./doubts { Doubt }
@@ -25,12 +26,58 @@ pub fn show(form: Form, desk: Desk) {
       ui.label("It will be held off the air.", style: styles.strong)
     }
 
+    // An area's total gives way to `w` but not to `m`, so it may have no room for these figures.
+    needs_withdrawal = form.may_be_our_mistake()
+      and has_conflict(form.doubts(desk, is_our_mistake: true))
+      and not has_conflict(found)
+    if needs_withdrawal {
+      ui.text("With m it would be held, as it doesn't fit the area's total.", style: styles.bad)
+    }
+
     if form.stage is :whose_slip {
-      ui.text("Does the caller withdraw the old figures?", style: styles.bad)
+      ask_whose_slip(form, desk)
     } else if found.is_empty() {
-      ui.label("All checks pass. It will go on the air.", style: styles.good)
+      ending = if needs_withdrawal { " with w." } else { ". It will go on the air." }
+      ui.label("All checks pass{ending}", style: styles.good)
     }
   })
+}
+
+fn has_conflict(found: [Doubt]) -> Bool { found.any(doubt => doubt is :conflict(_)) }
+
+fn ask_whose_slip(form: Form, desk: Desk) {
+  if not form.may_be_our_mistake() {
+    return ui.text("Does the caller withdraw the old figures?", style: styles.bad)
+  }
+
+  total = "{desk.district.areas[form.source.area].name}'s total"
+  choice("w", "The caller withdraws figures they gave out. {cost_of_withdrawal(form, desk, total)}")
+  choice("m", "Our mistake, misheard or mistyped. {total} stays as it is.")
+}
+
+fn choice(key: Str, meaning: Str) {
+  ui.row(() => {
+    ui.label(key, style: styles.accent, width: :fixed(2))
+    ui.text(meaning, width: :fill)
+  })
+}
+
+// Says what `w` would do to the area's own total, which is named by `total`.
+fn cost_of_withdrawal(form: Form, desk: Desk, total: Str) -> Text {
+  report = form.report() else panic("a form that's been read back has every figure")
+  :correction(withdrawn) = report.kind else panic("only a correction is withdrawn")
+  before = desk.count.areas[form.source.area].office
+  after =
+    without_withdrawn(before, withdrawn, Tally { votes: report.figures, is_final: report.is_final })
+  var losses = List<Text>()
+  for at, name in desk.district.candidates {
+    lost = before.votes[at] - after.votes[at]
+    if lost > 0 { losses.push("{name} {lost.with_commas()}") }
+  }
+
+  reopening = if before.is_final and not after.is_final { ", and reopens it" } else { "" }
+  if losses.is_empty() { return "Takes nothing off {total}{reopening}." }
+  "Takes off {total}: {losses.join(", ")}{reopening}."
 }
 
 pub fn keys(form: Form, desk: Desk) -> List<(Text, Text)> {

@@ -1,5 +1,5 @@
 import ./area_count { Report }
-import ./fixtures { mill, north, total, vale }
+import ./fixtures { final_total, mill, north, total, vale }
 
 // Draws the form after these keys, with one earlier report on the air. Spacing is left out.
 fn drawn(earlier: (Source, Report), source: Source, typed: Str) -> Text {
@@ -28,7 +28,19 @@ test "doubts are shown while the caller is still on the line" {
 
 test "a correction asks whether the old figures are withdrawn" {
   expect mill_again("c58 30 10 fy").contains("Correction, FINAL")
-  expect mill_again("c58 30 10 fy").contains("Does the caller withdraw the old figures?")
+  expect mill_again("c58 30 10 fy").contains("w The caller withdraws figures they gave out.")
+  expect mill_again("c58 30 10 fy").contains("m Our mistake, misheard or mistyped.")
+
+  from_area = drawn((north, total([60, 30, 10])), north, "c58 30 10 y")
+  expect from_area.contains("Does the caller withdraw the old figures?")
+  expect not from_area.contains("mistake")
+}
+
+test "the read-back says if only a withdrawal could go on the air" {
+  finished = (north, final_total([300, 200, 50]))
+  expect drawn(finished, mill, "c300 30 10 ").contains("All checks pass. It will go on the air.")
+  expect drawn(finished, mill, "c301 30 10 ").contains("All checks pass with w.")
+  expect drawn(finished, mill, "c301 30 10 {each("", "y")}").contains("With m it would be held")
 }
 
 test "the read-back says how much of a report is already in" {

@@ -46,3 +46,47 @@ test "an area total that our own mistake held up can be released once that's men
   clerk.enter("\try")
   expect air(clerk) == [800, 400, 140, 70]
 }
+
+test "before either key, the screen shows what a withdrawal would take off the area's total" {
+  (area_call, cost) = each(
+    ("10\rt1000 500 170 80 y", "Takes off Harbour's total: Imogen Achebe 810."),
+    ("10\rt2155 1196 407 204 fy", "Takes off Harbour's total: Imogen Achebe 810, and reopens it."),
+    ("10\rt800 400 140 70 y\try!", "Takes off Harbour's total: Imogen Achebe 800."),
+    ("", "Takes nothing off Harbour's total."),
+  )
+  clerk = after("{mistyped}{area_call}{mended}")
+  expect clerk.work().contains(cost) and clerk.work().ends_with("Harbour's total stays as it is.")
+  expect clerk.screen().ends_with("w withdraw them m our mistake Esc back")
+}
+
+test "the held calls and the log say whose slip it was, and amending asks again" {
+  var clerk = after("11\rt600 300 100 50 y11\rc300 600 100 50 ym\t")
+  expect clerk.work().contains("Our mistake. Replaces 600 / 300 / 100 / 50")
+  clerk.enter("eyy")
+  expect clerk.app.form?.stage == :whose_slip
+  clerk.enter("w\t")
+  expect clerk.work().contains("Caller's slip. Withdraws 600 / 300 / 100 / 50")
+  clerk.enter("esym\t\t")
+  expect clerk.desk.held_count() == 0 and clerk.work().contains("Our mistake. Replaces 600")
+}
+
+test "both keys and every figure are in sight at 80x24, however many doubts there are" {
+  harbour = "11\rt1200 300 100 50 y14\rt744 462 166 81 fy10\rt3600 1000 350 150 fy"
+  clerk = after(
+    each(
+      "{harbour}11\rc10 20 90 40 fy",
+      "{harbour}11\rc1100 20 600 4 fy",
+      "{harbour}12\rt488 215 71 9 fy11\rc10 20 1800 4 fy",
+      "{harbour}11\rc10 20 999999999 4 fy",
+      "31\rt20 40 10 10 y30\rt400 900 150 150 fy31\rc500 1 1 1 fy",
+    )
+  )
+
+  // A long figure takes its room from the names.
+  for at, name in clerk.desk.district.candidates {
+    expect clerk.work().contains("{at + 1} {name.first_bytes(8)}")
+  }
+
+  expect clerk.work().contains("It will be held") and clerk.work().contains("and reopens it.")
+  expect clerk.work().ends_with("total stays as it is.")
+}
