@@ -90,3 +90,16 @@ test "both keys and every figure are in sight at 80x24, however many doubts ther
   expect clerk.work().contains("It will be held") and clerk.work().contains("and reopens it.")
   expect clerk.work().ends_with("total stays as it is.")
 }
+
+test "a call that no amendment could air can only be discarded, and asks for a new call" {
+  var clerk = after("31\rt100 40 15 20 y31\ra10 30 5 5 y\tesy\t")
+  expect air(clerk) == [40, 100, 15, 20]
+  before = clerk.screen()
+  expect before.contains("d discard") and not before.contains("e amend")
+  expect clerk.work().contains("Take the fresh total as a new call.")
+  clerk.enter("er")
+  expect clerk.screen() == before
+
+  clerk.enter("!31\rt50 130 20 25 y")
+  expect air(clerk) == [50, 130, 20, 25]
+}
