@@ -2,6 +2,7 @@
 // from what the clerk typed and in which order, and not from what the desk made of it.
 import random
 import ./app { App }
+import ./area_count { Kind, Report }
 import ./clerks { Clerk }
 import ./desk { Call, Desk }
 import ./district { Source }
@@ -107,5 +108,27 @@ test "whenever we mistype a place's total, mending it leaves the night as it was
   expect shift.clerk.desk.count == before.count
   for call in before.calls.filter(call => call.status is :held and call.source.place is none) {
     expect shift.clerk.desk.doubts_about(call) == before.doubts_about(call)
+  }
+}
+
+fn is_overtaken_as(kind: Kind, call: Call, desk: Desk) -> Bool {
+  retyped = Call { ..call, report: Report { kind, figures: call.report.figures } }
+  desk.doubts_about(retyped).any(doubt => doubt is :overtaken(_))
+}
+
+test "e is offered, and opens the form, just when some kind of report wouldn't be overtaken" (
+  seed: u64,
+) {
+  var shift = Shift.new(seed)
+  for _ in 0..steps { shift.step() }
+  desk = copy shift.clerk.desk
+  for call in desk.calls.filter(call => call.status is :held) {
+    var kinds: List<Kind> = [:running_total, :correction(desk.count.tally(call.source))]
+    if call.source.place is not none { kinds.push(:addition) }
+    could_air = kinds.any(kind => not is_overtaken_as(kind, call, desk))
+    shift.with_held(call.number, "")
+    expect shift.clerk.screen().contains("e amend") == could_air
+    shift.clerk.enter("e")
+    expect (shift.clerk.app.form is not none) == could_air
   }
 }
