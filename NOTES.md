@@ -49,6 +49,9 @@
 - A held call can only be discarded once newer figures from its caller are on the air, unless both
   are additions. The same goes for an area's held call after a `w` from one of its places.
   An amended call counts as newer than every call that was taken before the amendment.
+- Where no amendment of such a call could air, `e` isn't offered and does nothing, and a form that was
+  already open on it is refused. Its doubt says to take the fresh total as a new call. A call that
+  only additions have overtaken keeps `e`, since it can air as an addition.
 - A held call never goes on the air by itself, even if its doubts have gone. An amended one keeps
   its number, and is checked afresh.
 - A tie for first place has no leader, even when no votes remain.

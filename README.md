@@ -19,8 +19,9 @@ exceeds the most votes that could remain.
 | Only for a correction | `w` the caller withdraws the old figures, or at a place `m` our mistake |
 
 Tab goes to the held calls, where `r` releases one after you've rung back, `e` amends it and `d`
-discards it. A doubt marked `?` can be waived that way, and one marked `!` can't. Tab again shows
-every call. Ctrl-Q quits.
+discards it. A doubt marked `?` can be waived that way, and one marked `!` can't. If newer figures
+have overtaken a call, discard it, and take the fresh total as a new call. Tab again shows every
+call. Ctrl-Q quits.
 
 Try these on the sample, with Enter after each number:
 

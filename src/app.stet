@@ -109,7 +109,9 @@ fn App.review_calls(edit self, key: Key, desk: Desk) {
   match key {
     :char('r') if desk.can_release(call) => @pending = :release(call, desk.doubts_about(call))
     :char('d') => @pending = :discard(call)
-    :char('e') if @form is none => (@tab, @form, @notice) = (:phone, Form.amending(call), none)
+    :char('e') if @form is none and desk.can_amend(call) => {
+      (@tab, @form, @notice) = (:phone, Form.amending(call), none)
+    }
     else => {}
   }
 }

@@ -42,7 +42,7 @@ pub fn keys(app: App, desk: Desk) -> List<(Text, Text)> {
   var actions = List<(Text, Text)>()
   if app.selected_call(desk) is some(call) and call.status is :held {
     if desk.can_release(call) { actions.push(("r", "release")) }
-    if app.form is none { actions.push(("e", "amend")) }
+    if app.form is none and desk.can_amend(call) { actions.push(("e", "amend")) }
     actions.push(("d", "discard"))
   }
 

@@ -46,6 +46,7 @@ pub table Refusal | message: Str {
   changed         | "another clerk has just changed that call"
   new_doubt       | "there's a new doubt about that call"
   impossible      | "those figures can't go on the air as they stand"
+  overtaken       | "newer figures are on the air, so take these as a new call"
 }
 
 pub type Desk {
@@ -126,6 +127,13 @@ pub fn Desk.doubts_about(self, call: Call) -> List<Doubt> {
 
 pub fn Desk.can_release(self, call: Call) -> Bool {
   @doubts_about(call).all(doubt => doubt.can_be_waived())
+}
+
+// Whether some amendment of a held call wouldn't be overtaken.
+pub fn Desk.can_amend(self, call: Call) -> Bool {
+  // Whatever overtakes an addition overtakes every other kind of report too.
+  batch = Report { ..call.report, kind: :addition }
+  not @calls.any(other => other.overtakes(call.number, call.source, batch))
 }
 
 spec fn Call.is_newer_than(self, number: Size) -> Bool {
@@ -230,7 +238,10 @@ pub fn Desk.handle(edit self, request: Request, now: Moment) -> Call {
 
   match request {
     :submit(source, report) => @record(:taken(source, report), now)
-    :amend(_, report) => @record(:amended(number, report), now)
+    :amend(_, report) => {
+      if not @can_amend(@held_call(number)) { fail Refusal.overtaken }
+      @record(:amended(number, report), now)
+    }
     :discard(_) => @record(:discarded(number), now)
     :release(seen, waived) => {
       if not @can_release(@held_call(number)) { fail Refusal.impossible }

@@ -92,6 +92,22 @@ test "a held batch can't be released on top of a total that was amended after it
   expect desk.submit(mill, total([70, 35, 12])).status is :on_air(_)
 }
 
+test "an amendment is refused if its call was overtaken while the form was open" {
+  var desk = Desk.new(vale())
+  batch = desk.submit(mill, addition([30, 60, 10]))
+  _ = desk.submit(mill, total([150, 100, 30]))
+  expect desk.handle(:amend(batch, total([160, 100, 30])), now) fails :overtaken
+}
+
+test "a total that only an addition has overtaken can still be amended into an addition" {
+  var desk = Desk.new(vale())
+  first = desk.submit(mill, total([30, 60, 10]))
+  _ = desk.release(desk.submit(mill, addition([120, 60, 20])))
+  expect desk.doubts_about(first) == [:overtaken(2)]
+  _ = desk.handle(:amend(first, addition([60, 30, 10])), now)
+  expect desk.count.votes() == [180, 90, 30]
+}
+
 test "a held area total can't bring back votes that a place has since withdrawn" {
   var desk = Desk.new(vale())
   _ = desk.submit(mill, total([600, 200, 50]))

@@ -169,8 +169,10 @@ fn World.play(edit self, step: Step) {
       _ = @submit(phone, meant, slip)
       if message is :repeated_batch { _ = @submit(phone, meant, slip) }
     }
-    :mend(choice) => if @held(choice) is some(call) { _ = @send(:amend(call, @meant[call.number])) }
-    :amend(choice, is_correction) => if @held(choice) is some(call) {
+    :mend(choice) => if @held(choice) is some(call) and @desk.can_amend(call) {
+      _ = @send(:amend(call, @meant[call.number]))
+    }
+    :amend(choice, is_correction) => if @held(choice) is some(call) and @desk.can_amend(call) {
       meant = @truth(phone_of(call), if is_correction { :correction } else { :running_total })
       @meant[call.number] = meant
       _ = @send(:amend(call, meant))
