@@ -103,3 +103,19 @@ test "a call that no amendment could air can only be discarded, and asks for a n
   clerk.enter("!31\rt50 130 20 25 y")
   expect air(clerk) == [50, 130, 20, 25]
 }
+
+test "after a place's withdrawal, its area's totals are held until one is released" {
+  var clerk = after("11\rt900 350 110 60 y10\rt1300 550 180 90 y11\rc700 350 110 60 yw")
+  expect air(clerk) == [1100, 550, 180, 90]
+  for (figures, decision) in [("1300 550 180 90", "d"), ("1150 580 190 95", "r")] {
+    clerk.enter("10\rt{figures} y\t")
+    expect air(clerk) == [1100, 550, 180, 90]
+    expect clerk.work()
+      .ends_with("? Call 3 corrects one of its places. Do these figures include it?")
+    clerk.enter("{decision}y!")
+  }
+
+  expect air(clerk) == [1150, 580, 190, 95]
+  clerk.enter("10\rt1200 600 200 100 y")
+  expect air(clerk) == [1200, 600, 200, 100]
+}
