@@ -132,3 +132,34 @@ test "e is offered, and opens the form, just when some kind of report wouldn't b
     expect (shift.clerk.app.form is not none) == could_air
   }
 }
+
+// The latest of an area's withdrawals that none of its own reports on the air has followed.
+fn unanswered(said: [Said], area: Size, desk: Desk) -> Size? {
+  for earlier in reverse said {
+    if earlier.source.area != area { continue }
+    status = desk.calls[earlier.call - 1].status
+    if earlier.source.place is none {
+      if status is :on_air(_) { return none }
+    } else if earlier.key == "w" and status is not :discarded {
+      return earlier.call
+    }
+  }
+
+  none
+}
+
+test "after a place withdraws figures, nothing newer from its area airs by itself" (seed: u64) {
+  var shift = Shift.new(seed)
+  for _ in 0..steps {
+    before = copy shift
+    shift.step()
+    desk = shift.clerk.desk
+    event = desk.history.get(before.clerk.desk.history.size)?.event else continue
+    latest = shift.said.last() else continue
+    if event is :taken(_, _) | :amended(_, _)
+        and latest.source.place is none
+        and unanswered(before.said, latest.source.area, before.clerk.desk) is not none {
+      expect desk.calls[latest.call - 1].status is :held
+    }
+  }
+}
