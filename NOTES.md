@@ -4,10 +4,7 @@
 
 - **Should a held report delay a call of "unassailable"?** It doesn't, even if it disputes a final
   count, because held reports must not reach the results file.
-- **Does an area total include a place's correction?** One that's phoned in after it is taken to, so
-  an area that repeats its old total puts the withdrawn votes back with no doubt raised. And if the
-  correction was held meanwhile, releasing it lowers that total too, until the area next rings.
-  Holding such totals for a ring back would be safer, but slower.
+- **Should a held correction lower a newer area total?** Releasing it does, until the area next rings.
 
 ## Rules that must always hold
 
@@ -18,6 +15,8 @@
 5. No place or area has more votes on the air than it has voters.
 6. A call that the clerk was told is saved is never lost, whatever other clerks are doing.
 7. A correction never changes an area's own total if it's the desk's mistake at a place.
+8. After a place withdraws figures, no newer report from its area airs until a clerk releases one, or
+   discards the correction.
 
 ## Other rules
 
@@ -45,11 +44,17 @@
     the air;
   - an addition that equals what another of the caller's calls added, that's at least the caller's
     total so far for every candidate, or that follows a held call from the same caller;
-  - an area total that's below its places' sum for any candidate. Releasing it doesn't lower them.
+  - an area total that's below its places' sum for any candidate. Releasing it doesn't lower them;
+  - an area's total or correction that's newer than a `w` from one of its places, held or on the air.
+    Its doubt names the latest. A correction stops raising it once it's discarded, or amended so that
+    it's no longer a `w`, or once a newer report from the area is on the air.
 - A held call can only be discarded once newer figures from its caller are on the air, unless both
-  are additions. The same goes for an area's held call after a `w` from one of its places.
-  An amended call counts as newer than every call that was taken before the amendment.
-- Where no amendment of such a call could air, `e` isn't offered and does nothing, and a form that was
+  are additions. The same goes for an area's held call once a newer `w` from one of its places is on
+  the air.
+- An amended call counts as newer than every call that was taken before the amendment. Between a
+  place's correction and its area's report, the newer is the one that was taken or amended last. But
+  amending a call never stops a later call from the same caller overtaking it.
+- Where no amendment of a held call could air, `e` isn't offered and does nothing, and a form that was
   already open on it is refused. Its doubt says to take the fresh total as a new call. A call that
   only additions have overtaken keeps `e`, since it can air as an addition.
 - A held call never goes on the air by itself, even if its doubts have gone. An amended one keeps

@@ -20,6 +20,8 @@ pub data Call {
   status: Status = :held,
   // The latest call's number when this one was last amended. Its figures may be as new as that.
   amended_after: Size = 0,
+  // The step of the history at which it was taken, or last amended.
+  heard: Size,
 }
 
 // One step of the night's history. It records a decision, so replaying it makes no new ones.
@@ -57,7 +59,7 @@ pub type Desk {
   // The calls that are on the air, in the order that they went on.
   aired: ProofOnly<List<Call>> = proof_only([]),
 }
-  claim every at, call in @calls { call.number == at + 1 }
+  claim every at, call in @calls { call.number == at + 1 and call.heard < @history.size }
   claim @count.fits(@district)
 
   // The count is made of the calls that are on the air, once each, and of nothing else.
@@ -77,10 +79,12 @@ pub fn Desk.new(take district: District) -> Desk { Desk { count: Count.new(distr
 pub fn Desk.held_count(self) -> Size { @calls.count(call => call.status is :held) }
 pub fn Desk.next_number(self) -> Size { @calls.size + 1 }
 
-// The doubts about a report, if it were the call with this number.
-pub fn Desk.doubts(self, number: Size, source: Source, report: Report) -> List<Doubt> {
-  claim result.any(doubt => doubt is :overtaken(_))
-    == @calls.any(call => call.is_newer_than(number) and call.supersedes(source, report))
+// The doubts about a report, if it were the call with this number and were heard at this step.
+pub fn Desk.doubts(self, number: Size, heard: Size, source: Source, report: Report) -> List<Doubt> {
+  claim result.any(doubt => doubt is :overtaken(_)) == @calls.any(
+    call => call.supersedes(source, report)
+      and if call.source == source { call.is_newer_than(number) } else { call.heard > heard }
+  )
 
   // A report that isn't overtaken has every doubt about its figures, and a batch may have two more.
   claim if not result.any(doubt => doubt is :overtaken(_)) {
@@ -101,7 +105,24 @@ pub fn Desk.doubts(self, number: Size, source: Source, report: Report) -> List<D
       }))
   }
 
-  if @calls.last_where(call => call.overtakes(number, source, report)) is some(call) {
+  // An area's report is doubted for an older withdrawal that's unanswered, and names the latest.
+  claim if not result.any(doubt => doubt is :overtaken(_)) {
+    result.any(doubt => doubt is :follows_withdrawal(_))
+      == @calls.any(call => call.heard < heard and @awaits_answer(call, source))
+  }
+
+  claim every doubt in result {
+    doubt is not :follows_withdrawal(named) or any latest in @calls {
+      latest.number == named
+        and latest.heard < heard
+        and @awaits_answer(latest, source)
+        and not @calls.any(
+          call => latest.heard < call.heard < heard and @awaits_answer(call, source)
+        )
+    }
+  }
+
+  if @calls.last_where(call => call.overtakes(number, heard, source, report)) is some(call) {
     return [:overtaken(call.number)]
   }
 
@@ -118,11 +139,29 @@ pub fn Desk.doubts(self, number: Size, source: Source, report: Report) -> List<D
     }
   }
 
+  if source.place is none and @unanswered_withdrawal(source.area, heard) is some(call) {
+    found.push(:follows_withdrawal(call))
+  }
+
   found
 }
 
+// The latest withdrawal at an area's places before this step, unless a newer total is on the air.
+fn Desk.unanswered_withdrawal(self, area: Size, heard: Size) -> Size? {
+  earlier = @calls.filter(call => call.withdraws_in(area) and call.heard < heard)
+  latest = try earlier.max_by(call => call.heard)
+  if @has_newer_total(area, latest.heard) { none } else { latest.number }
+}
+
+// Whether a report from the area's office is on the air, and was heard after this step.
+fn Desk.has_newer_total(self, area: Size, heard: Size) -> Bool {
+  @calls.any(
+    call => call.heard > heard and call.source == Source { area } and call.status is :on_air(_)
+  )
+}
+
 pub fn Desk.doubts_about(self, call: Call) -> List<Doubt> {
-  @doubts(call.number, call.source, call.report)
+  @doubts(call.number, call.heard, call.source, call.report)
 }
 
 pub fn Desk.can_release(self, call: Call) -> Bool {
@@ -133,7 +172,7 @@ pub fn Desk.can_release(self, call: Call) -> Bool {
 pub fn Desk.can_amend(self, call: Call) -> Bool {
   // Whatever overtakes an addition overtakes every other kind of report too.
   batch = Report { ..call.report, kind: :addition }
-  not @calls.any(other => other.overtakes(call.number, call.source, batch))
+  not @calls.any(other => other.overtakes(call.number, call.heard, call.source, batch))
 }
 
 spec fn Call.is_newer_than(self, number: Size) -> Bool {
@@ -150,6 +189,20 @@ spec fn Call.supersedes(self, source: Source, earlier: Report) -> Bool {
   }
 }
 
+// Whether a call is a withdrawal at one of this office's places, which isn't discarded, and which
+// no newer report from the office has followed onto the air.
+spec fn Desk.awaits_answer(self, call: Call, office: Source) -> Bool {
+  office.place is none
+    and call.source.area == office.area
+    and call.source.place is not none
+    and call.report.kind is :correction(_)
+    and not call.report.is_our_mistake
+    and call.status is not :discarded
+    and every other in @calls {
+      other.source != office or other.status is not :on_air(_) or other.heard <= call.heard
+    }
+}
+
 spec fn Call.is_repeated_by(self, source: Source, batch: Report) -> Bool {
   batch.kind is :addition
     and @source == source
@@ -160,14 +213,23 @@ spec fn Call.is_repeated_by(self, source: Source, batch: Report) -> Bool {
 }
 
 // Whether this call makes an earlier report unsafe to use. Only additions can go in any order.
-fn Call.overtakes(self, number: Size, source: Source, earlier: Report) -> Bool {
-  is_newer = @number > number or @amended_after >= number
-  if not is_newer or @status is not :on_air(_) { return false }
+fn Call.overtakes(self, number: Size, heard: Size, source: Source, earlier: Report) -> Bool {
+  if @status is not :on_air(_) { return false }
   if @source == source {
-    return not (@report.kind is :addition and earlier.kind is :addition)
+    // This doesn't go by `heard`, since a later total includes a batch even once that's mended.
+    is_newer = @number > number or @amended_after >= number
+    return is_newer and not (@report.kind is :addition and earlier.kind is :addition)
   }
 
-  source == Source { area: @source.area } and @report.is_withdrawal()
+  source.place is none and @heard > heard and @withdraws_in(source.area)
+}
+
+// Whether this call withdraws figures at one of the area's places, now or once it's released.
+fn Call.withdraws_in(self, area: Size) -> Bool {
+  @report.is_withdrawal()
+    and @status is not :discarded
+    and @source.area == area
+    and @source.place is not none
 }
 
 // Whether this call added exactly the votes in this batch.
@@ -218,6 +280,16 @@ pub fn Desk.handle(edit self, request: Request, now: Moment) -> Call {
         and request is :release(_, waived)
         and waived.has(doubt)
     }
+  }
+
+  // While a place's withdrawal is unanswered, only a release airs a report from its area.
+  claim if succeeds and result.status is :on_air(_) and request is not :release(_, _) {
+    every call in old @calls { not (old self).awaits_answer(call, result.source) }
+  }
+
+  // Figures that have just been taken or amended are newer than all the others.
+  claim if succeeds and request is :submit(_, _) | :amend(_, _) {
+    every call in old @calls { call.heard < result.heard }
   }
 
   // A call is only left held if there's a doubt about it.
@@ -291,11 +363,11 @@ pub fn Desk.record(edit self, event: Event, at: Moment) {
     :taken(source, report) => {
       if not @district.has(source) { fail Refusal.unknown_caller }
       @check_ballot(report)
-      @calls.push(Call { number: @next_number(), at, source, report })
+      @calls.push(Call { number: @next_number(), at, source, report, heard: @history.size })
     }
     :amended(number, report) => {
       @check_ballot(report)
-      call = Call { ..@held_call(number), report, amended_after: @calls.size }
+      call = Call { ..@held_call(number), report, amended_after: @calls.size, heard: @history.size }
       @calls[number - 1] = call
     }
     :discarded(number) => {

@@ -120,7 +120,7 @@ test "a held correction also comes off an area total that was phoned in after it
   var desk = Desk.new(vale())
   _ = desk.submit(mill, total([60, 30, 10]))
   upset = desk.submit(mill, correction(desk.count.tally(mill), [30, 60, 10]))
-  _ = desk.submit(north, total([230, 160, 40]))
+  _ = desk.release(desk.submit(north, total([230, 160, 40])))
   _ = desk.release(upset)
   expect desk.count.votes() == [200, 160, 40]
 }
@@ -146,14 +146,47 @@ test "a place's withdrawal comes off an area total that was phoned in before the
   expect desk.count.votes() == [60, 200, 40]
 }
 
-test "an area that repeats its old total brings back what a place has withdrawn" {
+test "an area that repeats its old total doesn't bring back what a place has withdrawn" {
   var desk = Desk.new(vale())
   _ = desk.submit(mill, total([600, 30, 10]))
   _ = desk.submit(north, total([700, 100, 20]))
   _ = desk.submit(mill, correction(desk.count.tally(mill), [60, 30, 10]))
   expect desk.count.votes() == [160, 100, 20]
-  _ = desk.submit(north, total([700, 100, 20]))
-  expect desk.count.votes() == [700, 100, 20]
+  again = desk.submit(north, total([700, 100, 20]))
+  expect desk.doubts_about(again) == [:follows_withdrawal(3)]
+  expect desk.count.votes() == [160, 100, 20]
+}
+
+// Call 2 is a withdrawal at the mill that's held as a swap, and call 3 is North's total.
+fn disputed(area_report: Report = total([200, 190, 40])) -> Desk {
+  var desk = Desk.new(vale())
+  _ = desk.submit(mill, total([60, 30, 10]))
+  _ = desk.submit(mill, correction(desk.count.tally(mill), [30, 60, 10]))
+  _ = desk.submit(north, area_report)
+  desk
+}
+
+fn Desk.say_again(edit self, number: Size) {
+  call = @calls[number - 1]
+  _ = @handle(:amend(call, call.report), now)
+}
+
+test "a withdrawal that's discarded, or turns out to be our mistake, raises no more doubt" {
+  var desk = disputed()
+  upset = desk.calls[1]
+  expect desk.doubts_about(desk.calls[2]) == [:follows_withdrawal(2)]
+  ours = Report { ..upset.report, is_our_mistake: true }
+  _ = desk.handle(each(Request.discard(upset), :amend(upset, ours)), now)
+  expect desk.doubts_about(desk.calls[2]) == [] and desk.calls[2].status is :held
+}
+
+test "an area total that's amended after a held withdrawal is asked about it, and not overtaken" {
+  var desk = disputed()
+  desk.say_again(2)
+  expect desk.doubts_about(desk.calls[2]) == []
+  desk.say_again(3)
+  _ = desk.release(desk.calls[1])
+  expect desk.doubts_about(desk.calls[2]) == [:follows_withdrawal(2)]
 }
 
 test "a batch that was mistyped and then corrected looks new if it's phoned in again" {

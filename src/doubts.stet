@@ -25,6 +25,8 @@ pub type Doubt =
   | repeats(call: Size)
   // This addition builds on a call that's still held.
   | follows_held(call: Size)
+  // This report from an area may still have the votes that one of its places has withdrawn.
+  | follows_withdrawal(call: Size)
   // A later call is on the air, which may include this one or have corrected it.
   | overtaken(call: Size)
 
@@ -37,7 +39,9 @@ pub fn about_figures(
   source: Source,
   report: Report,
 ) -> List<Doubt> {
-  claim every doubt in result { doubt is not :repeats(_) | :follows_held(_) | :overtaken(_) }
+  claim every doubt in result {
+    doubt is not :repeats(_) | :follows_held(_) | :follows_withdrawal(_) | :overtaken(_)
+  }
 
   // There's a Conflict among them exactly when the count would refuse the report.
   claim result.any(doubt => doubt is :conflict(_))

@@ -56,7 +56,7 @@ pub fn Form.may_be_our_mistake(self) -> Bool {
 
 pub fn Form.doubts(self, desk: Desk, is_our_mistake: Bool = false) -> List<Doubt> {
   report = @report(is_our_mistake) else return []
-  desk.doubts(@amends?.number else desk.next_number(), @source, report)
+  desk.doubts(@amends?.number else desk.next_number(), desk.history.size, @source, report)
 }
 
 pub fn Form.suspected_swap(self, desk: Desk) -> (Size, Size)? {

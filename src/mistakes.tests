@@ -4,6 +4,7 @@ import random
 import ./area_count { Report }
 import ./desk { Call, Desk, Request }
 import ./district { Source, Votes }
+import ./doubts { Doubt }
 import ./fixtures { addition, correction, total, vale }
 import ./results { Results }
 
@@ -37,6 +38,8 @@ type World {
   piles: List<Pile>,
   // What each call should have said, by its number.
   meant: Map<Size, Report> = Map(),
+  // The step of the history at which its caller worked that out. Mending a call doesn't change it.
+  worked_out: Map<Size, Size> = Map(),
   // The callers whose own slip is on the air.
   mistaken: Set<Phone> = Set(),
   // What the results have said while no slip was on the air.
@@ -142,8 +145,13 @@ fn World.check_overlap(self, shown: Results) {
   }
 }
 
+fn World.mean(edit self, number: Size, meant: Report) {
+  @meant[number] = meant
+  @worked_out[number] = @desk.history.size
+}
+
 fn World.submit(edit self, phone: Phone, meant: Report, slip: Slip? = none) -> Call {
-  @meant[@desk.next_number()] = meant
+  @mean(@desk.next_number(), meant)
   @send(:submit(phone.source, with_slip(meant, slip)))
 }
 
@@ -152,6 +160,21 @@ fn World.release(edit self, call: Call) { _ = @send(:release(call, @desk.doubts_
 fn World.held(self, choice: u8) -> Call? {
   held = @desk.calls.filter(call => call.status is :held)
   if held.is_empty() { none } else { held[choice % held.size] }
+}
+
+// Ringing back shows up a repeat, and an office's old figures that only a mend has made look newer
+// than a place's correction. Callers stand by anything else.
+fn World.stands_by(self, call: Call, doubt: Doubt) -> Bool {
+  match doubt {
+    :repeats(_) => false
+    :follows_withdrawal(_) => not @desk.calls.any(other => {
+      phone_of(other) is :mill | :school
+        and other.report.kind is :correction(_)
+        and @worked_out[call.number] < @worked_out[other.number]
+        and other.heard < call.heard
+    })
+    else => doubt.can_be_waived()
+  }
 }
 
 fn World.play(edit self, step: Step) {
@@ -174,13 +197,11 @@ fn World.play(edit self, step: Step) {
     }
     :amend(choice, is_correction) => if @held(choice) is some(call) and @desk.can_amend(call) {
       meant = @truth(phone_of(call), if is_correction { :correction } else { :running_total })
-      @meant[call.number] = meant
+      @mean(call.number, meant)
       _ = @send(:amend(call, meant))
     }
     :release(choice) => if @held(choice) is some(call) {
-      // Ringing back shows up a repeat, so no clerk waives that.
-      found = @desk.doubts_about(call)
-      if found.all(doubt => doubt.can_be_waived() and doubt is not :repeats(_)) { @release(call) }
+      if @desk.doubts_about(call).all(doubt => @stands_by(call, doubt)) { @release(call) }
     }
     :discard(choice) => if @held(choice) is some(call) { _ = @send(:discard(call)) }
   }

@@ -31,6 +31,8 @@ pub fn doubt(district: District, found: Doubt) -> Text {
       "Its places have already reported {votes.with_commas()} for {names[at]}."
     :repeats(call) => "Call {call} already brought these same votes."
     :follows_held(call) => "It adds to call {call}, which is still held."
+    :follows_withdrawal(call) =>
+      "Call {call} corrects one of its places. Do these figures include it?"
     :overtaken(call) =>
       "Call {call} has put newer figures on the air. Take the fresh total as a new call."
   }
