@@ -257,3 +257,40 @@ test "a desk that follows another's calls ends up as one that's opened afterward
   expect watcher.desk().count == reopened.desk().count
   expect watcher.warning is none and published() == [90, 70, 20]
 }
+
+test "a correction that went on after a newer area total still leaves it alone after a restart" {
+  var night = new_night()
+  _ = night.send(:submit(mill, total([60, 30, 10])))
+  upset = night.send(:submit(mill, correction(night.desk().count.tally(mill), [30, 60, 10])))
+  area = night.send(:submit(north, final_total([200, 190, 40])))
+  for call in [area, upset] {
+    _ = night.send(:release(call, night.desk().doubts_about(call)))
+  }
+
+  expect Night.open("night").desk().count.tally(north).is_final and published() == [200, 190, 40]
+}
+
+// A night on the sample, as it was saved when every correction came off its area's total.
+const earlier_calls = `{"layout":{"candidates":["Imogen Achebe","Tom Brandreth","Priya Castell",`
+  + `"Owen Dunmore"],"codes":[["10","11","12","13","14"],["20","21","22","23"],`
+  + `["30","31","32","33"],["40","41","42","43"]]},"history":[`
+  + `{"at":"2027-01-08T06:23:40.889396Z","event":{"taken":[{"area":0,"place":0},`
+  + `{"kind":"running_total","figures":[600,300,100,50],"is_final":false}]}},`
+  + `{"at":"2027-01-08T06:23:40.889396Z","event":{"aired":1}},`
+  + `{"at":"2027-01-08T06:23:41.046260Z","event":{"taken":[{"area":0,"place":0},`
+  + `{"kind":{"correction":{"votes":[600,300,100,50],"is_final":false}},`
+  + `"figures":[300,600,100,50],"is_final":false}]}},`
+  + `{"at":"2027-01-08T06:23:41.048814Z","event":{"taken":[{"area":0},`
+  + `{"kind":"running_total","figures":[1100,1000,200,100],"is_final":false}]}},`
+  + `{"at":"2027-01-08T06:23:41.048814Z","event":{"aired":3}},`
+  + `{"at":"2027-01-08T06:23:41.203809Z","event":{"aired":2}}]}`
+
+test "a night that an earlier release saved keeps its results" {
+  begin("night")
+  io.save("night/calls.json", earlier_calls)
+  var night = Night.open("night")
+  expect published() == [800, 1000, 200, 100] and night.desk().calls[1].report.is_withdrawal()
+
+  _ = night.send(:submit(district.Source { area: 1 }, total([1, 1, 1, 1])))
+  expect Night.open("night").warning is none and published() == [801, 1001, 201, 101]
+}

@@ -119,3 +119,11 @@ test "after a place's withdrawal, its area's totals are held until one is releas
   clerk.enter("10\rt1200 600 200 100 y")
   expect air(clerk) == [1200, 600, 200, 100]
 }
+
+test "a correction doesn't come off a newer area total, whichever is released first" {
+  var clerk = after("11\rt600 300 100 50 y11\rc300 600 100 50 yw10\rt1100 1000 200 100 y\tv")
+  expect clerk.desk.held_count() == 2 and clerk.work().contains("? Call 2 corrects")
+  clerk.enter(each("ryry", "^ryry"))
+  expect clerk.desk.held_count() == 0
+  expect air(clerk) == [1100, 1000, 200, 100] and air(restarted(clerk)) == air(clerk)
+}
