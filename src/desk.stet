@@ -287,6 +287,16 @@ pub fn Desk.handle(edit self, request: Request, now: Moment) -> Call {
     every call in old @calls { not (old self).awaits_answer(call, result.source) }
   }
 
+  // No call changes an area's own total if that total is the newer.
+  claim if succeeds {
+    every call in old @calls {
+      if call.source.place is none and call.status is :on_air(_) and call.heard > result.heard {
+        @count.areas.get(call.source.area)?.office
+          == (old @count).areas.get(call.source.area)?.office
+      }
+    }
+  }
+
   // Figures that have just been taken or amended are newer than all the others.
   claim if succeeds and request is :submit(_, _) | :amend(_, _) {
     every call in old @calls { call.heard < result.heard }
