@@ -4,7 +4,9 @@
 
 - **Should a held report delay a call of "unassailable"?** It doesn't, even if it disputes a final
   count, because held reports must not reach the results file.
-- **Should a held correction lower a newer area total?** Releasing it does, until the area next rings.
+- **Should amending a `w` make it newer than an area total that already allows for it?** It does, as
+  any amendment counts as new, so it comes off that total a second time. So does one that's discarded
+  and taken again. The screen shows what `w` would take off, and only `m` leaves the total alone.
 
 ## Rules that must always hold
 
@@ -14,7 +16,8 @@
 4. A lead is called unassailable only when it exceeds every possible outstanding vote.
 5. No place or area has more votes on the air than it has voters.
 6. A call that the clerk was told is saved is never lost, whatever other clerks are doing.
-7. A correction never changes an area's own total if it's the desk's mistake at a place.
+7. A correction never changes an area's own total if it's the desk's mistake at a place, or is older
+   than that total.
 8. After a place withdraws figures, no newer report from its area airs until a clerk releases one, or
    discards the correction.
 
@@ -30,8 +33,8 @@
 - After the read-back, a place's correction is confirmed by `w` or `m`, and an area's by `w` alone.
   Amending it asks again.
   - `w` means that the caller withdraws figures that they gave out. What a place withdraws also comes
-    off its area's total. That total stops being final if the place's count changes at all, even if
-    it's only marked final.
+    off its area's total, unless that's newer. An older total stops being final if the place's count
+    changes at all, even if it's only marked final.
   - `m` means our mistake. It replaces the place's figures, with the same checks. The area's own total
     stays as it is, final or not.
 - A correction is held if the figures that it withdraws have changed since the clerk saw them.
@@ -65,6 +68,8 @@
   that's open has to be started again to take such a change, and saves nothing until then.
 - Place names, electorates and expected figures can change, so long as every call that has gone on
   the air would still have fitted. So an electorate can't be lowered below a figure that has aired.
+- A night that an earlier release saved opens with the same results, even where a correction came off
+  a newer area total. Its corrections count as `w`, and its held calls follow today's rules.
 - A desk may start on an older calls.json, to restore a backup. The results fall to match.
 - If calls.json loses or changes a call that an open desk has seen, that desk warns, and saves
   nothing until the file is put back or the desk is started again.

@@ -228,7 +228,13 @@ pub spec fn Tally.is_lowered_from(self, office: Tally, before: Tally, after: Tal
 }
 
 // Whether this is what a report makes of an area. It leaves no figure open.
-pub spec fn AreaCount.follows(self, before: AreaCount, place: Size?, report: Report) -> Bool {
+pub spec fn AreaCount.follows(
+  self,
+  before: AreaCount,
+  place: Size?,
+  report: Report,
+  is_late: Bool,
+) -> Bool {
   at = place else return @office.follows(before.office, report) and @places == before.places
   if at >= @places.size or @places.size != before.places.size { return false }
 
@@ -236,17 +242,26 @@ pub spec fn AreaCount.follows(self, before: AreaCount, place: Size?, report: Rep
   now.tally.follows(was.tally, report)
     and now.electorate == was.electorate
     and every other, count in before.places { other == at or @places[other] == count }
-    and if report.kind is :correction(_) and not report.is_our_mistake and now.tally != was.tally {
-      @office.is_lowered_from(before.office, was.tally, now.tally)
-    } else {
-      @office == before.office
-    }
+    and if report.kind is :correction(_)
+        and not report.is_our_mistake
+        and not is_late
+        and now.tally != was.tally {
+          @office.is_lowered_from(before.office, was.tally, now.tally)
+        } else {
+          @office == before.office
+        }
 }
 
-// Returns the count as it would be with this report, or fails with a Conflict.
-pub fn AreaCount.with_report(self, place: Size?, report: Report) -> AreaCount {
+// Returns the count as it would be with this report, or fails with a Conflict. A place's withdrawal
+// is late if the area's total is newer, and so already allows for it.
+pub fn AreaCount.with_report(
+  self,
+  place: Size?,
+  report: Report,
+  is_late: Bool = false,
+) -> AreaCount {
   require report.figures.size == @office.votes.size, place is not some(at) or at < @places.size
-  claim if succeeds { result.follows(self, place, report) }
+  claim if succeeds { result.follows(self, place, report, is_late) }
 
   // A report of the right kind is only refused if there's no room for its votes.
   spec is_right_kind = report.suits(@tally(place))
@@ -254,7 +269,7 @@ pub fn AreaCount.with_report(self, place: Size?, report: Report) -> AreaCount {
   claim if succeeds { is_right_kind }
   claim if fails and is_right_kind {
     every next: AreaCount {
-      not next.follows(self, place, report) or next.exact_outstanding() < 0
+      not next.follows(self, place, report, is_late) or next.exact_outstanding() < 0
     }
   }
 
@@ -279,8 +294,10 @@ pub fn AreaCount.with_report(self, place: Size?, report: Report) -> AreaCount {
     every candidate, votes in @office.votes { result.office.votes[candidate] <= votes }
   }
 
-  // Mending our own mistake at a place costs the area's own total nothing.
-  claim if succeeds and place is not none and report.is_our_mistake { result.office == @office }
+  // Neither our own mistake at a place nor a late withdrawal costs the area's own total anything.
+  claim if succeeds and place is not none and (report.is_our_mistake or is_late) {
+    result.office == @office
+  }
 
   // A count is final only if its own caller has said so.
   claim if succeeds and result.tally(place).is_final { report.is_final or @tally(place).is_final }
@@ -310,7 +327,7 @@ pub fn AreaCount.with_report(self, place: Size?, report: Report) -> AreaCount {
   var office = @office, places = @places
   if place is some(at) {
     places[at].tally = after
-    if report.is_withdrawal() { office = without_withdrawn(office, before, after) }
+    if report.is_withdrawal() and not is_late { office = without_withdrawn(office, before, after) }
   } else {
     office = after
   }
@@ -344,7 +361,7 @@ pub proof fn a_correction_leaves_no_trace(
   candidate: Size,
   elsewhere: Int,
 ) {
-  require after.follows(before, place, report)
+  require after.follows(before, place, report, is_late: false)
   require report.kind is :correction(_), not report.is_our_mistake
   require candidate < report.figures.size, elsewhere >= 0
   require before.office.votes_for(candidate)

@@ -43,15 +43,15 @@ pub fn Count.outstanding(self) -> Int {
 pub fn Count.standing(self) -> Standing { Standing.of(@votes(), @outstanding()) }
 
 // Fails with a Conflict if the report can't be right.
-pub fn Count.add(edit self, source: Source, report: Report) {
+pub fn Count.add(edit self, source: Source, report: Report, is_late: Bool = false) {
   claim if fails { self == old self }
-  claim if succeeds { @follows(old self, source, report) }
+  claim if succeeds { @follows(old self, source, report, is_late) }
   claim every at, area in old @areas { at == source.area or @areas[at] == area }
   claim if succeeds and not report.corrects((old self).tally(source)) {
     nobody_falls(old self, self)
   }
 
-  @areas[source.area] = @areas[source.area].with_report(source.place, report)
+  @areas[source.area] = @areas[source.area].with_report(source.place, report, is_late)
 }
 
 // Whether this count has the district's ballot, places and electorates.
@@ -66,21 +66,28 @@ pub spec fn Count.fits(self, district: District) -> Bool {
 }
 
 // Whether this is what one report makes of an earlier count.
-pub spec fn Count.follows(self, before: Count, source: Source, report: Report) -> Bool {
+pub spec fn Count.follows(
+  self,
+  before: Count,
+  source: Source,
+  report: Report,
+  is_late: Bool,
+) -> Bool {
   @candidates == before.candidates
     and source.area < @areas.size == before.areas.size
-    and @areas[source.area].follows(before.areas[source.area], source.place, report)
+    and @areas[source.area].follows(before.areas[source.area], source.place, report, is_late)
     and every at, area in before.areas { at == source.area or @areas[at] == area }
 }
 
-// Whether this is what these reports make of a blank count, in this order.
-pub spec fn Count.is_made_of(self, reports: [(Source, Report)]) -> Bool {
-  (source, report) = reports.last() else return every area in @areas {
+// Whether this is what these reports make of a blank count, in this order. Each says if it was
+// late.
+pub spec fn Count.is_made_of(self, reports: [(Source, Report, Bool)]) -> Bool {
+  (source, report, is_late) = reports.last() else return every area in @areas {
     area.office.is_blank() and every place in area.places { place.tally.is_blank() }
   }
 
   any before: Count {
-    @follows(before, source, report) and before.is_made_of(reports[..reports.size - 1])
+    @follows(before, source, report, is_late) and before.is_made_of(reports[..reports.size - 1])
   }
 }
 

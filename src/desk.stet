@@ -22,6 +22,8 @@ pub data Call {
   amended_after: Size = 0,
   // The step of the history at which it was taken, or last amended.
   heard: Size,
+  // Whether it's a withdrawal that went on the air without coming off its area's newer total.
+  is_late: Bool = false,
 }
 
 // One step of the night's history. It records a decision, so replaying it makes no new ones.
@@ -29,6 +31,9 @@ pub type Event =
   | taken(source: Source, report: Report)
   | amended(call: Size, report: Report)
   | aired(call: Size)
+  // A place's withdrawal went on the air, and left its area's newer total alone. A replay can't
+  // work that out, since in nights that earlier releases saved, such a total was lowered.
+  | aired_late(call: Size)
   | discarded(call: Size)
 
 pub data Entry { at: Moment, event: Event }
@@ -60,10 +65,15 @@ pub type Desk {
   aired: ProofOnly<List<Call>> = proof_only([]),
 }
   claim every at, call in @calls { call.number == at + 1 and call.heard < @history.size }
+  claim every call in @calls {
+    every other in @calls {
+      call.heard <= other.heard or call.is_newer_than(other.number)
+    }
+  }
   claim @count.fits(@district)
 
   // The count is made of the calls that are on the air, once each, and of nothing else.
-  claim @count.is_made_of(@aired.map(call => (call.source, call.report)))
+  claim @count.is_made_of(@aired.map(call => (call.source, call.report, call.is_late)))
   claim every call in @aired {
     call.status is :on_air(_) and @calls.get(call.number - 1) == call
   }
@@ -88,7 +98,13 @@ pub fn Desk.doubts(self, number: Size, heard: Size, source: Source, report: Repo
 
   // A report that isn't overtaken has every doubt about its figures, and a batch may have two more.
   claim if not result.any(doubt => doubt is :overtaken(_)) {
-    every doubt in doubts.about_figures(@district, @count, source, report) {
+    every doubt in doubts.about_figures(
+      @district,
+      @count,
+      source,
+      report,
+      @is_late(heard, source, report),
+    ) {
       result.has(doubt) or (doubt is :looks_like_total and result.any(each => each is :repeats(_)))
     }
   }
@@ -126,7 +142,8 @@ pub fn Desk.doubts(self, number: Size, heard: Size, source: Source, report: Repo
     return [:overtaken(call.number)]
   }
 
-  var found = doubts.about_figures(@district, @count, source, report)
+  var found =
+    doubts.about_figures(@district, @count, source, report, @is_late(heard, source, report))
   if report.kind is :addition {
     if @calls.last_where(call => call.source == source and call.added(report)) is some(call) {
       found.retain(doubt => doubt is not :looks_like_total)
@@ -151,6 +168,11 @@ fn Desk.unanswered_withdrawal(self, area: Size, heard: Size) -> Size? {
   earlier = @calls.filter(call => call.withdraws_in(area) and call.heard < heard)
   latest = try earlier.max_by(call => call.heard)
   if @has_newer_total(area, latest.heard) { none } else { latest.number }
+}
+
+// Whether this is a place's withdrawal that its area's total already allows for.
+fn Desk.is_late(self, heard: Size, source: Source, report: Report) -> Bool {
+  source.place is not none and report.is_withdrawal() and @has_newer_total(source.area, heard)
 }
 
 // Whether a report from the area's office is on the air, and was heard after this step.
@@ -248,7 +270,8 @@ spec fn Call.answers(self, request: Request) -> Bool {
         and @report == report
         and @status is not :discarded
     }
-    :release(seen, _) => @status is :on_air(_) and self == Call { ..seen, status: @status }
+    :release(seen, _) => @status is :on_air(_)
+      and self == Call { ..seen, status: @status, is_late: @is_late }
     :discard(seen) => self == Call { ..seen, status: :discarded }
   }
 }
@@ -260,7 +283,16 @@ pub fn Desk.handle(edit self, request: Request, now: Moment) -> Call {
 
   // One that leaves its call on the air changes the count by that call's report.
   claim if succeeds and result.status is :on_air(_) {
-    @count.follows(old @count, result.source, result.report)
+    @count.follows(old @count, result.source, result.report, result.is_late)
+  }
+
+  // A withdrawal only spares its area's total if that's the newer.
+  claim if succeeds and result.status is :on_air(_) and result.is_late {
+    any call in old @calls {
+      call.source == Source { area: result.source.area }
+        and call.status is :on_air(_)
+        and call.heard > result.heard
+    }
   }
 
   // The call has the caller and the figures that the clerk sent or saw, and no other call changes.
@@ -328,34 +360,44 @@ pub fn Desk.handle(edit self, request: Request, now: Moment) -> Call {
     :release(seen, waived) => {
       if not @can_release(@held_call(number)) { fail Refusal.impossible }
       if not @doubts_about(seen).all(doubt => waived.has(doubt)) { fail Refusal.new_doubt }
-      @record(:aired(number), now)
+      @record(@airing(seen), now)
     }
   }
 
   call = @calls[number - 1]
-  if call.status is :held and @doubts_about(call).is_empty() { @record(:aired(number), now) }
+  if call.status is :held and @doubts_about(call).is_empty() { @record(@airing(call), now) }
   @calls[number - 1]
+}
+
+fn Desk.airing(self, call: Call) -> Event {
+  if @is_late(call.heard, call.source, call.report) {
+    :aired_late(call.number)
+  } else {
+    :aired(call.number)
+  }
 }
 
 // Applies an event, whether it's new or was saved. Fails with a Refusal.
 pub fn Desk.record(edit self, event: Event, at: Moment) {
-  claim if fails or event is not :aired(_) { @count == old @count }
+  claim if fails or event is not :aired(_) | :aired_late(_) { @count == old @count }
 
   // A call goes on the air at most once, and is then never changed.
-  claim if succeeds and event is :aired(number) {
+  claim if succeeds and event is :aired(number) | :aired_late(number) {
     (old @calls)[number - 1].status is :held and @calls[number - 1].status is :on_air(_)
   }
 
   claim every index, call in old @calls { call.status is :held or @calls[index] == call }
 
   // Airing a call changes the count by that call's report.
-  claim if succeeds and event is :aired(number) {
+  claim if succeeds and event is :aired(number) | :aired_late(number) {
     call = (old @calls)[number - 1]
-    @count.follows(old @count, call.source, call.report)
+    @count.follows(old @count, call.source, call.report, event is :aired_late(_))
   }
 
   // A repeated batch is recognized by this record of what each call added.
-  claim if succeeds and event is :aired(number) and @calls[number - 1].status is :on_air(change) {
+  claim if succeeds
+      and event is :aired(number) | :aired_late(number)
+      and @calls[number - 1].status is :on_air(change) {
     source = @calls[number - 1].source
     change.size == @count.candidates and every candidate, votes in change {
       votes == @count.tally(source).votes[candidate] - (old @count).tally(source).votes[candidate]
@@ -384,13 +426,14 @@ pub fn Desk.record(edit self, event: Event, at: Moment) {
       call = Call { ..@held_call(number), status: :discarded }
       @calls[number - 1] = call
     }
-    :aired(number) => {
+    :aired(number) | :aired_late(number) => {
       call = @held_call(number)
+      is_late = event is :aired_late(_)
       before = @count.tally(call.source)
       totals = call.report.totals_after(before)
       change = List.filled_by(totals.size, candidate => totals[candidate] - before.votes[candidate])
-      @count.add(call.source, call.report) catch _ { fail Refusal.impossible }
-      @calls[number - 1].status = :on_air(change)
+      @count.add(call.source, call.report, is_late) catch _ { fail Refusal.impossible }
+      @calls[number - 1] = Call { ..call, status: :on_air(change), is_late }
       @aired = proof_only(@aired + [@calls[number - 1]])
     }
   }

@@ -116,13 +116,13 @@ test "a held area total can't bring back votes that a place has since withdrawn"
   expect desk.doubts_about(area) == [:overtaken(3)]
 }
 
-test "a held correction also comes off an area total that was phoned in after it" {
+test "a held correction doesn't come off an area total that was phoned in after it" {
   var desk = Desk.new(vale())
   _ = desk.submit(mill, total([60, 30, 10]))
   upset = desk.submit(mill, correction(desk.count.tally(mill), [30, 60, 10]))
   _ = desk.release(desk.submit(north, total([230, 160, 40])))
   _ = desk.release(upset)
-  expect desk.count.votes() == [200, 160, 40]
+  expect desk.count.votes() == [230, 160, 40]
 }
 
 test "amending a place's held call takes nothing off its area's total" {
@@ -187,6 +187,21 @@ test "an area total that's amended after a held withdrawal is asked about it, an
   desk.say_again(3)
   _ = desk.release(desk.calls[1])
   expect desk.doubts_about(desk.calls[2]) == [:follows_withdrawal(2)]
+}
+
+test "a withdrawal comes off an area's total just if it was taken or amended last" {
+  (amended, ash) = each(([2, 2], 170), ([2, 3], 200), ([3, 2], 170), ([3, 3], 200))
+  var desk = disputed(final_total([200, 80, 10]))
+  for number in amended { desk.say_again(number) }
+  for at in [2, 1] { _ = desk.release(desk.calls[at]) }
+  expect desk.count.votes() == [ash, 80, 10]
+}
+
+test "a late withdrawal can't be released if the area's final total has no room for it" {
+  var desk = disputed(final_total([300, 59, 40]))
+  _ = desk.release(desk.calls[2])
+  expect desk.doubts_about(desk.calls[1]).has(:conflict(:area_disagrees(400, 399)))
+  expect desk.release(desk.calls[1]) fails :impossible
 }
 
 test "a batch that was mistyped and then corrected looks new if it's phoned in again" {

@@ -38,6 +38,7 @@ pub fn about_figures(
   count: Count,
   source: Source,
   report: Report,
+  is_late: Bool = false,
 ) -> List<Doubt> {
   claim every doubt in result {
     doubt is not :repeats(_) | :follows_held(_) | :follows_withdrawal(_) | :overtaken(_)
@@ -45,7 +46,7 @@ pub fn about_figures(
 
   // There's a Conflict among them exactly when the count would refuse the report.
   claim result.any(doubt => doubt is :conflict(_))
-    == not (count.areas[source.area].with_report(source.place, report) returns _)
+    == not (count.areas[source.area].with_report(source.place, report, is_late) returns _)
 
   // Turnout is doubted above 90%, and in a final count below 20%.
   spec voters = count.areas[source.area].electorate(source.place)
@@ -60,7 +61,9 @@ pub fn about_figures(
   totals = report.totals_after(before)
   prove totals.sum() == voted
   var doubts = List<Doubt>()
-  _ = area.with_report(source.place, report) catch conflict { doubts.push(:conflict(conflict)) }
+  _ = area.with_report(source.place, report, is_late) catch conflict {
+    doubts.push(:conflict(conflict))
+  }
 
   if suspected_swap(district, count, source, report) is some((first, second)) {
     doubts.push(:swapped(first, second))

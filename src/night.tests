@@ -270,6 +270,20 @@ test "a correction that went on after a newer area total still leaves it alone a
   expect Night.open("night").desk().count.tally(north).is_final and published() == [200, 190, 40]
 }
 
+test "clerks who release a correction and a newer area total at once take nothing off it" {
+  var opened = new_night()
+  _ = opened.send(:submit(mill, total([60, 30, 10])))
+  _ = opened.send(:submit(mill, correction(opened.desk().count.tally(mill), [30, 60, 10])))
+  _ = opened.send(:submit(north, total([200, 190, 40])))
+  answers = simulate(only: [], () => tasks.map_index(2, at => {
+    var night = copy opened
+    call = opened.desk().calls[at + 1]
+    night.send(:release(call, opened.desk().doubts_about(call)))
+  }))
+
+  expect answers.all(call => call.status is :on_air(_)) and published() == [200, 190, 40]
+}
+
 // A night on the sample, as it was saved when every correction came off its area's total.
 const earlier_calls = `{"layout":{"candidates":["Imogen Achebe","Tom Brandreth","Priya Castell",`
   + `"Owen Dunmore"],"codes":[["10","11","12","13","14"],["20","21","22","23"],`
