@@ -30,9 +30,15 @@ pub fn Clerk.screen(self, size: (Int, Int) = (80, 24)) -> Text {
   @drawn(size).words().list().join(" ")
 }
 
-// The words in the left panel at 80x24, so that a sentence reads on where it wraps.
-pub fn Clerk.work(self) -> Text {
-  inside =
-    @drawn((80, 24)).lines().filter_map(line => line.split_text("│").get(1).map(part => "{part}"))
-  inside.join(" ").words().list().join(" ")
+// The words in one panel at 80x24, so that a sentence reads on where it wraps.
+fn Clerk.panel(self, borders_before: Size) -> Text {
+  var inside = ""
+  for line in @drawn((80, 24)).lines() {
+    if line.split_text("│").get(borders_before) is some(part) { inside.add(part) }
+  }
+
+  inside.words().list().join(" ")
 }
+
+pub fn Clerk.work(self) -> Text { @panel(1) }
+pub fn Clerk.on_air(self) -> Text { @panel(3) }

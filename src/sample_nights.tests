@@ -2,6 +2,7 @@
 import ./clerks { Clerk }
 import ./desk { Desk }
 import ./district
+import ./results
 
 fn after(typed: Str) -> Clerk {
   var clerk = Clerk { desk: Desk.new(district.parse(district.sample_json)) }
@@ -126,4 +127,30 @@ test "a correction doesn't come off a newer area total, whichever is released fi
   clerk.enter(each("ryry", "^ryry"))
   expect clerk.desk.held_count() == 0
   expect air(clerk) == [1100, 1000, 200, 100] and air(restarted(clerk)) == air(clerk)
+}
+
+// Every place has given its expected figures as a final total.
+fn finished() -> Clerk {
+  places = district.parse(district.sample_json).areas.flat_map(area => area.places)
+  after(
+    places
+      .map(place => "{place.code}\rt{place.expected.map(votes => "{votes} ").join("")}fy")
+      .join("")
+  )
+}
+
+fn results_file(clerk: Clerk) -> Text { results.file_text(clerk.desk.district, clerk.desk.count) }
+
+test "an unassailable lead has a warning while corrections that dispute it are held" {
+  var clerk = finished()
+  (undisputed, file) = (clerk.on_air(), results_file(clerk))
+  expect undisputed.contains("UNASSAILABLE Imogen Achebe leads by 295.")
+
+  clerk.enter("11\rc371 702 118 64 fyw14\rc462 744 166 81 fyw")
+  warning = "2 held calls. Settle them before calling the result."
+  expect clerk.on_air() == undisputed.replace("UNASSAILABLE", "UNASSAILABLE {warning}")
+  expect results_file(clerk) == file
+
+  clerk.enter("\tdydy")
+  expect clerk.on_air() == undisputed
 }
