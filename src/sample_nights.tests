@@ -1,4 +1,5 @@
 // Nights on the sample district, as a clerk would type them. 10 is Harbour, and 11 is in it.
+import ./app { Tab }
 import ./clerks { Clerk }
 import ./desk { Desk }
 import ./district
@@ -153,4 +154,35 @@ test "an unassailable lead has a warning while corrections that dispute it are h
 
   clerk.enter("\tdydy")
   expect clerk.on_air() == undisputed
+}
+
+// Calls of every kind that are held, one that reopens a count, and keys that settle them or move
+// on.
+const late_keys = [
+  "11\rc371 702 118 64 fyw",
+  "14\rc462 744 166 81 fym",
+  "21\ra1 1 1 1 y",
+  "31\rt1 1 1 1 y",
+  "10\rt9999 1 1 1 y",
+  "21\rc655 688 301 72 yw",
+  "\tdy!",
+  "\try!",
+  "\t",
+  "\td",
+  "12\r",
+]
+
+test "every tab warns, with the number held, just when a call is held against an unassailable lead" (
+  choices: [u8; 5],
+) {
+  var clerk = finished()
+  for choice in choices { clerk.enter(late_keys[choice % late_keys.size]) }
+  held = clerk.desk.calls.count(call => call.status is :held)
+  is_disputed = held > 0 and results_file(clerk).contains(`"unassailable": true`)
+  for tab in Tab.all {
+    clerk.app.tab = tab
+    shown = clerk.on_air()
+    expect shown.contains("UNASSAILABLE {held} held") == is_disputed
+    expect shown.contains("before calling the result") == is_disputed
+  }
 }
