@@ -2,8 +2,6 @@
 
 ## Open questions
 
-- **Should a held report delay a call of "unassailable"?** It doesn't, even if it disputes a final
-  count, because held reports must not reach the results file.
 - **Should amending a `w` make it newer than an area total that already allows for it?** It does, as
   any amendment counts as new, so it comes off that total a second time. So does one that's discarded
   and taken again. The screen shows what `w` would take off, and only `m` leaves the total alone.
@@ -62,6 +60,8 @@
   only additions have overtaken keeps `e`, since it can air as an addition.
 - A held call never goes on the air by itself, even if its doubts have gone. An amended one keeps
   its number, and is checked afresh.
+- While the lead is unassailable and any call is held, a warning beside the verdict, on every tab,
+  says how many are held and to settle them before calling the result. results.json doesn't change.
 - A tie for first place has no leader, even when no votes remain.
 - A figure has at most nine digits, and an area has under a billion voters. A blank isn't a zero.
 - After the first call, the candidates and codes in district.json can't change. Before it, a desk

@@ -88,7 +88,8 @@ fn caller_cell(caller: Caller, column: Size, desk: Desk) {
 
 fn on_air(desk: Desk) {
   votes = desk.count.votes()
-  (verdict, style) = match desk.count.standing() {
+  standing = desk.count.standing()
+  (verdict, style) = match standing {
     :unassailable(_, _) => ("UNASSAILABLE", tui.Style { ..styles.good, reverse: true })
     :level | :ahead(_, _) => ("NOT DECIDED", styles.strong)
   }
@@ -98,8 +99,16 @@ fn on_air(desk: Desk) {
     ui.label("Counted: {votes.sum().with_commas()}")
     ui.separator()
     ui.label(verdict, style: style, align: :center)
+    if standing is :unassailable(_, _) { warn_of_held_calls(desk.held_count()) }
     ui.text(results.summary(desk.district, desk.count))
   })
+}
+
+fn warn_of_held_calls(held: Size) {
+  if held == 0 { return }
+  calls = held.with_noun("held call", "held calls")
+  them = if held == 1 { "it" } else { "them" }
+  ui.text("{calls}. Settle {them} before calling the result.", style: styles.bad)
 }
 
 // If a long ballot doesn't fit, the bars are left out, and then whoever has the fewest votes.
