@@ -90,7 +90,23 @@ def large_night(area_count, clerk_count, calls_each):
     assert votes == [100_000 + 7 * calls] * 12, votes
 
 
+def corrections_in_a_large_area(folder):
+    """Carries on a large night with one area, whose last places have 100 votes for everyone."""
+    clerk = Clerk(folder)
+    start = time.monotonic()
+    area_total = "100000\rt" + "150000 " * 12 + "y"
+    clerk.type(area_total)
+    clerk.type("100999\rc" + "90 " * 12 + "ym")
+    clerk.type("101000\rc" + "70 " * 12 + "yw")
+    clerk.type(area_total)
+    clerk.leave()
+    print(f"2 corrections and 2 area totals took {time.monotonic() - start:.2f} s")
+    votes = [each["votes"] for each in results(folder)["candidates"]]
+    assert votes == [150_000 - 30] * 12, votes
+
+
 signal.alarm(240)
 sample_night()
 large_night(area_count=20, clerk_count=4, calls_each=5)
 large_night(area_count=1, clerk_count=8, calls_each=3)
+corrections_in_a_large_area("large1")
