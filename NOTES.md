@@ -5,6 +5,8 @@
 - **Should amending a `w` make it newer than an area total that already allows for it?** It does, as
   any amendment counts as new, so it comes off that total a second time. So does one that's discarded
   and taken again. The screen shows what `w` would take off, and only `m` leaves the total alone.
+- **Should `m` give back what a mistyped `w` took off an area's total?** It doesn't, since `m` never
+  changes that total. The area stays low until its next report is released.
 
 ## Rules that must always hold
 

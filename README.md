@@ -18,10 +18,18 @@ exceeds the most votes that could remain.
 | The read-back | `y` agreed, `n` retype, `s` swap a pair that looks swapped |
 | Only for a correction | `w` the caller withdraws the old figures, or at a place `m` our mistake |
 
+Ask whose slip it was. What a place withdraws with `w` also comes off its area's total, unless that
+total is newer, and the screen first shows how much. The area's later reports are then held until you
+release one, or discard the correction, so ask whether they include it. With `m`, for a figure that we
+misheard or mistyped, the area's total stays as it is.
+
 Tab goes to the held calls, where `r` releases one after you've rung back, `e` amends it and `d`
 discards it. A doubt marked `?` can be waived that way, and one marked `!` can't. If newer figures
 have overtaken a call, discard it, and take the fresh total as a new call. Tab again shows every
 call. Ctrl-Q quits.
+
+If the lead is unassailable while any call is held, a warning beside the verdict says to settle them
+before calling the result. results.json has no such warning.
 
 Try these on the sample, with Enter after each number:
 
@@ -54,6 +62,10 @@ Try these on the sample, with Enter after each number:
   results fall to match, and the later calls have to be taken again.
 - **An electorate can't be lowered below a figure that has aired,** even one that was corrected. It
   then stays too high, which overstates the votes that could remain.
+- **23 candidates fit at 80x24,** with names as long as the sample's. With more, or with several
+  doubts, a held call's last lines and the release question can be cut off, so use a larger terminal.
+  The form scrolls, and shows at most 15 candidates at a read-back. While it asks for `w` or `m` it
+  shows 12, or 8 if they all lose votes, and fewer if there are doubts.
 
 ## What's proved, and what isn't
 
@@ -66,10 +78,13 @@ The proofs cover calls into the code that don't panic.
 - An addition adds to its caller's tally, a total or a correction replaces it, and no other place's
   changes. A report of the right kind only conflicts with the count if there's no room for its votes.
 - For each candidate, an area shows the larger of its own total and its places' sum, as they now
-  stand. That can be fewer than the area reported, since a place's correction takes off the area's
+  stand. That can be fewer than the area reported, since a place's `w` takes off an older area
   total exactly what each candidate lost at that place, down to zero.
+- An area's own total, final or not, is never changed by an `m` at a place, or by any call that's older
+  than that total.
 - No candidate's total falls, and no final count at a place changes, except by a correction that
-  names the figures it withdraws. The form sends a correction only after `y` and then `w`.
+  names the figures it withdraws. The form sends a correction only after `y` and then `w`, or at a
+  place `m`.
 
 **Held calls**
 
@@ -79,6 +94,9 @@ The proofs cover calls into the code that don't panic.
   it conflicts with the count, has an odd turnout, or is a batch that follows a held call or equals
   what another of its caller's calls added. Spotting swaps, totals that are announced as additions
   and area totals that are behind their places is only tested.
+- An area's report that isn't overtaken is doubted for a place's `w` just when NOTES.md says, and the
+  doubt names the latest. Until a newer report from the area is on the air, only a release can air one,
+  unless the correction is discarded or is amended to be no longer a `w`.
 
 **The results**
 
@@ -106,7 +124,9 @@ The proofs cover calls into the code that don't panic.
   same, through full disks, power cuts and several clerks at once;
 - whole nights against the real ballots, with wrong figures, corrections, amendments, final area
   totals and held calls that are released in any order;
-- the checks on district.json, turning keys into figures, and the screen.
+- that a night which an earlier release saved keeps its results;
+- the checks on district.json, turning keys into figures, when `e` is offered, and the screen, with
+  its warning of held calls and what it says that `w` would take off.
 
 A desk that's started on a calls.json that was edited or replaced by hand replays it as it stands,
 without judging its doubts again, so an older copy lowers the totals with no correction.
