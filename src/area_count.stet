@@ -1,12 +1,13 @@
 // The accepted figures for one area, and the rules that no clerk can override.
 //
-// Each place has a tally, and so has the area's own office. They're two views of the same ballots,
-// taken at different times, so they're never added together.
+// Each place has a tally, and so has the area's own office. For the places that the office's
+// total covers, they're two views of the same ballots, so they're never added together.
 import json { Json }
 import ./district { Votes }
+import ./names { Names }
 
-// What one caller has counted so far, in ballot order.
-pub data Tally { votes: List<Votes>, is_final: Bool = false }
+// What one caller has counted so far, in ballot order. Only an area's office names places.
+pub data Tally { votes: List<Votes>, is_final: Bool = false, names: Names = Names {} }
 
 pub type Kind =
   // Votes counted since the caller's last report.
@@ -22,6 +23,7 @@ pub data Report {
   is_final: Bool = false,
   // Whether a place's correction mends what a clerk misheard or mistyped, which its area never had.
   is_our_mistake: Bool = false,
+  names: Names = Names {},
 }
 
 pub Report is Json { omits_defaults = true }
@@ -37,7 +39,7 @@ pub spec fn Report.corrects(self, tally: Tally) -> Bool {
 pub spec fn Tally.votes_for(self, candidate: Int) -> Int { @votes.get(candidate) else 0 }
 
 pub spec fn Tally.is_blank(self) -> Bool {
-  not @is_final and every votes in @votes { votes == 0 }
+  not @is_final and @names.is_empty() and every votes in @votes { votes == 0 }
 }
 
 // Whether this is the tally that a caller's report makes of its earlier one.
@@ -45,6 +47,7 @@ pub spec fn Tally.follows(self, before: Tally, report: Report) -> Bool {
   kept = if report.kind is :addition { before.votes } else { [] }
   @votes.size == report.figures.size
     and every at, figure in report.figures { @votes[at] == figure + (kept.get(at) else 0) }
+    and @names == report.names
     and @is_final == (report.is_final or (before.is_final and report.kind is not :correction(_)))
 }
 
@@ -64,11 +67,13 @@ pub type Conflict =
   // outstanding.
   | final_addition
   | falls(candidate: Size)
+  // A fall in an area's total, or on the air, for which the places named may be to blame.
+  | falls_with_names(candidate: Size, from: Int, to: Int)
   | already_final
   // The tally has changed since the clerk confirmed the correction.
   | stale_correction
   | over_electorate(votes: Int, electorate: Int)
-  // The area's total and its places' figures can't both be right.
+  // The area's total and its covered places' figures can't both be right.
   | area_disagrees(votes: Int, ceiling: Int)
 
 pub data PlaceCount { electorate: Votes, tally: Tally }
@@ -92,24 +97,73 @@ pub fn AreaCount.tally(self, place: Size?) -> Tally {
   if place is some(at) { @places[at].tally } else { @office }
 }
 
-pub fn AreaCount.electorate(self, place: Size?) -> Int {
-  if place is some(at) { @places[at].electorate } else { @places.sum(each => each.electorate) }
+pub fn AreaCount.electorate(self) -> Int { @places.sum(place => place.electorate) }
+
+// The voters that a report with these names speaks for.
+pub fn AreaCount.voters(self, place: Size?, names: Names) -> Int {
+  if place is some(at) { @places[at].electorate } else { @sum_over(names, each => each.electorate) }
 }
 
-pub fn AreaCount.places_sum(self, candidate: Size) -> Int {
-  @places.sum(place => place.tally.votes[candidate])
+// Adds something up over the places that a report with these names covers.
+fn AreaCount.sum_over(self, names: Names, amount: fn(PlaceCount) -> Int) -> Int {
+  var sum = 0
+  for at, place in @places {
+    if names.covers(at) { sum += amount(place) }
+  }
+
+  sum
 }
 
-// Counts only grow, so whichever view is larger includes the other.
+pub fn AreaCount.covered_sum(self, names: Names, candidate: Size) -> Int {
+  @sum_over(names, place => place.tally.votes[candidate])
+}
+
+// Counts only grow, so whichever view of the covered places is larger includes the other.
+fn AreaCount.covered_votes(self, candidate: Size) -> Int {
+  max(Int(@office.votes[candidate]), @covered_sum(@office.names, candidate))
+}
+
+// Adds something up over the places that the area's total leaves out.
+fn AreaCount.sum_elsewhere(self, amount: fn(PlaceCount) -> Int) -> Int {
+  var sum = 0
+  for at, place in @places {
+    if not @office.names.covers(at) { sum += amount(place) }
+  }
+
+  sum
+}
+
 pub fn AreaCount.votes_for(self, candidate: Size) -> Int {
   claim result == @exact_votes(candidate)
 
-  max(Int(@office.votes[candidate]), @places_sum(candidate))
+  @covered_votes(candidate) + @sum_elsewhere(place => place.tally.votes[candidate])
+}
+
+// The positions of the places that a report with these names covers.
+pub spec fn AreaCount.covered_by(self, names: Names) -> [Int] {
+  range_list(0, @places.size).filter(at => names.covers(at))
+}
+
+pub spec fn AreaCount.covered(self) -> [Int] { @covered_by(@office.names) }
+
+pub spec fn AreaCount.left_out(self) -> [Int] {
+  range_list(0, @places.size).filter(at => not @office.names.covers(at))
+}
+
+pub spec fn AreaCount.votes_at(self, places: [Int], candidate: Int) -> Int {
+  places.sum(at => if @places.get(at) is some(place) {
+    place.tally.votes_for(candidate)
+  } else {
+    0
+  })
+}
+
+pub spec fn AreaCount.exact_covered_votes(self, candidate: Int) -> Int {
+  max(@office.votes_for(candidate), @votes_at(@covered(), candidate))
 }
 
 pub spec fn AreaCount.exact_votes(self, candidate: Int) -> Int {
-  by_places = @places.sum(place => place.tally.votes.get(candidate) else 0)
-  max(@office.votes.get(candidate) else 0, by_places)
+  @exact_covered_votes(candidate) + @votes_at(@left_out(), candidate)
 }
 
 pub fn AreaCount.votes(self) -> List<Int> {
@@ -188,15 +242,17 @@ fn next_tally(before: Tally, report: Report, electorate: Int) -> Tally {
   votes = totals.map(total => Votes(total))
   if report.kind is :correction(withdrawn) {
     if withdrawn != before { fail Conflict.stale_correction }
-    return Tally { votes, is_final: report.is_final }
+    return Tally { votes, is_final: report.is_final, names: report.names }
   }
 
   for candidate, now in votes {
-    if now < before.votes[candidate] { fail Conflict.falls(candidate) }
+    if now >= before.votes[candidate] { continue }
+    if before.names.is_empty() and report.names.is_empty() { fail Conflict.falls(candidate) }
+    fail Conflict.falls_with_names(candidate, before.votes[candidate], now)
   }
 
   if before.is_final and votes != before.votes { fail Conflict.already_final }
-  Tally { votes, is_final: before.is_final or report.is_final }
+  Tally { votes, is_final: before.is_final or report.is_final, names: report.names }
 }
 
 // The office may have added up figures that a place has now withdrawn, so those votes come off its
@@ -215,16 +271,19 @@ pub fn without_withdrawn(office: Tally, before: Tally, after: Tally) -> Tally {
     Votes(max(office.votes[at] - withdrawn, 0))
   })
 
-  Tally { votes }
+  Tally { votes, names: copy office.names }
 }
 
 // Whether this is an office's tally once a place's has been corrected from `before` to `after`.
 // Each candidate loses what they lost at that place, down to zero, and gains nothing.
 pub spec fn Tally.is_lowered_from(self, office: Tally, before: Tally, after: Tally) -> Bool {
-  not @is_final and @votes.size == office.votes.size and every at, had in office.votes {
-    lost = before.votes_for(at) - after.votes_for(at)
-    @votes[at] == if lost <= 0 { had } else if lost >= had { 0 } else { had - lost }
-  }
+  not @is_final
+    and @names == office.names
+    and @votes.size == office.votes.size
+    and every at, had in office.votes {
+      lost = before.votes_for(at) - after.votes_for(at)
+      @votes[at] == if lost <= 0 { had } else if lost >= had { 0 } else { had - lost }
+    }
 }
 
 // Whether this is what a report makes of an area. It leaves no figure open.
@@ -323,7 +382,7 @@ pub fn AreaCount.with_report(
   if place is none and report.kind is :addition { fail Conflict.addition_from_area }
   if report.is_final and report.kind is :addition { fail Conflict.final_addition }
   before = @tally(place)
-  after = next_tally(before, report, @electorate(place))
+  after = next_tally(before, report, @voters(place, report.names))
   var office = @office, places = @places
   if place is some(at) {
     places[at].tally = after
@@ -333,8 +392,20 @@ pub fn AreaCount.with_report(
   }
 
   next = AreaCount { office, places }
+  if report.kind is :running_total and next.office.names != @office.names {
+    check_nobody_falls(self, next)
+  }
+
   if next.outstanding() < 0 { fail Conflict.area_disagrees(next.counted(), next.ceiling()) }
   next
+}
+
+// A total that's higher than the last can still lower the air, by covering different places.
+fn check_nobody_falls(before: AreaCount, after: AreaCount) {
+  for candidate in 0..before.office.votes.size {
+    (from, to) = (before.votes_for(candidate), after.votes_for(candidate))
+    if to < from { fail Conflict.falls_with_names(candidate, from, to) }
+  }
 }
 
 // `cast` is how many votes a candidate really has at each place. If no caller overstates its own

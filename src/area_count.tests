@@ -1,4 +1,4 @@
-import ./fixtures { addition, correction, final_total, total }
+import ./fixtures { addition, correction, final_total, naming, total }
 
 const office: Size? = none
 const mill: Size? = 0
@@ -100,4 +100,43 @@ test "final figures have to agree between an area and its places" {
   expect finished.with_report(office, total([81, 69])) fails :area_disagrees(151, 150)
   expect finished.with_report(office, final_total([80, 69])) fails :area_disagrees(150, 149)
   expect finished.with_report(office, final_total([80, 70])).votes() == [80, 70]
+}
+
+// The area's total names the mill alone, and the air shows 220 and 120.
+fn partly_covered(report: Report = total([180, 90])) -> AreaCount {
+  after([(office, naming("x-", report)), (school, total([40, 30]))])
+}
+
+test "a place is added on top of an area total only if that leaves it out" {
+  expect partly_covered().votes() == [220, 120]
+  expect partly_covered().with_report(mill, total([200, 50])).votes() == [240, 120]
+  whole = naming(each("--", "xx"), total([230, 120]))
+  expect partly_covered().with_report(office, whole).votes() == [230, 120]
+}
+
+test "new names can lower the air only by a correction" {
+  area = partly_covered()
+  ticks = each("--", "xx", "-x")
+  expect area.with_report(office, naming(ticks, total([220, 100]))) fails :falls_with_names(
+    1,
+    120,
+    100,
+  )
+  renamed = naming(ticks, correction(area.office, [180, 90]))
+  expect area.with_report(office, renamed).votes() == [180, 90]
+  expect area.with_report(office, renamed).with_report(office, renamed) fails :stale_correction
+}
+
+test "an area's own total falls only by a correction, even if it covers less" {
+  area = after([(office, total([200, 100])), (school, total([40, 30]))])
+  expect area.with_report(office, naming("x-", total([180, 90]))) fails :falls_with_names(
+    0,
+    200,
+    180,
+  )
+}
+
+test "an area total has only the voters of the places that it covers" {
+  expect after([(office, naming("-x", total([499, 1])))]).outstanding() == 1000
+  expect after([(office, naming("-x", total([500, 1])))]) fails :over_electorate(501, 500)
 }

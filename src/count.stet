@@ -32,7 +32,7 @@ pub fn Count.votes(self) -> List<Int> {
   List.filled_by(@candidates, at => @votes_for(at))
 }
 
-pub fn Count.electorate(self) -> Int { @areas.sum(area => area.electorate(none)) }
+pub fn Count.electorate(self) -> Int { @areas.sum(area => area.electorate()) }
 
 pub fn Count.outstanding(self) -> Int {
   claim result == @exact_outstanding()

@@ -50,6 +50,7 @@ pub table Refusal | message: Str {
   not_held        | "that call isn't held"
   unknown_caller  | "there's no such caller"
   wrong_ballot    | "the figures don't match the ballot"
+  wrong_places    | "the places named don't match the caller's"
   changed         | "another clerk has just changed that call"
   new_doubt       | "there's a new doubt about that call"
   impossible      | "those figures can't go on the air as they stand"
@@ -415,11 +416,13 @@ pub fn Desk.record(edit self, event: Event, at: Moment) {
     :taken(source, report) => {
       if not @district.has(source) { fail Refusal.unknown_caller }
       @check_ballot(report)
+      @check_names(source, report)
       @calls.push(Call { number: @next_number(), at, source, report, heard: @history.size })
     }
     :amended(number, report) => {
       @check_ballot(report)
       call = Call { ..@held_call(number), report, amended_after: @calls.size, heard: @history.size }
+      @check_names(call.source, report)
       @calls[number - 1] = call
     }
     :discarded(number) => {
@@ -449,4 +452,10 @@ fn Desk.held_call(self, number: Size) -> Call {
 
 fn Desk.check_ballot(self, report: Report) {
   if report.figures.size != @count.candidates { fail Refusal.wrong_ballot }
+}
+
+fn Desk.check_names(self, source: Source, report: Report) {
+  if report.names.is_empty() { return }
+  places = @district.areas[source.area].places.size
+  if source.place is not none or report.names.ticks.size != places { fail Refusal.wrong_places }
 }

@@ -19,7 +19,7 @@ pub type Doubt =
   | low_turnout(votes: Int, electorate: Int)
   // An addition that's at least the caller's total so far, for every candidate.
   | looks_like_total
-  // An area total that's lower than its places have already reported.
+  // An area total that's lower than the places that it covers have already reported.
   | behind_places(candidate: Size, places_sum: Int)
   // The rest name another call by its number. This addition has the votes that that call added.
   | repeats(call: Size)
@@ -49,7 +49,7 @@ pub fn about_figures(
     == not (count.areas[source.area].with_report(source.place, report, is_late) returns _)
 
   // Turnout is doubted above 90%, and in a final count below 20%.
-  spec voters = count.areas[source.area].electorate(source.place)
+  spec voters = count.areas[source.area].voters(source.place, report.names)
   spec voted = report.figures.sum()
     + if report.kind is :addition { count.tally(source).votes.sum() } else { 0 }
   claim result.any(doubt => doubt is :high_turnout(_, _))
@@ -69,7 +69,8 @@ pub fn about_figures(
     doubts.push(:swapped(first, second))
   }
 
-  if turnout_doubt(totals.sum(), area.electorate(source.place), report.is_final) is some(doubt) {
+  if turnout_doubt(totals.sum(), area.voters(source.place, report.names), report.is_final)
+      is some(doubt) {
     doubts.push(doubt)
   }
 
@@ -77,7 +78,7 @@ pub fn about_figures(
     if looks_like_total(report.figures, before.votes) { doubts.push(:looks_like_total) }
   } else if source.place is none {
     for candidate, figure in report.figures {
-      places_sum = area.places_sum(candidate)
+      places_sum = area.covered_sum(report.names, candidate)
       if figure < places_sum {
         doubts.push(:behind_places(candidate, places_sum))
         break

@@ -3,6 +3,7 @@ import extra/tui { Key }
 import ./area_count { Report, Tally }
 import ./count { Count }
 import ./district { District, Source, Votes }
+import ./names { Names }
 
 pub const vale_json = `{"name": "Vale", "candidates": ["Ash", "Birch", "Cedar"], "areas": [`
   + `{"code": "10", "name": "North", "places": [`
@@ -21,6 +22,11 @@ pub fn final_total(figures: [Votes]) -> Report { Report { ..total(figures), is_f
 
 pub fn correction(withdrawn: Tally, figures: [Votes]) -> Report {
   Report { kind: :correction(withdrawn), figures }
+}
+
+// `ticks` has an x for each of the area's places that's named, and a dash for each that isn't.
+pub fn naming(ticks: Str, report: Report) -> Report {
+  Report { ..report, names: Names.of(ticks.bytes.map(mark => mark == 'x')) }
 }
 
 pub const north = Source { area: 0 }

@@ -183,7 +183,7 @@ fn effect(form: Form, desk: Desk) {
   area = desk.count.areas[form.source.area]
   before = desk.count.tally(form.source)
   votes = report.totals_after(before).sum()
-  voters = area.electorate(form.source.place)
+  voters = area.voters(form.source.place, report.names)
   turnout = wording.percent(votes, voters)
   ui.label("In all {votes.with_commas()} of {voters.with_commas()} voters  {turnout}")
   if report.kind is :correction(_) { return }

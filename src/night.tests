@@ -1,7 +1,9 @@
 import sim
 import system { FakeDisk }
 import tasks
-import ./fixtures { addition, correction, final_total, mill, north, school, total, vale_json }
+import ./fixtures {
+  addition, correction, final_total, mill, naming, north, school, total, vale_json,
+}
 import ./results { Results }
 
 with Fs, Disk, FileInfo, FileControl = FakeDisk.new()
@@ -282,6 +284,24 @@ test "clerks who release a correction and a newer area total at once take nothin
   }))
 
   expect answers.all(call => call.status is :on_air(_)) and published() == [200, 190, 40]
+}
+
+test "names read back the same, and are refused if they don't fit their caller" {
+  var night = new_night()
+  _ = night.send(:submit(north, naming("xx", total([60, 30, 10]))))
+  _ = night.send(:submit(school, total([40, 40, 10])))
+  renamed = naming("x-", correction(night.desk().count.tally(north), [60, 30, 10]))
+  _ = night.send(:submit(north, renamed))
+  expect Night.open("night").desk().calls == night.desk().calls and published() == [100, 70, 20]
+
+  (from, to, expected) = each(
+    ("[true,false]", "[true]", "places named don't match"),
+    ("[true,false]", "[true,false,true]", "places named don't match"),
+    ("[true,false]", "[false,false]", "needs a tick"),
+    (`{"area":0}`, `{"area":0,"place":0}`, "places named don't match"),
+  )
+  rewrite("calls.json", from, to)
+  expect complaint().contains(expected)
 }
 
 // A night on the sample, as it was saved when every correction came off its area's total.

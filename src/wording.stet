@@ -43,6 +43,10 @@ fn conflict(district: District, reason: Conflict) -> Text {
     :addition_from_area => "An area has to give its running total."
     :final_addition => "A final count has to be given as a total."
     :falls(at) => "{district.candidates[at]}'s total would fall, which takes a correction."
+    :falls_with_names(at, from, to) => {
+      "{district.candidates[at]} would fall from {from.with_commas()} to {to.with_commas()}. "
+        + "Check its places, or take a correction."
+    }
     :already_final => "This count is final, so a change takes a correction."
     :stale_correction => "The figures on the air have changed. Choose correction again to see them."
     :over_electorate(votes, voters) =>

@@ -1,0 +1,21 @@
+// The places that an area's report names, and those that it therefore covers.
+
+// A tick or a blank for each of the area's places, in order. It's empty if none is ticked.
+pub data Names { ticks: List<Bool> = [] } where ticks.is_empty() or ticks.has(true), "needs a tick"
+
+pub fn Names.of(ticks: [Bool]) -> Names {
+  claim every place, is_ticked in ticks { result.has(place) == is_ticked }
+
+  if ticks.has(true) { Names { ticks } } else { Names {} }
+}
+
+pub fn Names.is_empty(self) -> Bool { @ticks.is_empty() }
+pub fn Names.has(self, place: Int) -> Bool { @ticks.get(place) == true }
+
+pub fn Names.covers(self, place: Int) -> Bool {
+  // A report covers the places that it names, or all of them if it names none.
+  claim if not @ticks.has(true) { result }
+  claim if 0 <= place < @ticks.size { result == @ticks[place] }
+
+  @ticks.get(place) != false
+}
