@@ -48,15 +48,21 @@ pub spec fn Tally.follows(self, before: Tally, report: Report) -> Bool {
   @votes.size == report.figures.size
     and every at, figure in report.figures { @votes[at] == figure + (kept.get(at) else 0) }
     and @names == report.names
-    and @is_final == (report.is_final or (before.is_final and report.kind is not :correction(_)))
+    and @is_final == (report.is_final or before.stays_final(report))
+}
+
+// A final count gives way only to a correction, or to a total for all of its places and more.
+pub spec fn Tally.stays_final(self, report: Report) -> Bool {
+  @is_final and report.kind is not :correction(_) and not report.names.covers_more_than(@names)
 }
 
 // Whether this kind of report may do what it would do to its caller's tally.
 pub spec fn Report.suits(self, before: Tally) -> Bool {
   if @kind is :correction(_) { return @corrects(before) }
+  if before.stays_final(self) and not @names.covers_same_as(before.names) { return false }
   every at, figure in @figures {
     gain = if @kind is :addition { figure } else { figure - before.votes_for(at) }
-    gain == 0 or (gain > 0 and not before.is_final)
+    gain == 0 or (gain > 0 and not before.stays_final(self))
   }
 }
 
@@ -166,12 +172,26 @@ pub spec fn AreaCount.exact_votes(self, candidate: Int) -> Int {
   @exact_covered_votes(candidate) + @votes_at(@left_out(), candidate)
 }
 
+pub spec fn AreaCount.lowers_nobody_from(self, before: AreaCount) -> Bool {
+  every candidate in 0..before.office.votes.size {
+    @exact_votes(candidate) >= before.exact_votes(candidate)
+  }
+}
+
 pub fn AreaCount.votes(self) -> List<Int> {
   List.filled_by(@office.votes.size, candidate => @votes_for(candidate))
 }
 
 pub spec fn AreaCount.exact_counted(self) -> Int {
   range_list(0, @office.votes.size).sum(candidate => @exact_votes(candidate))
+}
+
+pub spec fn AreaCount.exact_covered_counted(self) -> Int {
+  range_list(0, @office.votes.size).sum(candidate => @exact_covered_votes(candidate))
+}
+
+fn AreaCount.covered_counted(self) -> Int {
+  List.filled_by(@office.votes.size, candidate => @covered_votes(candidate)).sum()
 }
 
 pub fn AreaCount.counted(self) -> Int {
@@ -184,23 +204,40 @@ fn PlaceCount.ceiling(self) -> Int {
   if @tally.is_final { @tally.votes.sum() } else { @electorate }
 }
 
+// The most votes that the places which the area's total covers could end the night with.
+fn AreaCount.covered_ceiling(self) -> Int {
+  by_places = @sum_over(@office.names, place => place.ceiling())
+  if @office.is_final { min(by_places, @office.votes.sum()) } else { by_places }
+}
+
 // The most votes that the area could end the night with.
 pub fn AreaCount.ceiling(self) -> Int {
   claim result == @exact_ceiling()
 
-  by_places = @places.sum(place => place.ceiling())
-  if @office.is_final { min(by_places, @office.votes.sum()) } else { by_places }
+  @covered_ceiling() + @sum_elsewhere(place => place.ceiling())
 }
 
 // Only a count that has been called final rules out any voters.
-pub spec fn AreaCount.exact_ceiling(self) -> Int {
-  by_places = @places.sum(place => if place.tally.is_final {
-    place.tally.votes.sum()
-  } else {
-    place.electorate
-  })
+spec fn PlaceCount.exact_ceiling(self) -> Int {
+  if @tally.is_final { @tally.votes.sum() } else { @electorate }
+}
 
+pub spec fn AreaCount.ceiling_at(self, places: [Int]) -> Int {
+  places.sum(at => if @places.get(at) is some(place) { place.exact_ceiling() } else { 0 })
+}
+
+pub spec fn AreaCount.exact_covered_ceiling(self) -> Int {
+  by_places = @ceiling_at(@covered())
   if @office.is_final and @office.votes.sum() < by_places { @office.votes.sum() } else { by_places }
+}
+
+pub spec fn AreaCount.exact_ceiling(self) -> Int {
+  @exact_covered_ceiling() + @ceiling_at(@left_out())
+}
+
+// Whether the covered places have room for their votes. Room at the others is no use to them.
+pub spec fn AreaCount.has_room(self) -> Bool {
+  @exact_covered_counted() <= @exact_covered_ceiling()
 }
 
 pub fn AreaCount.outstanding(self) -> Int {
@@ -251,8 +288,12 @@ fn next_tally(before: Tally, report: Report, electorate: Int) -> Tally {
     fail Conflict.falls_with_names(candidate, before.votes[candidate], now)
   }
 
-  if before.is_final and votes != before.votes { fail Conflict.already_final }
-  Tally { votes, is_final: before.is_final or report.is_final, names: report.names }
+  stays_final = before.is_final and not report.names.covers_more_than(before.names)
+  if stays_final and (votes != before.votes or not report.names.covers_same_as(before.names)) {
+    fail Conflict.already_final
+  }
+
+  Tally { votes, is_final: stays_final or report.is_final, names: report.names }
 }
 
 // The office may have added up figures that a place has now withdrawn, so those votes come off its
@@ -322,13 +363,16 @@ pub fn AreaCount.with_report(
   require report.figures.size == @office.votes.size, place is not some(at) or at < @places.size
   claim if succeeds { result.follows(self, place, report, is_late) }
 
-  // A report of the right kind is only refused if there's no room for its votes.
+  // A report of the right kind is only refused if there's no room for its votes, or if it's an
+  // area's running total whose names would lower someone.
   spec is_right_kind = report.suits(@tally(place))
     and (report.kind is not :addition or (place is not none and not report.is_final))
   claim if succeeds { is_right_kind }
   claim if fails and is_right_kind {
     every next: AreaCount {
-      not next.follows(self, place, report, is_late) or next.exact_outstanding() < 0
+      not next.follows(self, place, report, is_late)
+        or not next.has_room()
+        or (place is none and report.kind is :running_total and not next.lowers_nobody_from(self))
     }
   }
 
@@ -362,17 +406,21 @@ pub fn AreaCount.with_report(
   claim if succeeds and result.tally(place).is_final { report.is_final or @tally(place).is_final }
   claim if succeeds and result.office.is_final { place is none or @office.is_final }
 
-  // A final count changes only by a correction, and a correction only replaces what was confirmed.
-  claim if succeeds and (@tally(place).is_final or report.kind is :correction(_)) {
-    report.corrects(@tally(place)) or result.tally(place) == @tally(place)
+  // A correction only replaces what was confirmed.
+  claim if succeeds and report.kind is :correction(_) { report.corrects(@tally(place)) }
+
+  // Nothing else changes a final count or what it covers, but a total for all its places and more.
+  claim if succeeds and @tally(place).is_final and report.kind is not :correction(_) {
+    (was, now) = (@tally(place), result.tally(place))
+    if report.names.covers_more_than(was.names) {
+      now.is_final == report.is_final
+    } else {
+      now.is_final and now.votes == was.votes and now.names.covers_same_as(was.names)
+    }
   }
 
   // Nobody's total falls unless the clerk confirmed that the caller's current figures were wrong.
-  claim if succeeds and not report.corrects(@tally(place)) {
-    every candidate in 0..@office.votes.size {
-      result.exact_votes(candidate) >= @exact_votes(candidate)
-    }
-  }
+  claim if succeeds and not report.corrects(@tally(place)) { result.lowers_nobody_from(self) }
 
   // There are never more votes than voters.
   claim if succeeds {
@@ -396,7 +444,8 @@ pub fn AreaCount.with_report(
     check_nobody_falls(self, next)
   }
 
-  if next.outstanding() < 0 { fail Conflict.area_disagrees(next.counted(), next.ceiling()) }
+  (votes, ceiling) = (next.covered_counted(), next.covered_ceiling())
+  if votes > ceiling { fail Conflict.area_disagrees(votes, ceiling) }
   next
 }
 

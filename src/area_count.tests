@@ -140,3 +140,34 @@ test "an area total has only the voters of the places that it covers" {
   expect after([(office, naming("-x", total([499, 1])))]).outstanding() == 1000
   expect after([(office, naming("-x", total([500, 1])))]) fails :over_electorate(501, 500)
 }
+
+test "a final total finishes only the places that it covers" {
+  area = partly_covered(final_total([180, 90]))
+  expect area.outstanding() == 430
+  expect area.with_report(school, final_total([50, 30])).outstanding() == 0
+}
+
+test "the covered places can't borrow room from the others" {
+  finished = partly_covered(final_total([180, 90]))
+  expect finished.with_report(mill, total([181, 0])) fails :area_disagrees(271, 270)
+  area = after([(mill, final_total([60, 40]))])
+  expect area.with_report(office, naming("x-", total([61, 40]))) fails :area_disagrees(101, 100)
+}
+
+test "a running total replaces a final one only if it covers all of its places and more" {
+  area = after([(office, naming("x-", final_total([180, 90])))])
+  ticks = each("xx", "--")
+  expect area.with_report(office, naming(ticks, total([200, 100]))).outstanding() == 1200
+  expect area.with_report(office, naming(ticks, final_total([200, 100]))).outstanding() == 0
+  expect area.with_report(office, naming("x-", total([180, 90]))) == area
+  expect area.with_report(office, naming("x-", total([200, 100]))) fails :already_final
+  expect area.with_report(office, naming("-x", total([180, 90]))) fails :already_final
+}
+
+test "naming every place covers the same as naming none" {
+  (first, second) = each(("xx", "--"), ("--", "xx"))
+  area = after([(office, naming(first, final_total([180, 90])))])
+  expect area.with_report(office, naming(second, total([180, 90]))).office.is_final
+  expect area.with_report(office, naming(second, total([181, 90]))) fails :already_final
+  expect area.with_report(office, naming("x-", total([180, 90]))) fails :already_final
+}

@@ -19,3 +19,15 @@ pub fn Names.covers(self, place: Int) -> Bool {
 
   @ticks.get(place) != false
 }
+
+pub fn Names.covers_all_of(self, other: Names) -> Bool {
+  every place in 0..@ticks.size { @covers(place) or not other.covers(place) }
+}
+
+pub fn Names.covers_same_as(self, other: Names) -> Bool {
+  @covers_all_of(other) and other.covers_all_of(self)
+}
+
+pub fn Names.covers_more_than(self, other: Names) -> Bool {
+  @covers_all_of(other) and not other.covers_all_of(self)
+}
