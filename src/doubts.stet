@@ -2,6 +2,7 @@
 import ./area_count { Conflict, Report }
 import ./count { Count }
 import ./district { District, Source, Votes }
+import ./names { Names }
 
 const high_turnout_percent = 90
 const low_turnout_percent = 20
@@ -21,6 +22,8 @@ pub type Doubt =
   | looks_like_total
   // An area total that's lower than the places that it covers have already reported.
   | behind_places(candidate: Size, places_sum: Int)
+  // An area's running total that doesn't name this place, though the total on the air does.
+  | drops_place(place: Source)
   // The rest name another call by its number. This addition has the votes that that call added.
   | repeats(call: Size)
   // This addition builds on a call that's still held.
@@ -56,6 +59,20 @@ pub fn about_figures(
     == (voters * 9 < voted * 10 <= voters * 10)
   claim result.any(doubt => doubt is :low_turnout(_, _)) == (report.is_final and voted * 5 < voters)
 
+  // A running total is doubted if it drops any of the names on the air, and the first is given.
+  spec named = count.tally(source).names
+  claim result.any(doubt => doubt is :drops_place(_))
+    == (report.kind is :running_total
+      and any at in 0..named.ticks.size { named.has(at) and not report.names.has(at) })
+  claim every doubt in result {
+    doubt is not :drops_place(dropped)
+      or (dropped.area == source.area
+        and dropped.place is some(first)
+        and named.has(first)
+        and not report.names.has(first)
+        and every at in 0..first { report.names.has(at) or not named.has(at) })
+  }
+
   area = count.areas[source.area]
   before = count.tally(source)
   totals = report.totals_after(before)
@@ -86,6 +103,11 @@ pub fn about_figures(
     }
   }
 
+  if report.kind is :running_total
+      and before.names.first_missing_from(report.names) is some(place) {
+    doubts.push(:drops_place(Source { ..source, place }))
+  }
+
   doubts
 }
 
@@ -113,28 +135,35 @@ fn suspected_swap(
 ) -> (Size, Size)? {
   if report.kind is :correction(withdrawn) {
     // The withdrawn figures are no guide, but an upset that's already on the air is no surprise.
-    expected = expected_pattern(district, count, source)
-    upsets = reversed_pairs(withdrawn.votes, expected)
+    expected = expected_pattern(district, count, source, report.names)
+    is_comparable = withdrawn.names.covers_same_as(report.names)
+    upsets = if is_comparable { reversed_pairs(withdrawn.votes, expected) } else { [] }
     return reversed_pairs(report.figures, expected).first_where(pair => not upsets.has(pair))
   }
 
-  reversed_pairs(report.figures, usual_pattern(district, count, source)).first()
+  reversed_pairs(report.figures, usual_pattern(district, count, source, report.names)).first()
 }
 
-// The caller's own earlier figures are the best guide, once there are enough of them.
-fn usual_pattern(district: District, count: Count, source: Source) -> List<Int> {
-  so_far = count.tally(source).votes.map(votes => Int(votes))
-  if so_far.sum() >= min_sample { so_far } else { expected_pattern(district, count, source) }
+// The caller's own earlier figures are the best guide, if there are enough and they cover the same
+// places.
+fn usual_pattern(district: District, count: Count, source: Source, names: Names) -> List<Int> {
+  so_far = count.tally(source)
+  if so_far.votes.sum() >= min_sample and so_far.names.covers_same_as(names) {
+    return so_far.votes.map(votes => Int(votes))
+  }
+
+  expected_pattern(district, count, source, names)
 }
 
-// An area is expected to look like its places, each weighted by its electorate.
-fn expected_pattern(district: District, count: Count, source: Source) -> List<Int> {
+// An area's report is expected to look like the places that it covers, weighted by electorate.
+fn expected_pattern(district: District, count: Count, source: Source, names: Names) -> List<Int> {
   places = district.areas[source.area].places
   if source.place is some(at) { return places[at].expected.map(votes => Int(votes)) }
 
   var blend = List.filled(count.candidates, 0)
   for at, place in places {
-    pattern = usual_pattern(district, count, Source { ..source, place: at })
+    if not names.covers(at) { continue }
+    pattern = usual_pattern(district, count, Source { ..source, place: at }, Names {})
     whole = pattern.sum()
     if whole == 0 { continue }
     for candidate, votes in pattern { blend[candidate] += votes * place.electorate / whole }

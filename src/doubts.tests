@@ -1,5 +1,6 @@
 import ./fixtures {
-  addition, correction, count_after, final_total, mill, millpond, north, school, total, vale,
+  addition, correction, count_after, final_total, mill, millpond, naming, north, school, total,
+  vale,
 }
 
 fn first_call(source: Source, report: Report) -> List<Doubt> {
@@ -116,6 +117,39 @@ test "an area total is doubted if it's behind its places" {
   count = count_after([(mill, total([100, 50, 10])), (school, total([40, 40, 10]))])
   expect about_figures(vale(), count, north, total([140, 90, 20])) == []
   expect about_figures(vale(), count, north, total([150, 89, 20])) == [:behind_places(1, 90)]
+}
+
+fn north_after(source: Source, earlier: Report, report: Report) -> List<Doubt> {
+  about_figures(vale(), count_after([(source, earlier)]), north, report)
+}
+
+test "an area's report is judged by the places that it covers alone" {
+  expect first_call(north, naming("-x", total([201, 200, 50]))) == [:high_turnout(451, 500)]
+  expect first_call(north, naming("-x", final_total([45, 45, 10]))) == []
+  expect first_call(north, naming("-x", total([80, 120, 20]))) == []
+  expect first_call(north, naming(each("x-", "xx"), total([80, 120, 20]))) == [:swapped(0, 1)]
+
+  from_mill = total([100, 50, 10])
+  expect north_after(mill, from_mill, naming("-x", total([60, 50, 10]))) == []
+  expect north_after(mill, from_mill, naming("x-", total([60, 50, 10]))) == [:behind_places(0, 100)]
+}
+
+test "an area's earlier total is a guide to swaps only if it covered the same places" {
+  (first, second, is_guide) =
+    each(("x-", "x-", true), ("--", "xx", true), ("x-", "xx", false), ("--", "x-", false))
+  count = count_after([(north, naming(first, total([100, 200, 20])))])
+  report = each(total([110, 220, 22]), correction(count.tally(north), [110, 220, 22]))
+  expect about_figures(vale(), count, north, naming(second, report))
+    == if is_guide { [] } else { [:swapped(0, 1)] }
+}
+
+test "a running total is doubted for the first name that it drops, even by naming none" {
+  both = naming("xx", total([100, 50, 10]))
+  (ticks, dropped) = each(("x-", school), ("-x", mill), ("--", mill))
+  expect north_after(north, both, naming(ticks, both)) == [:drops_place(dropped)]
+
+  on_air = count_after([(north, both)]).tally(north)
+  expect north_after(north, both, naming(ticks, correction(on_air, both.figures))) == []
 }
 
 test "any figures can be judged" (figures: [Votes; 3], is_final: Bool) {

@@ -31,3 +31,11 @@ pub fn Names.covers_same_as(self, other: Names) -> Bool {
 pub fn Names.covers_more_than(self, other: Names) -> Bool {
   @covers_all_of(other) and not other.covers_all_of(self)
 }
+
+pub fn Names.first_missing_from(self, other: Names) -> Size? {
+  for place, is_ticked in @ticks {
+    if is_ticked and not other.has(place) { return place }
+  }
+
+  none
+}

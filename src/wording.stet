@@ -29,6 +29,7 @@ pub fn doubt(district: District, found: Doubt) -> Text {
     :looks_like_total => "This looks like a running total. Is it one?"
     :behind_places(at, votes) =>
       "Its places have already reported {votes.with_commas()} for {names[at]}."
+    :drops_place(place) => "It no longer names {caller(district, place)}."
     :repeats(call) => "Call {call} already brought these same votes."
     :follows_held(call) => "It adds to call {call}, which is still held."
     :follows_withdrawal(call) =>
