@@ -345,6 +345,7 @@ pub spec fn AreaCount.follows(
     and if report.kind is :correction(_)
         and not report.is_our_mistake
         and not is_late
+        and before.office.names.covers(at)
         and now.tally != was.tally {
           @office.is_lowered_from(before.office, was.tally, now.tally)
         } else {
@@ -402,6 +403,11 @@ pub fn AreaCount.with_report(
     result.office == @office
   }
 
+  // Nor does anything from a place that the total leaves out.
+  claim if succeeds and place is some(at) and not @office.names.covers(at) {
+    result.office == @office
+  }
+
   // A count is final only if its own caller has said so.
   claim if succeeds and result.tally(place).is_final { report.is_final or @tally(place).is_final }
   claim if succeeds and result.office.is_final { place is none or @office.is_final }
@@ -434,7 +440,9 @@ pub fn AreaCount.with_report(
   var office = @office, places = @places
   if place is some(at) {
     places[at].tally = after
-    if report.is_withdrawal() and not is_late { office = without_withdrawn(office, before, after) }
+    if report.is_withdrawal() and not is_late and office.names.covers(at) {
+      office = without_withdrawn(office, before, after)
+    }
   } else {
     office = after
   }

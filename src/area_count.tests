@@ -171,3 +171,11 @@ test "naming every place covers the same as naming none" {
   expect area.with_report(office, naming(second, total([181, 90]))) fails :already_final
   expect area.with_report(office, naming("x-", total([180, 90]))) fails :already_final
 }
+
+test "a withdrawal lowers and reopens only a total that covers its place, which keeps its names" {
+  area = partly_covered(final_total([180, 90])).with_report(mill, total([100, 50]))
+  elsewhere = area.with_report(school, correction(area.tally(school), [30, 30]))
+  expect elsewhere.office == area.office and elsewhere.votes() == [210, 120]
+  covered = area.with_report(mill, correction(area.tally(mill), [80, 50]))
+  expect covered.office == Tally { votes: [160, 90], names: area.office.names }
+}

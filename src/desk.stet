@@ -4,6 +4,7 @@ import ./area_count { Report }
 import ./count { Count, nobody_falls }
 import ./district { District, Source }
 import ./doubts { Doubt }
+import ./names { Names }
 
 pub type Status =
   | held
@@ -125,16 +126,16 @@ pub fn Desk.doubts(self, number: Size, heard: Size, source: Source, report: Repo
   // An area's report is doubted for an older withdrawal that's unanswered, and names the latest.
   claim if not result.any(doubt => doubt is :overtaken(_)) {
     result.any(doubt => doubt is :follows_withdrawal(_))
-      == @calls.any(call => call.heard < heard and @awaits_answer(call, source))
+      == @calls.any(call => call.heard < heard and @awaits_answer(call, source, report))
   }
 
   claim every doubt in result {
     doubt is not :follows_withdrawal(named) or any latest in @calls {
       latest.number == named
         and latest.heard < heard
-        and @awaits_answer(latest, source)
+        and @awaits_answer(latest, source, report)
         and not @calls.any(
-          call => latest.heard < call.heard < heard and @awaits_answer(call, source)
+          call => latest.heard < call.heard < heard and @awaits_answer(call, source, report)
         )
     }
   }
@@ -157,18 +158,29 @@ pub fn Desk.doubts(self, number: Size, heard: Size, source: Source, report: Repo
     }
   }
 
-  if source.place is none and @unanswered_withdrawal(source.area, heard) is some(call) {
+  if source.place is none
+      and @unanswered_withdrawal(source.area, report.names, heard) is some(call) {
     found.push(:follows_withdrawal(call))
   }
 
   found
 }
 
-// The latest withdrawal at an area's places before this step, unless a newer total is on the air.
-fn Desk.unanswered_withdrawal(self, area: Size, heard: Size) -> Size? {
-  earlier = @calls.filter(call => call.withdraws_in(area) and call.heard < heard)
-  latest = try earlier.max_by(call => call.heard)
-  if @has_newer_total(area, latest.heard) { none } else { latest.number }
+// The latest withdrawal before this step, at a place that these names cover, that's unanswered.
+fn Desk.unanswered_withdrawal(self, area: Size, names: Names, heard: Size) -> Size? {
+  totals = @calls.filter(call => call.source == Source { area } and call.status is :on_air(_))
+  unanswered = @calls.filter(call => {
+    call.withdraws_in(area, names)
+      and call.heard < heard
+      and totals.last_where(total => total.allows_for(call)) is none
+  })
+
+  unanswered.max_by(call => call.heard)?.number
+}
+
+// Whether this report from an area is newer than a withdrawal at one of its places, and covers it.
+fn Call.allows_for(self, withdrawal: Call) -> Bool {
+  @heard > withdrawal.heard and withdrawal.withdraws_in(@source.area, @report.names)
 }
 
 // Whether this is a place's withdrawal that its area's total already allows for.
@@ -207,22 +219,29 @@ spec fn Call.supersedes(self, source: Source, earlier: Report) -> Bool {
   @status is :on_air(_) and @source.area == source.area and match @report.kind {
     :addition => @source.place == source.place and earlier.kind is not :addition
     :running_total => @source.place == source.place
-    :correction(_) =>
-      @source.place == source.place or (source.place is none and not @report.is_our_mistake)
+    :correction(_) => @source.place == source.place
+      or (source.place is none
+        and not @report.is_our_mistake
+        and @source.place is some(at)
+        and earlier.names.covers(at))
   }
 }
 
-// Whether a call is a withdrawal at one of this office's places, which isn't discarded, and which
-// no newer report from the office has followed onto the air.
-spec fn Desk.awaits_answer(self, call: Call, office: Source) -> Bool {
+// Whether a call is a withdrawal at a place that this office's report covers, which isn't
+// discarded, and which no newer report that covers the place has followed onto the air.
+spec fn Desk.awaits_answer(self, call: Call, office: Source, report: Report) -> Bool {
   office.place is none
     and call.source.area == office.area
-    and call.source.place is not none
+    and call.source.place is some(at)
+    and report.names.covers(at)
     and call.report.kind is :correction(_)
     and not call.report.is_our_mistake
     and call.status is not :discarded
     and every other in @calls {
-      other.source != office or other.status is not :on_air(_) or other.heard <= call.heard
+      other.source != office
+        or other.status is not :on_air(_)
+        or other.heard <= call.heard
+        or not other.report.names.covers(at)
     }
 }
 
@@ -244,15 +263,16 @@ fn Call.overtakes(self, number: Size, heard: Size, source: Source, earlier: Repo
     return is_newer and not (@report.kind is :addition and earlier.kind is :addition)
   }
 
-  source.place is none and @heard > heard and @withdraws_in(source.area)
+  source.place is none and @heard > heard and @withdraws_in(source.area, earlier.names)
 }
 
-// Whether this call withdraws figures at one of the area's places, now or once it's released.
-fn Call.withdraws_in(self, area: Size) -> Bool {
+// Whether this call withdraws figures at a place that these names cover, now or once it's released.
+fn Call.withdraws_in(self, area: Size, names: Names) -> Bool {
   @report.is_withdrawal()
     and @status is not :discarded
     and @source.area == area
-    and @source.place is not none
+    and @source.place is some(at)
+    and names.covers(at)
 }
 
 // Whether this call added exactly the votes in this batch.
@@ -315,9 +335,11 @@ pub fn Desk.handle(edit self, request: Request, now: Moment) -> Call {
     }
   }
 
-  // While a place's withdrawal is unanswered, only a release airs a report from its area.
+  // While a place's withdrawal is unanswered, only a release airs an area report that covers it.
   claim if succeeds and result.status is :on_air(_) and request is not :release(_, _) {
-    every call in old @calls { not (old self).awaits_answer(call, result.source) }
+    every call in old @calls {
+      not (old self).awaits_answer(call, result.source, result.report)
+    }
   }
 
   // No call changes an area's own total if that total is the newer.

@@ -1,5 +1,7 @@
 import ./district { Votes }
-import ./fixtures { addition, correction, final_total, mill, millpond, north, school, total, vale }
+import ./fixtures {
+  addition, correction, final_total, mill, millpond, naming, north, school, total, vale,
+}
 import ./results
 
 const now = Moment.epoch()
@@ -202,6 +204,35 @@ test "a late withdrawal can't be released if the area's final total has no room 
   _ = desk.release(desk.calls[2])
   expect desk.doubts_about(desk.calls[1]).has(:conflict(:area_disagrees(400, 399)))
   expect desk.release(desk.calls[1]) fails :impossible
+}
+
+fn Desk.withdraw_at(edit self, place: Source) {
+  _ = @submit(place, total([50, 30, 10]))
+  _ = @submit(place, correction(@count.tally(place), [40, 30, 10]))
+}
+
+test "a withdrawal overtakes only the area's held reports that cover its place" {
+  (ticks, is_overtaken) = each(("x-", true), ("--", true), ("-x", false))
+  var desk = Desk.new(vale())
+  low = desk.submit(north, naming(ticks, final_total([50, 30, 10])))
+  desk.withdraw_at(mill)
+  expect desk.doubts_about(low)
+    == [if is_overtaken { :overtaken(3) } else { :low_turnout(90, 500) }]
+  expect desk.can_amend(low) == not is_overtaken
+}
+
+test "an area report answers only the withdrawals at places that it covers" {
+  var desk = Desk.new(vale())
+  desk.withdraw_at(mill)
+  desk.withdraw_at(school)
+  (ticks, answered, other) = each(("x-", 2, 4), ("-x", 4, 2))
+  part = desk.submit(north, naming(ticks, total([60, 40, 10])))
+  expect desk.doubts_about(part) == [:follows_withdrawal(answered)]
+  _ = desk.release(part)
+  expect desk.submit(north, naming(ticks, total([70, 40, 10]))).status is :on_air(_)
+
+  whole = desk.submit(north, naming("xx", total([200, 100, 30])))
+  expect desk.doubts_about(whole) == [:follows_withdrawal(other)]
 }
 
 test "a batch that was mistyped and then corrected looks new if it's phoned in again" {
