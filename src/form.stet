@@ -4,6 +4,7 @@ import ./area_count { Kind, Report }
 import ./desk { Call, Desk, Request }
 import ./district { Source, Votes }
 import ./doubts { Doubt }
+import ./names { Names }
 
 pub type Stage =
   | kind
@@ -14,6 +15,9 @@ pub type Stage =
 
 pub type Outcome = open | abandoned | finished(Request)
 
+// An area's places while they're being ticked.
+pub data PlaceList { ticks: List<Bool>, row: Size = 0 }
+
 pub type Form {
   pub readonly source: Source,
   // The held call that this form changes, unless it's for a new call.
@@ -21,6 +25,9 @@ pub type Form {
   pub readonly stage: Stage = :kind,
   pub readonly kind: Kind = :running_total,
   pub readonly is_final: Bool = false,
+  pub readonly names: Names = Names {},
+  // While this is open it takes every key, and the stage waits behind it.
+  pub readonly place_list: PlaceList? = none,
   pub readonly typed: List<Votes?>,
   pub readonly row: Size = 0,
   // On arriving at a row, the first digit replaces what's there.
@@ -39,6 +46,7 @@ pub fn Form.amending(call: Call) -> Form {
     stage: :read_back,
     kind: call.report.kind,
     is_final: call.report.is_final,
+    names: call.report.names,
     typed: call.report.figures.map(votes => some(votes)),
   }
 }
@@ -47,7 +55,7 @@ pub fn Form.amending(call: Call) -> Form {
 pub fn Form.report(self, is_our_mistake: Bool = false) -> Report? {
   var figures = List<Votes>()
   for figure in @typed { figures.push(try figure) }
-  Report { kind: @kind, figures, is_final: @is_final, is_our_mistake }
+  Report { kind: @kind, figures, is_final: @is_final, is_our_mistake, names: @names }
 }
 
 pub fn Form.may_be_our_mistake(self) -> Bool {
@@ -88,6 +96,15 @@ pub fn Form.press(edit self, key: Key, desk: Desk) -> Outcome {
       and (old @stage is :whose_slip or (old @stage is :read_back and key is :char('y')))
   }
 
+  // The names change only by Enter on the list of places, and nothing is sent from there.
+  claim @names == old @names or (old @place_list is not none and key is :enter)
+  claim if old @place_list is not none { result is :open }
+
+  if @place_list is not none {
+    @tick_places(key)
+    return :open
+  }
+
   match (@stage, key) {
     (:whose_slip, :char('w')) => return :finished(@request())
     (:whose_slip, :char('m')) if @may_be_our_mistake() =>
@@ -100,6 +117,10 @@ pub fn Form.press(edit self, key: Key, desk: Desk) -> Outcome {
     (_, :char('c')) => @choose(:correction(desk.count.tally(@source)))
     (:kind, _) => {}
     (_, :char('f')) => @is_final = not @is_final and @kind is not :addition
+    (_, :char('p')) => if @source.place is none {
+      places = desk.district.areas[@source.area].places.size
+      @place_list = PlaceList { ticks: List.filled_by(places, at => @names.has(at)) }
+    }
     (:figures, _) => @edit_figures(key)
     (:read_back, :char('y')) => {
       if @kind is not :correction(_) { return :finished(@request()) }
@@ -121,6 +142,22 @@ fn Form.choose(edit self, take kind: Kind) {
   if kind is :addition { @is_final = false }
   if @stage is :kind { @stage = :figures }
   @kind = kind
+}
+
+fn Form.tick_places(edit self, key: Key) {
+  edit list = @place_list else panic("the list of places is open")
+  match key {
+    :up if list.row > 0 => list.row -= 1
+    :down if list.row + 1 < list.ticks.size => list.row += 1
+    :char(' ') => list.ticks[list.row] = not list.ticks[list.row]
+    :char('a') => list.ticks = List.filled(list.ticks.size, true)
+    :enter => {
+      @names = Names.of(list.ticks)
+      @place_list = none
+    }
+    :escape => @place_list = none
+    else => {}
+  }
 }
 
 fn Form.edit_figures(edit self, key: Key) {

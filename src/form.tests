@@ -1,5 +1,5 @@
 import ./area_count { Tally }
-import ./fixtures { addition, correction, final_total, key_for, mill, north, total, vale }
+import ./fixtures { addition, correction, final_total, key_for, mill, naming, north, total, vale }
 
 fn outcome(keys: Str, source: Source = mill) -> Outcome {
   desk = Desk.new(vale())
@@ -12,8 +12,8 @@ fn outcome(keys: Str, source: Source = mill) -> Outcome {
   :open
 }
 
-fn sent(keys: Str) -> Report? {
-  if outcome(keys) is :finished(:submit(_, report)) { report } else { none }
+fn sent(keys: Str, source: Source = mill) -> Report? {
+  if outcome(keys, source) is :finished(:submit(_, report)) { report } else { none }
 }
 
 test "a call is a kind, the figures in ballot order and a yes" {
@@ -67,4 +67,26 @@ test "the form offers no final addition, and no addition for an area" {
 test "Escape steps back, and then drops the call" {
   expect outcome("t6 3 1 !") == :open
   expect outcome("t6 3 1 !!") == :abandoned
+}
+
+test "p ticks an area's places, at the figures or at the read-back" {
+  (list_keys, ticks) = each(
+    ("p \r", "x-"),
+    ("p^vv \r", "-x"),
+    ("p aa\r", "xx"),
+    ("pa \r", "-x"),
+    ("pv \rp \r", "xx"),
+    ("p \rp \r", "--"),
+    ("p \rpa!", "x-"),
+    ("pcfy9 \r", "x-"),
+  )
+  keys = each("t6{list_keys}0 30 10 y", "t60 30 10 {list_keys}y")
+  expect sent(keys, north) == naming(ticks, total([60, 30, 10]))
+}
+
+test "p does nothing for a place, before the kind is chosen or once a correction is read back" {
+  expect sent("tp6 3 1 py") == total([6, 3, 1])
+  expect sent("pt6 3 1 y", north) == total([6, 3, 1])
+  expect sent("c6 3 1 p \rypa\rw", north)
+    == naming("x-", correction(Tally { votes: [0, 0, 0] }, [6, 3, 1]))
 }

@@ -4,7 +4,7 @@ import ./area_count { Tally, without_withdrawn }
 import ./desk { Desk }
 import ./district { Source }
 import ./doubts { Doubt }
-import ./form { Form }
+import ./form { Form, PlaceList }
 import ./styles
 import ./wording
 
@@ -13,6 +13,7 @@ pub fn show(form: Form, desk: Desk) {
   amending = if form.amends is some(call) { ", amending call {call.number}" } else { "" }
   ui.panel("{caller}{amending}", width: :fill, padding: (1, 0), () => {
     if form.stage is :kind { return kind_menu(form.source, desk) }
+    if form.place_list is some(list) { return place_list(list, form.source, desk) }
 
     prompt = if form.stage is :figures { "Figures in ballot order" } else { "READ BACK" }
     ui.label("{prompt}: {wording.kind(form.kind, form.is_final)}", style: styles.strong)
@@ -81,6 +82,10 @@ fn cost_of_withdrawal(form: Form, desk: Desk, total: Str) -> Text {
 }
 
 pub fn keys(form: Form, desk: Desk) -> List<(Text, Text)> {
+  if form.place_list is not none {
+    return [("Space", "tick"), ("a", "all"), ("↑↓", "move"), ("Enter", "keep"), ("Esc", "cancel")]
+  }
+
   var changes: List<(Text, Text)> = [
     (if form.source.place is none { "t/c" } else { "a/t/c" }, "kind"),
   ]
@@ -88,6 +93,7 @@ pub fn keys(form: Form, desk: Desk) -> List<(Text, Text)> {
     changes.push(("f", if form.is_final { "not final" } else { "final" }))
   }
 
+  if form.source.place is none { changes.push(("p", "places")) }
   match form.stage {
     :kind => [("Esc", "drop call")]
     :figures => [("Enter", "next"), ("↑↓", "move")] + changes + [("Esc", "drop call")]
@@ -113,7 +119,7 @@ fn kind_menu(source: Source, desk: Desk) {
   ui.spacer()
   if source.place is none {
     ui.text(
-      "An area total includes its places' reports, and isn't added to them.",
+      "An area total includes the places that it covers, and isn't added to them.",
       style: styles.muted,
     )
   }
@@ -129,6 +135,16 @@ fn menu_item(key: Str, name: Str, meaning: Str) {
     ui.label(name, width: :fixed(15))
     ui.label(meaning, style: styles.muted)
   })
+}
+
+fn place_list(list: PlaceList, source: Source, desk: Desk) {
+  ui.label("Which places are in these figures?", style: styles.strong)
+  _ = ui.list("places", list.ticks.size, list.row, place => {
+    tick = if list.ticks[place] { "[x]" } else { "[ ]" }
+    ui.label("{tick} {wording.caller(desk.district, Source { ..source, place })}")
+  })
+
+  ui.label("With none ticked, they cover every place.", style: styles.muted)
 }
 
 // A row for each candidate: what the caller had, what they've said, and what that comes to.

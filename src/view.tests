@@ -99,9 +99,31 @@ test "a long ballot scrolls, and its leader and verdict stay in sight" {
   expect clerk.screen().contains("Name30 4,321") and clerk.screen().contains("UNASSAILABLE")
 }
 
+// One area, 100, with the places 101 to 140.
+fn in_a_wide_area(typed: Str) -> Clerk {
+  places =
+    List.filled_by(40, at => district.Place { code: "{101 + at}", name: "Hall", electorate: 100 })
+  wide = district.District {
+    name: "Wide",
+    candidates: ["Ash", "Birch"],
+    areas: [district.Area { code: "100", name: "All", places }],
+  }
+
+  var clerk = Clerk { desk: Desk.new(wide) }
+  clerk.enter(typed)
+  clerk
+}
+
+test "a long list of places scrolls, and opens at the first again" {
+  var clerk = in_a_wide_area("100\rtp{"v".repeat(39)} ")
+  expect clerk.work().contains("[ ] 139 Hall ┃ [x] 140 Hall") and not clerk.work().contains("101")
+  clerk.enter("\rp")
+  expect clerk.work().contains("[ ] 101 Hall") and not clerk.work().contains("140")
+}
+
 const bursts = [
   "11\r", "10\r", "2\r", "a", "t", "c", "f", "60 30 10 ", "30 60 10 ", "999999999", "y", "y", "yw",
-  "ym", "n", "s", "\t", "r", "d", "e", "^", "v", "<", "!", "\r",
+  "ym", "n", "s", "\t", "r", "d", "e", "^", "v", "<", "!", "\r", "p", "p \r", "pa\r",
 ]
 
 test "no keys break the screen, or lower a total without a key that confirms a correction" (
