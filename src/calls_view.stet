@@ -2,7 +2,7 @@
 import extra/term_ui as ui
 import ./app { App }
 import ./desk { Call, Desk, Request }
-import ./form_view { list_doubts }
+import ./form_view { list_doubts, list_names }
 import ./styles
 import ./wording
 
@@ -12,6 +12,9 @@ const columns = [
   ui.TableColumn { title: "Caller" },
   ui.TableColumn { title: "", width: :fixed(9) },
 ]
+
+// At 80x24, a call with this many doubts needs the separator's row.
+const crowded_doubts = 6
 
 pub fn show(app: App, desk: Desk, now: Moment) {
   title = if app.tab is :held { "Held off the air" } else { "Every call" }
@@ -31,9 +34,10 @@ pub fn show(app: App, desk: Desk, now: Moment) {
       }
     })
 
-    ui.separator()
+    found = if selected.status is :held { desk.doubts_about(selected) } else { [] }
+    if found.size < crowded_doubts { ui.separator() }
     details(selected, desk)
-    if selected.status is :held { list_doubts(desk.doubts_about(selected), desk) }
+    list_doubts(found, desk)
   })
 }
 
@@ -67,6 +71,7 @@ fn details(call: Call, desk: Desk) {
     "Call {call.number}, {wording.caller(desk.district, call.source)}: {kind}",
     style: styles.strong,
   )
+  list_names(call.source, call.report.names, desk)
   figures = List.filled_by(call.report.figures.size, at => {
     "{desk.district.candidates[at]} {call.report.figures[at].with_commas()}"
   })

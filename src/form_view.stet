@@ -1,10 +1,12 @@
 // Draws the form for one call.
+import unicode
 import extra/term_ui as ui
 import ./area_count { Tally, without_withdrawn }
 import ./desk { Desk }
 import ./district { Source }
 import ./doubts { Doubt }
 import ./form { Form, PlaceList }
+import ./names { Names }
 import ./styles
 import ./wording
 
@@ -17,6 +19,7 @@ pub fn show(form: Form, desk: Desk) {
 
     prompt = if form.stage is :figures { "Figures in ballot order" } else { "READ BACK" }
     ui.label("{prompt}: {wording.kind(form.kind, form.is_final)}", style: styles.strong)
+    list_names(form.source, form.names, desk)
     ballot(form, desk)
     if form.stage is :figures { return }
 
@@ -68,6 +71,10 @@ fn cost_of_withdrawal(form: Form, desk: Desk, total: Str) -> Text {
   report = form.report() else panic("a form that's been read back has every figure")
   :correction(withdrawn) = report.kind else panic("only a correction is withdrawn")
   before = desk.count.areas[form.source.area].office
+  if form.source.place is some(at) and not before.names.covers(at) {
+    return "Takes nothing off {total}, which doesn't cover this place."
+  }
+
   after =
     without_withdrawn(before, withdrawn, Tally { votes: report.figures, is_final: report.is_final })
   var losses = List<Text>()
@@ -215,6 +222,21 @@ fn effect(form: Form, desk: Desk) {
       style: styles.accent,
     )
   }
+}
+
+// One row with the codes that an area's report names, or how many there are if they don't fit.
+pub fn list_names(source: Source, names: Names, desk: Desk) {
+  if names.is_empty() { return }
+  var codes = List<Text>()
+  for at, place in desk.district.areas[source.area].places {
+    if names.has(at) { codes.push(place.code) }
+  }
+
+  in_full = "Names {codes.join(", ")}"
+  in_short = "Names {codes.size.with_noun("place", "places")}"
+  ui.with_size(height: :fixed(1), (columns, _) => {
+    ui.label(if unicode.display_width(in_full) <= columns { in_full } else { in_short })
+  })
 }
 
 pub fn list_doubts(found: [Doubt], desk: Desk) {

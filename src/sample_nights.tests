@@ -186,3 +186,91 @@ test "every tab warns, with the number held, just when a call is held against an
     expect shown.contains("before calling the result") == is_disputed
   }
 }
+
+// The keys that name some of Harbour's places, when none is ticked.
+const naming_11_14 = "p vvv \r"
+const naming_11_12_14 = "p v vv \r"
+const naming_13 = "pvv \r"
+
+const opening = "10\rt1400 800 270 140 {naming_11_14}y12\rt400 200 70 30 y"
+
+test "a place moves the air at once only if its area's total leaves it out" {
+  var clerk = after(opening)
+  expect air(clerk) == [1800, 1000, 340, 170] and clerk.desk.count.areas[0].outstanding() == 2515
+  clerk.enter("11\rt700 350 110 60 y")
+  expect air(clerk) == [1800, 1000, 340, 170]
+  clerk.enter("14\rt744 440 166 70 y")
+  expect air(clerk) == [1844, 1000, 346, 170] and air(restarted(clerk)) == air(clerk)
+  expect air(after(opening.replace(naming_11_14, ""))) == [1400, 800, 270, 140]
+}
+
+test "a total that would lower the air is held until its places are put right" {
+  var clerk = after("{opening}10\rt1500 850 290 150 y\try")
+  expect clerk.work().contains(
+    "! Imogen Achebe would fall from 1,800 to 1,500. Check its places, or take a correction."
+  )
+  clerk.enter("e{naming_11_14}y")
+  expect air(clerk) == [1900, 1050, 360, 180]
+  clerk.enter("10\rt1950 1080 370 190 {naming_11_12_14}y")
+  expect air(clerk) == [1950, 1080, 370, 190]
+}
+
+test "a place that's wrongly left out is asked about, and counts twice until that's corrected" {
+  var clerk = after("{opening}10\rt1850 1030 350 180 {naming_11_12_14}y")
+  clerk.enter("10\rt1900 1050 360 185 {naming_11_14}y\t")
+  expect air(clerk) == [1850, 1030, 350, 180]
+  expect clerk.work().ends_with("185 ? It no longer names 12 Fish Market.")
+  clerk.enter("ry!")
+  expect air(clerk) == [2300, 1250, 430, 215]
+  clerk.enter("10\rc1900 1050 360 185 {naming_11_12_14}yw")
+  expect air(clerk) == [1900, 1050, 360, 185]
+}
+
+test "a total for one small place is judged by that place alone" {
+  var clerk = after("11\rt700 350 110 60 y")
+  for (figures, doubt) in [
+    ("350 200 60 31", "31 ! That makes 641 votes from 640 voters."),
+    ("300 200 50 27", "27 ? Turnout would be 90.2%, which is very high."),
+  ] {
+    clerk.enter("10\rt{figures} {naming_13}y\t")
+    expect clerk.work().ends_with(doubt)
+    clerk.enter("dy!")
+  }
+
+  clerk.enter("10\rt300 200 50 26 {naming_13}y")
+  expect air(clerk) == [1000, 550, 160, 86]
+}
+
+test "naming a close-run place clears a swap, unless the list is left by Esc" {
+  var clerk = after("40\rt360 270 50 90 y\tep !y\t")
+  expect clerk.work().ends_with("look swapped.") and clerk.desk.calls[0].report.names.is_empty()
+  clerk.enter("ep \ry")
+  expect air(clerk) == [360, 270, 50, 90]
+}
+
+test "a withdrawal touches only the area's reports that cover its place" {
+  var clerk = after("{opening}12\rc300 200 70 30 y")
+  expect clerk.work().contains("Takes nothing off Harbour's total, which doesn't cover this place.")
+  clerk.enter("w")
+  expect air(clerk) == [1700, 1000, 340, 170]
+  clerk.enter("10\rt1450 830 280 145 {naming_11_14}y")
+  expect air(clerk) == [1750, 1030, 350, 175]
+  clerk.enter("10\rt1850 1030 350 175 {naming_11_12_14}y\t")
+  expect clerk.work().contains("? Call 3 corrects one of its places.")
+
+  clerk.enter("dy!11\rt700 350 110 60 y11\rc650 350 110 60 y")
+  expect clerk.work().contains("Takes off Harbour's total: Imogen Achebe 50.")
+  clerk.enter("w")
+  expect air(clerk) == [1700, 1030, 350, 175]
+}
+
+test "the names, the figures and all six of an area's doubts are in sight at 80x24" {
+  // A call's number can push its heading onto a second line.
+  others = "21\rt1 1 1 1 y".repeat(each(0, 9))
+  earlier = "{others}30\rt1 1 1 1 pa\ry31\rt20 300 5 5 y31\rc20 290 5 5 yw"
+  (kind, then) = each(("t", ""), ("t", "y\t"), ("c", "y"), ("c", "yw\t"))
+  shown = after("{earlier}30\r{kind}800 30 5 5 fp vv \r{then}").work()
+  expect shown.contains("Names 31, 33") and shown.contains("Owen Dunmore")
+  expect shown.contains("One needs correcting.") and shown.contains("Do these figures include it?")
+  expect shown.contains("no longer names 32") == (kind == "t") and not shown.contains("…")
+}

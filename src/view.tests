@@ -121,6 +121,16 @@ test "a long list of places scrolls, and opens at the first again" {
   expect clerk.work().contains("[ ] 101 Hall") and not clerk.work().contains("140")
 }
 
+test "the read-back, held calls and log give the codes named, or how many if they don't fit" {
+  (ticks, shown) = each(
+    (" v".repeat(8), "Names 101, 102, 103, 104, 105, 106, 107, 108 "),
+    (" v".repeat(9), "Names 9 places "),
+    ("a", "Names 40 places "),
+  )
+  then = each("", "y\t", "y\tr", "y\td", "y\te", "y\t\t")
+  expect in_a_wide_area("100\rt1 1 fp{ticks}\r{then}").work().contains(shown)
+}
+
 const bursts = [
   "11\r", "10\r", "2\r", "a", "t", "c", "f", "60 30 10 ", "30 60 10 ", "999999999", "y", "y", "yw",
   "ym", "n", "s", "\t", "r", "d", "e", "^", "v", "<", "!", "\r", "p", "p \r", "pa\r",
