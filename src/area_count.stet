@@ -84,6 +84,9 @@ pub type Conflict =
 
 pub data PlaceCount { electorate: Votes, tally: Tally }
 
+// How a place's votes are getting to the air.
+pub type Reporting = not_yet | through_area | directly
+
 pub type AreaCount { pub readonly office: Tally, pub readonly places: List<PlaceCount> }
   claim every place in @places { place.tally.votes.size == @office.votes.size }
   claim every place in @places { place.tally.votes.sum() <= place.electorate }
@@ -247,6 +250,27 @@ pub fn AreaCount.outstanding(self) -> Int {
 }
 
 pub spec fn AreaCount.exact_outstanding(self) -> Int { @exact_ceiling() - @exact_counted() }
+
+pub fn AreaCount.reporting(self, place: Size) -> Reporting {
+  tally = @places[place].tally
+  if tally.is_final or tally.votes.any(votes => votes > 0) { return :directly }
+  is_in_total = @office.names.has(place) or (@office.is_final and @office.names.covers(place))
+  if is_in_total { :through_area } else { :not_yet }
+}
+
+pub fn AreaCount.places_reporting(self) -> Int {
+  claim result == @exact_places_reporting()
+
+  List.filled_by(@places.size, at => @reporting(at)).count(way => way is not :not_yet)
+}
+
+pub spec fn AreaCount.exact_places_reporting(self) -> Int {
+  range_list(0, @places.size).count(at => {
+    (@places.get(at) is some(place) and (place.tally.votes.sum() > 0 or place.tally.is_final))
+      or @office.names.ticks.get(at) == true
+      or (@office.is_final and @office.names.covers(at))
+  })
+}
 
 // What the caller's running total would be after this report.
 pub fn Report.totals_after(self, before: Tally) -> List<Int> {

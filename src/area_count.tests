@@ -179,3 +179,11 @@ test "a withdrawal lowers and reopens only a total that covers its place, which 
   covered = area.with_report(mill, correction(area.tally(mill), [80, 50]))
   expect covered.office == Tally { votes: [160, 90], names: area.office.names }
 }
+
+test "a place reports by its own votes or final count, or else through its area's total" {
+  expect after([(mill, each(total([0, 1]), final_total([0, 0])))]).reporting(0) == :directly
+  expect after([(mill, total([0, 0])), (office, total([9, 9]))]).places_reporting() == 0
+  expect after([(office, final_total([9, 9]))]).places_reporting() == 2
+  named = after([(office, naming("x-", each(total([0, 0]), final_total([9, 9]))))])
+  expect named.reporting(0) == :through_area and named.reporting(1) == :not_yet
+}

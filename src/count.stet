@@ -33,6 +33,8 @@ pub fn Count.votes(self) -> List<Int> {
 }
 
 pub fn Count.electorate(self) -> Int { @areas.sum(area => area.electorate()) }
+pub fn Count.places(self) -> Int { @areas.sum(area => area.places.size) }
+pub fn Count.places_reporting(self) -> Int { @areas.sum(area => area.places_reporting()) }
 
 pub fn Count.outstanding(self) -> Int {
   claim result == @exact_outstanding()

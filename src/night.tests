@@ -304,10 +304,13 @@ test "names read back the same, and are refused if they don't fit their caller" 
   expect complaint().contains(expected)
 }
 
-// A night on the sample, as it was saved when every correction came off its area's total.
-const earlier_calls = `{"layout":{"candidates":["Imogen Achebe","Tom Brandreth","Priya Castell",`
+// How a calls file for the sample begins.
+const sample_heading = `{"layout":{"candidates":["Imogen Achebe","Tom Brandreth","Priya Castell",`
   + `"Owen Dunmore"],"codes":[["10","11","12","13","14"],["20","21","22","23"],`
   + `["30","31","32","33"],["40","41","42","43"]]},"history":[`
+
+// A night on the sample, as it was saved when every correction came off its area's total.
+const earlier_calls = sample_heading
   + `{"at":"2027-01-08T06:23:40.889396Z","event":{"taken":[{"area":0,"place":0},`
   + `{"kind":"running_total","figures":[600,300,100,50],"is_final":false}]}},`
   + `{"at":"2027-01-08T06:23:40.889396Z","event":{"aired":1}},`
@@ -327,4 +330,21 @@ test "a night that an earlier release saved keeps its results" {
 
   _ = night.send(:submit(district.Source { area: 1 }, total([1, 1, 1, 1])))
   expect Night.open("night").warning is none and published() == [801, 1001, 201, 101]
+}
+
+// A night on the sample, as it was saved before an area could name its places.
+const calls_without_names = sample_heading
+  + `{"at":"2027-01-08T06:56:45.091953Z","event":{"taken":[{"area":0},`
+  + `{"kind":"running_total","figures":[2155,1196,407,204],"is_final":true}]}},`
+  + `{"at":"2027-01-08T06:56:45.091953Z","event":{"aired":1}},`
+  + `{"at":"2027-01-08T06:56:45.095784Z","event":{"taken":[{"area":1},`
+  + `{"kind":"running_total","figures":[700,750,370,70]}]}},`
+  + `{"at":"2027-01-08T06:56:45.095784Z","event":{"aired":2}}]}`
+
+test "the area totals in a night that was saved without names cover every place" {
+  begin("night")
+  io.save("night/calls.json", calls_without_names)
+  count = copy Night.open("night").desk().count
+  expect published() == [2855, 1946, 777, 274] and count.outstanding() == 7145
+  expect count.places_reporting() == 4 and count.places() == 13
 }

@@ -6,7 +6,14 @@ import ./endings { Ending }
 import ./standing { is_exact_lead, leads_by_more_than }
 
 pub data CandidateResult { name: Text, votes: Int }
-pub data AreaResult { name: Text, votes: List<Int>, most_outstanding: Int }
+
+pub data AreaResult {
+  name: Text,
+  votes: List<Int>,
+  most_outstanding: Int,
+  places: Int,
+  places_reporting: Int,
+}
 
 pub data Results {
   district: Text,
@@ -17,6 +24,8 @@ pub data Results {
   unassailable: Bool,
   counted: Int,
   electorate: Int,
+  places: Int,
+  places_reporting: Int,
   candidates: List<CandidateResult>,
   areas: List<AreaResult>,
 }
@@ -34,12 +43,16 @@ pub spec fn Results.has_figures_of(self, district: District, count: Count) -> Bo
     and @counted == count.exact_totals().sum()
     and @most_outstanding == count.exact_outstanding()
     and @electorate == count.areas.sum(area => area.places.sum(place => place.electorate))
+    and @places == count.areas.sum(area => area.places.size)
+    and @places_reporting == count.areas.sum(area => area.exact_places_reporting())
     and every at, candidate in @candidates {
       candidate.name == district.candidates[at] and candidate.votes == count.exact_votes(at)
     }
     and every at, area in @areas {
       area.name == district.areas[at].name
         and area.most_outstanding == count.areas[at].exact_outstanding()
+        and area.places == count.areas[at].places.size
+        and area.places_reporting == count.areas[at].exact_places_reporting()
         and area.votes.size == count.candidates
         and every candidate, votes in area.votes { votes == count.areas[at].exact_votes(candidate) }
     }
@@ -104,6 +117,8 @@ pub fn Results.of(district: District, count: Count) -> Results {
     unassailable: standing is :unassailable(_, _),
     counted: votes.sum(),
     electorate: count.electorate(),
+    places: count.places(),
+    places_reporting: count.places_reporting(),
     candidates: List.filled_by(votes.size, at => {
       CandidateResult { name: district.candidates[at], votes: votes[at] }
     }),
@@ -113,6 +128,8 @@ pub fn Results.of(district: District, count: Count) -> Results {
         name: district.areas[at].name,
         votes: area.votes(),
         most_outstanding: area.outstanding(),
+        places: area.places.size,
+        places_reporting: area.places_reporting(),
       }
     }),
   }

@@ -22,14 +22,28 @@ test "the file adds up the areas, and counts an overlap once" {
     unassailable: true,
     counted: 830,
     electorate: 1700,
+    places: 3,
+    places_reporting: 3,
     candidates: [
       CandidateResult { name: "Ash", votes: 510 },
       CandidateResult { name: "Birch", votes: 270 },
       CandidateResult { name: "Cedar", votes: 50 },
     ],
     areas: [
-      AreaResult { name: "North", votes: [500, 250, 50], most_outstanding: 0 },
-      AreaResult { name: "South", votes: [10, 20, 0], most_outstanding: 170 },
+      AreaResult {
+        name: "North",
+        votes: [500, 250, 50],
+        most_outstanding: 0,
+        places: 2,
+        places_reporting: 2,
+      },
+      AreaResult {
+        name: "South",
+        votes: [10, 20, 0],
+        most_outstanding: 170,
+        places: 1,
+        places_reporting: 1,
+      },
     ],
   }
 }

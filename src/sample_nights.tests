@@ -1,4 +1,5 @@
 // Nights on the sample district, as a clerk would type them. 10 is Harbour, and 11 is in it.
+import json
 import ./app { Tab }
 import ./clerks { Clerk }
 import ./desk { Desk }
@@ -130,9 +131,9 @@ test "a correction doesn't come off a newer area total, whichever is released fi
   expect air(clerk) == [1100, 1000, 200, 100] and air(restarted(clerk)) == air(clerk)
 }
 
-// Every place has given its expected figures as a final total.
-fn finished() -> Clerk {
-  places = district.parse(district.sample_json).areas.flat_map(area => area.places)
+// Every place from this area on has given its expected figures as a final total.
+fn finished(first_area: Size = 0) -> Clerk {
+  places = district.parse(district.sample_json).areas[first_area..].flat_map(area => area.places)
   after(
     places
       .map(place => "{place.code}\rt{place.expected.map(votes => "{votes} ").join("")}fy")
@@ -245,7 +246,7 @@ test "naming a close-run place clears a swap, unless the list is left by Esc" {
   var clerk = after("40\rt360 270 50 90 y\tep !y\t")
   expect clerk.work().ends_with("look swapped.") and clerk.desk.calls[0].report.names.is_empty()
   clerk.enter("ep \ry")
-  expect air(clerk) == [360, 270, 50, 90]
+  expect air(clerk) == [360, 270, 50, 90] and clerk.screen().contains(" 1 of 13 places in")
 }
 
 test "a withdrawal touches only the area's reports that cover its place" {
@@ -273,4 +274,40 @@ test "the names, the figures and all six of an area's doubts are in sight at 80x
   expect shown.contains("Names 31, 33") and shown.contains("Owen Dunmore")
   expect shown.contains("One needs correcting.") and shown.contains("Do these figures include it?")
   expect shown.contains("no longer names 32") == (kind == "t") and not shown.contains("…")
+}
+
+fn published(clerk: Clerk) -> results.Results { json.decode<results.Results>(results_file(clerk)) }
+
+test "every tab and the results say how many places are in" {
+  keys = each("", "10\r", "10\rtp", "\t", "\t\t")
+  clerk = after(opening + keys)
+  expect clerk.screen((each(80, 60), 24)).contains(" 3 of 13 places in Phone Held Log 0 held")
+  file = published(clerk)
+  expect (file.places, file.places_reporting) == (13, 3)
+  expect (file.areas[0].places, file.areas[0].places_reporting) == (4, 3)
+  expect published(after(opening.replace(naming_11_14, ""))).places_reporting == 1
+}
+
+test "the callers that are in only through their area are marked, even if they have a held call" {
+  var clerk = after(opening)
+  expect clerk.work().contains(
+    "Custom House via area 12 Fish Market 700 13 Lifeboat Station 0 14 Ropewalk School via area"
+  )
+  clerk.enter("11\rt700 350 110 60 y14\rt9999 1 1 1 y")
+  expect clerk.work().contains("Custom House 1,220 12")
+  expect clerk.work().contains("Ropewalk School via area held")
+}
+
+test "a final total leaves the result open while a place that it leaves out could overturn it" {
+  var clerk = finished(first_area: 1)
+  for (call, lead, outstanding, places, is_called) in [
+    ("10\rt1934 1048 355 184 f{naming_11_12_14}y", 222, 640, 12, false),
+    ("13\rt221 148 52 20 y", 295, 199, 13, true),
+    ("10\rt2155 1196 407 204 fpa\ry", 295, 0, 13, true),
+  ] {
+    clerk.enter(call)
+    file = published(clerk)
+    expect (file.lead, file.most_outstanding, file.places_reporting, file.unassailable)
+      == (lead, outstanding, places, is_called)
+  }
 }

@@ -38,6 +38,8 @@ pub fn show(app: App, desk: Desk, warning: Text?, now: Moment) {
 fn header(current: Tab, desk: Desk) {
   ui.row(gap: 1, padding: (1, 0), () => {
     ui.label(desk.district.name, style: styles.strong, width: :fill)
+    places = desk.count.places().with_noun("place", "places")
+    ui.label("{desk.count.places_reporting().with_commas()} of {places} in")
     for tab in Tab.all {
       ui.label(" {tab.title} ", style: tui.Style { reverse: tab == current })
     }
@@ -73,11 +75,15 @@ fn directory(app: App, desk: Desk) {
 }
 
 fn caller_cell(caller: Caller, column: Size, desk: Desk) {
-  tally = desk.count.tally(caller.source)
+  area = desk.count.areas[caller.source.area]
+  tally = area.tally(caller.source.place)
   match column {
     0 => ui.label(caller.code)
     1 if caller.source.place is none => ui.label(caller.name, style: styles.strong)
     1 => ui.label("  {caller.name}")
+    2 if caller.source.place is some(at) and area.reporting(at) is :through_area => {
+      ui.label("via area", style: styles.accent, align: :right)
+    }
     2 => ui.label(tally.votes.sum().with_commas(), align: :right)
     _ if desk.calls.any(call => call.status is :held and call.source == caller.source) => {
       ui.label("held", style: styles.doubtful)
