@@ -8,16 +8,23 @@ import ./desk { Call, Desk }
 import ./district { Source }
 import ./fixtures { mill, millpond, north, school, south, vale }
 
-// A call's figures, and the key that sent them.
-type Said { call: Size, source: Source, key: Text }
+// A call's figures, the key that sent them, and the place that an area's report leaves out.
+type Said { call: Size, source: Source, key: Text, left_out: Source? }
 
 // `said` has the latest figures of each call, with the newest last.
-type Shift { clerk: Clerk, rng: random.Rng, said: List<Said> = [] }
+type Shift { clerk: Clerk, rng: random.Rng, has_names: Bool, said: List<Said> = [] }
 
 const steps = 40
 
+// Keys for North's list of places, and the place that they leave out.
+const namings: List<(Text, Source?)> = [("pa\r", none), ("pa \r", mill), ("pav \r", school)]
+
 fn Shift.new(seed: u64) -> Shift {
-  Shift { clerk: Clerk { desk: Desk.new(vale()) }, rng: random.new(seed) }
+  Shift {
+    clerk: Clerk { desk: Desk.new(vale()) },
+    rng: random.new(seed),
+    has_names: each(false, true),
+  }
 }
 
 fn Shift.dial(edit self, source: Source) {
@@ -62,10 +69,18 @@ fn Shift.fill_in(edit self) {
   if @rng.chance(0.25) { figures.swap(0, 1) }
   final_key = if @rng.chance(0.15) == form.is_final { "" } else { "f" }
   call = form.amends?.number else @clerk.desk.next_number()
-  @clerk.enter("n{kind}{typed(figures)}{final_key}{if kind == "c" { "y" } else { "" }}{key}")
+  (list_keys, left_out) = if @has_names and source == north {
+    namings[@rng.below(3)]
+  } else {
+    ("", none)
+  }
+
+  @clerk.enter(
+    "n{kind}{typed(figures)}{list_keys}{final_key}{if kind == "c" { "y" } else { "" }}{key}"
+  )
   expect @clerk.app.form is none
   @said.retain(said => said.call != call)
-  @said.push(Said { call, source, key })
+  @said.push(Said { call, source, key, left_out })
 }
 
 // Takes a call, or tries to amend, release or discard one of the last few that are held.
@@ -112,7 +127,7 @@ test "whenever we mistype a place's total, mending it leaves the night as it was
 }
 
 fn is_overtaken_as(kind: Kind, call: Call, desk: Desk) -> Bool {
-  retyped = Call { ..call, report: Report { kind, figures: call.report.figures } }
+  retyped = Call { ..call, report: Report { ..call.report, kind } }
   desk.doubts_about(retyped).any(doubt => doubt is :overtaken(_))
 }
 
@@ -133,14 +148,19 @@ test "e is offered, and opens the form, just when some kind of report wouldn't b
   }
 }
 
-// The latest of an area's withdrawals that none of its own reports on the air has followed.
-fn unanswered(said: [Said], area: Size, desk: Desk) -> Size? {
+// The latest withdrawal that an area's report covers, and that none of its reports on the air has
+// covered since.
+fn unanswered(said: [Said], report: Said, desk: Desk) -> Size? {
+  var aired = List<Said>()
   for earlier in reverse said {
-    if earlier.source.area != area { continue }
+    if earlier.source.area != report.source.area { continue }
     status = desk.calls[earlier.call - 1].status
     if earlier.source.place is none {
-      if status is :on_air(_) { return none }
-    } else if earlier.key == "w" and status is not :discarded {
+      if status is :on_air(_) { aired.push(earlier) }
+    } else if earlier.key == "w"
+        and status is not :discarded
+        and report.left_out != earlier.source
+        and aired.all(total => total.left_out == earlier.source) {
       return earlier.call
     }
   }
@@ -148,7 +168,9 @@ fn unanswered(said: [Said], area: Size, desk: Desk) -> Size? {
   none
 }
 
-test "after a place withdraws figures, nothing newer from its area airs by itself" (seed: u64) {
+test "after a place withdraws figures, no newer area report that covers it airs by itself" (
+  seed: u64,
+) {
   var shift = Shift.new(seed)
   for _ in 0..steps {
     before = copy shift
@@ -158,8 +180,9 @@ test "after a place withdraws figures, nothing newer from its area airs by itsel
     latest = shift.said.last() else continue
     if event is :taken(_, _) | :amended(_, _)
         and latest.source.place is none
-        and unanswered(before.said, latest.source.area, before.clerk.desk) is not none {
-      expect desk.calls[latest.call - 1].status is :held
+        and unanswered(before.said, latest, before.clerk.desk) is some(withdrawal) {
+      call = desk.calls[latest.call - 1]
+      expect call.status is :held and desk.doubts_about(call).has(:follows_withdrawal(withdrawal))
     }
   }
 }

@@ -5,7 +5,7 @@ import ./area_count { Report }
 import ./desk { Call, Desk, Request }
 import ./district { Source, Votes }
 import ./doubts { Doubt }
-import ./fixtures { addition, correction, total, vale }
+import ./fixtures { addition, correction, naming, total, vale }
 import ./results { Results }
 
 table Phone | source: Source    | voters: Int {
@@ -17,6 +17,14 @@ table Phone | source: Source    | voters: Int {
 
 const places = [Phone.mill, :school, :millpond]
 
+// Which of its places the office adds up, and whether it says so.
+table Reach | ticks: Str | places: [Phone] {
+  unnamed   | "--"       | [:mill, :school]
+  mill      | "x-"       | [:mill]
+  school    | "-x"       | [:school]
+  both      | "xx"       | [:mill, :school]
+}
+
 type Batch = Int where 0 <= it <= 150
 type Slip = swap | extra_digit | lost_digit | early_final
 type Message = batch | repeated_batch | running_total | correction
@@ -24,6 +32,7 @@ type Message = batch | repeated_batch | running_total | correction
 type Step =
   | count(Phone, [Batch; 3])
   | finish(Phone)
+  | reach(Reach)
   | phone(Phone, Message, Slip?)
   // The rest choose among the held calls. To mend one is to give it the figures that were meant.
   | mend(u8)
@@ -36,6 +45,7 @@ type Pile { cast: List<Votes> = [0, 0, 0], phoned: List<Votes> = [0, 0, 0], is_o
 type World {
   desk: Desk,
   piles: List<Pile>,
+  reach: Reach = :unnamed,
   // What each call should have said, by its number.
   meant: Map<Size, Report> = Map(),
   // The step of the history at which its caller worked that out. Mending a call doesn't change it.
@@ -83,9 +93,9 @@ fn World.known_to_office(self, place: Phone) -> (List<Votes>, Bool) {
 fn World.truth(edit self, phone: Phone, message: Message) -> Report {
   var figures = List<Votes>(), is_final = false
   if phone is :north {
-    (mill, school) = (@known_to_office(:mill), @known_to_office(:school))
-    figures = List.filled_by(3, at => Votes(mill.0[at] + school.0[at]))
-    is_final = mill.1 and school.1
+    known = @reach.places.map(place => @known_to_office(place))
+    figures = List.filled_by(3, at => Votes(known.sum(((votes, _)) => votes[at])))
+    is_final = known.all(((_, is_over)) => is_over)
   } else {
     edit pile = @piles[Int(phone)]
     batch = List.filled_by(3, at => Votes(pile.cast[at] - pile.phoned[at]))
@@ -96,7 +106,7 @@ fn World.truth(edit self, phone: Phone, message: Message) -> Report {
 
   withdrawn = @desk.count.tally(phone.source)
   report = if message is :correction { correction(withdrawn, figures) } else { total(figures) }
-  Report { ..report, is_final }
+  naming(if phone is :north { @reach.ticks } else { "" }, Report { ..report, is_final })
 }
 
 // Sends a request, and checks what it does to the results.
@@ -187,6 +197,7 @@ fn World.play(edit self, step: Step) {
     }
     :finish(:north) => for edit pile in @piles[..2] { pile.is_over = true }
     :finish(place) => @piles[Int(place)].is_over = true
+    :reach(reach) => @reach = reach
     :phone(phone, message, slip) => {
       meant = @truth(phone, message)
       _ = @submit(phone, meant, slip)
@@ -230,6 +241,7 @@ fn World.close(edit self) {
   }
 
   for edit pile in @piles { pile.is_over = true }
+  @reach = :unnamed
   for phone in Phone.all { @insist(phone, @truth(phone, :running_total)) }
   expect @desk.count.votes() == cast and @desk.count.outstanding() == 0
 
@@ -261,14 +273,18 @@ fn likely_step(edit rng: random.Rng) -> Step {
   }
 }
 
-fn long_night(seed: u64) -> World {
+fn long_night(seed: u64, has_names: Bool = false) -> World {
   var world = World.new(), rng = random.new(seed)
-  for _ in 0..80 { world.play(likely_step(edit rng)) }
+  for _ in 0..80 {
+    if has_names and rng.chance(0.1) { world.play(:reach(Reach.all[rng.below(4)])) }
+    world.play(likely_step(edit rng))
+  }
+
   world
 }
 
 test "the same goes for a long night" (seed: u64) {
-  var world = long_night(seed)
+  var world = long_night(seed, has_names: each(false, true))
   world.close()
 }
 
@@ -280,4 +296,12 @@ test "long nights do reach the places where the rules meet" {
   expect aired.count(call => call.status is :on_air(change) and change.any(votes => votes < 0))
     >= 10
   expect worlds.count(world => world.trusted.any(shown => shown.unassailable)) >= 5
+}
+
+test "long nights with names do air totals that leave a place out, and final ones" {
+  partial = List
+    .filled_by(40, seed => long_night(u64(seed), has_names: true))
+    .flat_map(world => world.desk.calls)
+    .filter(call => call.status is :on_air(_) and call.report.names.ticks.has(false))
+  expect partial.size >= 40 and partial.count(call => call.report.is_final) >= 10
 }

@@ -304,6 +304,20 @@ test "names read back the same, and are refused if they don't fit their caller" 
   expect complaint().contains(expected)
 }
 
+test "of two clerks who rename an area's total at once, the second is held" {
+  var opened = new_night()
+  _ = opened.send(:submit(north, total([60, 30, 10])))
+  _ = opened.send(:submit(school, total([40, 30, 10])))
+  renamed = correction(opened.desk().count.tally(north), [60, 30, 10])
+  answers = simulate(only: [], () => tasks.map_index(2, at => {
+    var night = copy opened
+    night.send(:submit(north, naming(["x-", "xx"][at], renamed)))
+  }))
+
+  expect answers.count(call => call.status is :held) == 1
+  expect published() == if answers[0].status is :held { [60, 30, 10] } else { [100, 60, 20] }
+}
+
 // How a calls file for the sample begins.
 const sample_heading = `{"layout":{"candidates":["Imogen Achebe","Tom Brandreth","Priya Castell",`
   + `"Owen Dunmore"],"codes":[["10","11","12","13","14"],["20","21","22","23"],`

@@ -105,8 +105,24 @@ def corrections_in_a_large_area(folder):
     assert votes == [150_000 - 30] * 12, votes
 
 
+def names_in_a_large_area(folder):
+    """Carries on that night with totals that leave out the first place, which has 107 each."""
+    clerk = Clerk(folder)
+    start = time.monotonic()
+    clerk.type("100000\rt" + "160000 " * 12 + "pa \ry")
+    clerk.type("\t\x1b[Bry\t\t")  # It's held for the withdrawal, below the last total.
+    clerk.type("100001\ra" + "5 " * 12 + "y")
+    clerk.type("100000\rt" + "170000 " * 12 + "pa \ry")
+    clerk.leave()
+    print(f"2 totals that name 999 places, a release and a batch took {time.monotonic() - start:.2f} s")
+    votes = [each["votes"] for each in results(folder)["candidates"]]
+    assert votes == [170_000 + 107 + 5] * 12, votes
+    assert results(folder)["places_reporting"] == 1000
+
+
 signal.alarm(240)
 sample_night()
 large_night(area_count=20, clerk_count=4, calls_each=5)
 large_night(area_count=1, clerk_count=8, calls_each=3)
 corrections_in_a_large_area("large1")
+names_in_a_large_area("large1")
