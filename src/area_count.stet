@@ -7,7 +7,7 @@ import ./district { Votes }
 import ./names { Names }
 
 // What one caller has counted so far, in ballot order. Only an area's office names places.
-pub data Tally { votes: List<Votes>, is_final: Bool = false, names: Names = Names {} }
+pub data Tally { votes: List<Votes>, is_final: Bool = false, names: Names = [] }
 
 pub type Kind =
   // Votes counted since the caller's last report.
@@ -23,9 +23,10 @@ pub data Report {
   is_final: Bool = false,
   // Whether a place's correction mends what a clerk misheard or mistyped, which its area never had.
   is_our_mistake: Bool = false,
-  names: Names = Names {},
+  names: Names = [],
 }
 
+pub Tally is Json { omits_defaults = true }
 pub Report is Json { omits_defaults = true }
 
 // Whether the caller takes back figures that they gave out.
@@ -254,7 +255,7 @@ pub spec fn AreaCount.exact_outstanding(self) -> Int { @exact_ceiling() - @exact
 pub fn AreaCount.reporting(self, place: Size) -> Reporting {
   tally = @places[place].tally
   if tally.is_final or tally.votes.any(votes => votes > 0) { return :directly }
-  is_in_total = @office.names.has(place) or (@office.is_final and @office.names.covers(place))
+  is_in_total = @office.names.includes(place) or (@office.is_final and @office.names.covers(place))
   if is_in_total { :through_area } else { :not_yet }
 }
 
@@ -267,7 +268,7 @@ pub fn AreaCount.places_reporting(self) -> Int {
 pub spec fn AreaCount.exact_places_reporting(self) -> Int {
   range_list(0, @places.size).count(at => {
     (@places.get(at) is some(place) and (place.tally.votes.sum() > 0 or place.tally.is_final))
-      or @office.names.ticks.get(at) == true
+      or @office.names.get(at) == true
       or (@office.is_final and @office.names.covers(at))
   })
 }

@@ -479,5 +479,5 @@ fn Desk.check_ballot(self, report: Report) {
 fn Desk.check_names(self, source: Source, report: Report) {
   if report.names.is_empty() { return }
   places = @district.areas[source.area].places.size
-  if source.place is not none or report.names.ticks.size != places { fail Refusal.wrong_places }
+  if source.place is not none or report.names.size != places { fail Refusal.wrong_places }
 }

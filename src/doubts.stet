@@ -63,14 +63,14 @@ pub fn about_figures(
   spec named = count.tally(source).names
   claim result.any(doubt => doubt is :drops_place(_))
     == (report.kind is :running_total
-      and any at in 0..named.ticks.size { named.has(at) and not report.names.has(at) })
+      and any at in 0..named.size { named.includes(at) and not report.names.includes(at) })
   claim every doubt in result {
     doubt is not :drops_place(dropped)
       or (dropped.area == source.area
         and dropped.place is some(first)
-        and named.has(first)
-        and not report.names.has(first)
-        and every at in 0..first { report.names.has(at) or not named.has(at) })
+        and named.includes(first)
+        and not report.names.includes(first)
+        and every at in 0..first { report.names.includes(at) or not named.includes(at) })
   }
 
   area = count.areas[source.area]
@@ -163,7 +163,7 @@ fn expected_pattern(district: District, count: Count, source: Source, names: Nam
   var blend = List.filled(count.candidates, 0)
   for at, place in places {
     if not names.covers(at) { continue }
-    pattern = usual_pattern(district, count, Source { ..source, place: at }, Names {})
+    pattern = usual_pattern(district, count, Source { ..source, place: at }, [])
     whole = pattern.sum()
     if whole == 0 { continue }
     for candidate, votes in pattern { blend[candidate] += votes * place.electorate / whole }

@@ -3,7 +3,7 @@ import extra/tui { Key }
 import ./area_count { Report, Tally }
 import ./count { Count }
 import ./district { District, Source, Votes }
-import ./names { Names }
+import ./names
 
 pub const vale_json = `{"name": "Vale", "candidates": ["Ash", "Birch", "Cedar"], "areas": [`
   + `{"code": "10", "name": "North", "places": [`
@@ -26,7 +26,7 @@ pub fn correction(withdrawn: Tally, figures: [Votes]) -> Report {
 
 // `ticks` has an x for each of the area's places that's named, and a dash for each that isn't.
 pub fn naming(ticks: Str, report: Report) -> Report {
-  Report { ..report, names: Names.of(ticks.bytes.map(mark => mark == 'x')) }
+  Report { ..report, names: names.from_ticks(ticks.bytes.map(mark => mark == 'x')) }
 }
 
 pub const north = Source { area: 0 }

@@ -25,7 +25,7 @@ pub type Form {
   pub readonly stage: Stage = :kind,
   pub readonly kind: Kind = :running_total,
   pub readonly is_final: Bool = false,
-  pub readonly names: Names = Names {},
+  pub readonly names: Names = [],
   // While this is open it takes every key, and the stage waits behind it.
   pub readonly place_list: PlaceList? = none,
   pub readonly typed: List<Votes?>,
@@ -119,7 +119,7 @@ pub fn Form.press(edit self, key: Key, desk: Desk) -> Outcome {
     (_, :char('f')) => @is_final = not @is_final and @kind is not :addition
     (_, :char('p')) => if @source.place is none {
       places = desk.district.areas[@source.area].places.size
-      @place_list = PlaceList { ticks: List.filled_by(places, at => @names.has(at)) }
+      @place_list = PlaceList { ticks: List.filled_by(places, at => @names.includes(at)) }
     }
     (:figures, _) => @edit_figures(key)
     (:read_back, :char('y')) => {
@@ -152,7 +152,7 @@ fn Form.tick_places(edit self, key: Key) {
     :char(' ') => list.ticks[list.row] = not list.ticks[list.row]
     :char('a') => list.ticks = List.filled(list.ticks.size, true)
     :enter => {
-      @names = Names.of(list.ticks)
+      @names = names.from_ticks(list.ticks)
       @place_list = none
     }
     :escape => @place_list = none

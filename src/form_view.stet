@@ -229,7 +229,7 @@ pub fn list_names(source: Source, names: Names, desk: Desk) {
   if names.is_empty() { return }
   var codes = List<Text>()
   for at, place in desk.district.areas[source.area].places {
-    if names.has(at) { codes.push(place.code) }
+    if names.includes(at) { codes.push(place.code) }
   }
 
   in_full = "Names {codes.join(", ")}"

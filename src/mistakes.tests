@@ -302,6 +302,6 @@ test "long nights with names do air totals that leave a place out, and final one
   partial = List
     .filled_by(40, seed => long_night(u64(seed), has_names: true))
     .flat_map(world => world.desk.calls)
-    .filter(call => call.status is :on_air(_) and call.report.names.ticks.has(false))
+    .filter(call => call.status is :on_air(_) and call.report.names.has(false))
   expect partial.size >= 40 and partial.count(call => call.report.is_final) >= 10
 }

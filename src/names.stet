@@ -1,27 +1,26 @@
 // The places that an area's report names, and those that it therefore covers.
 
-// A tick or a blank for each of the area's places, in order. It's empty if none is ticked.
-pub data Names { ticks: List<Bool> = [] } where ticks.is_empty() or ticks.has(true), "needs a tick"
+// Whether each of the area's places is ticked, in order. It's empty if none is.
+pub type Names = List<Bool> where it.is_empty() or it.has(true), "needs a tick"
 
-pub fn Names.of(ticks: [Bool]) -> Names {
-  claim every place, is_ticked in ticks { result.has(place) == is_ticked }
+pub fn from_ticks(ticks: [Bool]) -> Names {
+  claim every place, is_ticked in ticks { result.includes(place) == is_ticked }
 
-  if ticks.has(true) { Names { ticks } } else { Names {} }
+  if ticks.has(true) { ticks } else { [] }
 }
 
-pub fn Names.is_empty(self) -> Bool { @ticks.is_empty() }
-pub fn Names.has(self, place: Int) -> Bool { @ticks.get(place) == true }
+pub fn Names.includes(self, place: Int) -> Bool { @get(place) == true }
 
 pub fn Names.covers(self, place: Int) -> Bool {
   // A report covers the places that it names, or all of them if it names none.
-  claim if not @ticks.has(true) { result }
-  claim if 0 <= place < @ticks.size { result == @ticks[place] }
+  claim if not @has(true) { result }
+  claim if 0 <= place < @size { result == self[place] }
 
-  @ticks.get(place) != false
+  @get(place) != false
 }
 
 pub fn Names.covers_all_of(self, other: Names) -> Bool {
-  every place in 0..@ticks.size { @covers(place) or not other.covers(place) }
+  every place in 0..@size { @covers(place) or not other.covers(place) }
 }
 
 pub fn Names.covers_same_as(self, other: Names) -> Bool {
@@ -33,8 +32,8 @@ pub fn Names.covers_more_than(self, other: Names) -> Bool {
 }
 
 pub fn Names.first_missing_from(self, other: Names) -> Size? {
-  for place, is_ticked in @ticks {
-    if is_ticked and not other.has(place) { return place }
+  for place, is_ticked in self {
+    if is_ticked and not other.includes(place) { return place }
   }
 
   none

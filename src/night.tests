@@ -286,6 +286,13 @@ test "clerks who release a correction and a newer area total at once take nothin
   expect answers.all(call => call.status is :on_air(_)) and published() == [200, 190, 40]
 }
 
+test "calls that name no places are saved without names" {
+  var night = new_night()
+  _ = night.send(:submit(north, total([60, 30, 10])))
+  _ = night.send(:submit(north, correction(night.desk().count.tally(north), [50, 30, 10])))
+  expect not io.read_text("night/calls.json").contains("names")
+}
+
 test "names read back the same, and are refused if they don't fit their caller" {
   var night = new_night()
   _ = night.send(:submit(north, naming("xx", total([60, 30, 10]))))
