@@ -4,7 +4,7 @@
 // total covers, they're two views of the same ballots, so they're never added together.
 import json { Json }
 import ./district { Votes }
-import ./names { Names }
+import ./names { Names, Part, part_by_places_or_candidates, parts_add_up, parts_keep_order }
 
 // What one caller has counted so far, in ballot order. Only an area's office names places.
 pub data Tally { votes: List<Votes>, is_final: Bool = false, names: Names = [] }
@@ -94,12 +94,16 @@ pub type AreaCount { pub readonly office: Tally, pub readonly places: List<Place
 
 pub fn AreaCount.new(candidates: Size, electorates: [Votes]) -> AreaCount {
   claim result.office.is_blank() and every place in result.places { place.tally.is_blank() }
+  claim result.exact_outstanding() >= 0
 
   tally = Tally { votes: List.filled(candidates, 0) }
-  AreaCount {
+  area = AreaCount {
     office: tally,
     places: electorates.map(electorate => PlaceCount { electorate, tally }),
   }
+
+  prove every candidate in 0..candidates { area.exact_votes(candidate) == 0 }
+  area
 }
 
 // Here and below, a `place` of none means the area's office.
@@ -111,69 +115,58 @@ pub fn AreaCount.electorate(self) -> Int { @places.sum(place => place.electorate
 
 // The voters that a report with these names speaks for.
 pub fn AreaCount.voters(self, place: Size?, names: Names) -> Int {
-  if place is some(at) { @places[at].electorate } else { @sum_over(names, each => each.electorate) }
+  claim result
+    == if place is some(at) {
+      @places[at].electorate
+    } else {
+      names.sum_of(:covered, @electorates())
+    }
+
+  at = place else return @sum_over(names, :covered, each => each.electorate)
+  @places[at].electorate
 }
 
-// Adds something up over the places that a report with these names covers.
-fn AreaCount.sum_over(self, names: Names, amount: fn(PlaceCount) -> Int) -> Int {
+spec fn AreaCount.electorates(self) -> [Int] { @places.map(place => Int(place.electorate)) }
+
+// Adds something up over the places that these names cover, or those that they leave out.
+fn AreaCount.sum_over(self, names: Names, part: Part, amount: fn(PlaceCount) -> Int) -> Int {
   var sum = 0
   for at, place in @places {
-    if names.covers(at) { sum += amount(place) }
+    if names.part_of(at) == part { sum += amount(place) }
   }
 
   sum
 }
 
-pub fn AreaCount.covered_sum(self, names: Names, candidate: Size) -> Int {
-  @sum_over(names, place => place.tally.votes[candidate])
+pub fn AreaCount.places_sum(self, names: Names, part: Part, candidate: Size) -> Int {
+  claim result == names.sum_of(part, @votes_by_place(candidate))
+
+  @sum_over(names, part, place => place.tally.votes[candidate])
+}
+
+pub spec fn AreaCount.votes_by_place(self, candidate: Int) -> [Int] {
+  @places.map(place => place.tally.votes_for(candidate))
 }
 
 // Counts only grow, so whichever view of the covered places is larger includes the other.
 fn AreaCount.covered_votes(self, candidate: Size) -> Int {
-  max(Int(@office.votes[candidate]), @covered_sum(@office.names, candidate))
+  claim result == @exact_covered_votes(candidate)
+
+  max(Int(@office.votes[candidate]), @places_sum(@office.names, :covered, candidate))
 }
 
-// Adds something up over the places that the area's total leaves out.
-fn AreaCount.sum_elsewhere(self, amount: fn(PlaceCount) -> Int) -> Int {
-  var sum = 0
-  for at, place in @places {
-    if not @office.names.covers(at) { sum += amount(place) }
-  }
-
-  sum
+pub spec fn AreaCount.exact_covered_votes(self, candidate: Int) -> Int {
+  max(@office.votes_for(candidate), @office.names.sum_of(:covered, @votes_by_place(candidate)))
 }
 
 pub fn AreaCount.votes_for(self, candidate: Size) -> Int {
   claim result == @exact_votes(candidate)
 
-  @covered_votes(candidate) + @sum_elsewhere(place => place.tally.votes[candidate])
-}
-
-// The positions of the places that a report with these names covers.
-pub spec fn AreaCount.covered_by(self, names: Names) -> [Int] {
-  range_list(0, @places.size).filter(at => names.covers(at))
-}
-
-pub spec fn AreaCount.covered(self) -> [Int] { @covered_by(@office.names) }
-
-pub spec fn AreaCount.left_out(self) -> [Int] {
-  range_list(0, @places.size).filter(at => not @office.names.covers(at))
-}
-
-pub spec fn AreaCount.votes_at(self, places: [Int], candidate: Int) -> Int {
-  places.sum(at => if @places.get(at) is some(place) {
-    place.tally.votes_for(candidate)
-  } else {
-    0
-  })
-}
-
-pub spec fn AreaCount.exact_covered_votes(self, candidate: Int) -> Int {
-  max(@office.votes_for(candidate), @votes_at(@covered(), candidate))
+  @covered_votes(candidate) + @places_sum(@office.names, :left_out, candidate)
 }
 
 pub spec fn AreaCount.exact_votes(self, candidate: Int) -> Int {
-  @exact_covered_votes(candidate) + @votes_at(@left_out(), candidate)
+  @exact_covered_votes(candidate) + @office.names.sum_of(:left_out, @votes_by_place(candidate))
 }
 
 pub spec fn AreaCount.lowers_nobody_from(self, before: AreaCount) -> Bool {
@@ -195,6 +188,8 @@ pub spec fn AreaCount.exact_covered_counted(self) -> Int {
 }
 
 fn AreaCount.covered_counted(self) -> Int {
+  claim result == @exact_covered_counted()
+
   List.filled_by(@office.votes.size, candidate => @covered_votes(candidate)).sum()
 }
 
@@ -208,9 +203,17 @@ fn PlaceCount.ceiling(self) -> Int {
   if @tally.is_final { @tally.votes.sum() } else { @electorate }
 }
 
+fn AreaCount.places_ceiling(self, part: Part) -> Int {
+  claim result == @office.names.sum_of(part, @ceilings())
+
+  @sum_over(@office.names, part, place => place.ceiling())
+}
+
 // The most votes that the places which the area's total covers could end the night with.
 fn AreaCount.covered_ceiling(self) -> Int {
-  by_places = @sum_over(@office.names, place => place.ceiling())
+  claim result == @exact_covered_ceiling()
+
+  by_places = @places_ceiling(:covered)
   if @office.is_final { min(by_places, @office.votes.sum()) } else { by_places }
 }
 
@@ -218,25 +221,25 @@ fn AreaCount.covered_ceiling(self) -> Int {
 pub fn AreaCount.ceiling(self) -> Int {
   claim result == @exact_ceiling()
 
-  @covered_ceiling() + @sum_elsewhere(place => place.ceiling())
+  @covered_ceiling() + @places_ceiling(:left_out)
 }
 
 // Only a count that has been called final rules out any voters.
-spec fn PlaceCount.exact_ceiling(self) -> Int {
-  if @tally.is_final { @tally.votes.sum() } else { @electorate }
-}
-
-pub spec fn AreaCount.ceiling_at(self, places: [Int]) -> Int {
-  places.sum(at => if @places.get(at) is some(place) { place.exact_ceiling() } else { 0 })
+pub spec fn AreaCount.ceilings(self) -> [Int] {
+  @places.map(place => if place.tally.is_final {
+    place.tally.votes.sum()
+  } else {
+    place.electorate
+  })
 }
 
 pub spec fn AreaCount.exact_covered_ceiling(self) -> Int {
-  by_places = @ceiling_at(@covered())
+  by_places = @office.names.sum_of(:covered, @ceilings())
   if @office.is_final and @office.votes.sum() < by_places { @office.votes.sum() } else { by_places }
 }
 
 pub spec fn AreaCount.exact_ceiling(self) -> Int {
-  @exact_covered_ceiling() + @ceiling_at(@left_out())
+  @exact_covered_ceiling() + @office.names.sum_of(:left_out, @ceilings())
 }
 
 // Whether the covered places have room for their votes. Room at the others is no use to them.
@@ -460,6 +463,14 @@ pub fn AreaCount.with_report(
 
   if place is none and report.kind is :addition { fail Conflict.addition_from_area }
   if report.is_final and report.kind is :addition { fail Conflict.final_addition }
+  prove every any_next: AreaCount {
+    not any_next.has_room()
+      or any_next.office.votes.sum()
+        <= any_next.office.names.sum_of(:covered, any_next.electorates())
+  } by {
+    room_is_within_the_electorate(any_next)
+  }
+
   before = @tally(place)
   after = next_tally(before, report, @voters(place, report.names))
   var office = @office, places = @places
@@ -477,6 +488,8 @@ pub fn AreaCount.with_report(
     check_nobody_falls(self, next)
   }
 
+  proof room_is_within_the_electorate(next)
+  proof higher_tallies_lower_nobody(self, next)
   (votes, ceiling) = (next.covered_counted(), next.covered_ceiling())
   if votes > ceiling { fail Conflict.area_disagrees(votes, ceiling) }
   next
@@ -484,9 +497,57 @@ pub fn AreaCount.with_report(
 
 // A total that's higher than the last can still lower the air, by covering different places.
 fn check_nobody_falls(before: AreaCount, after: AreaCount) {
+  claim succeeds == after.lowers_nobody_from(before)
+
   for candidate in 0..before.office.votes.size {
     (from, to) = (before.votes_for(candidate), after.votes_for(candidate))
     if to < from { fail Conflict.falls_with_names(candidate, from, to) }
+  }
+}
+
+proof fn room_is_within_the_electorate(area: AreaCount) {
+  spec named = area.office.names
+  claim if area.has_room() {
+    area.office.votes.sum() <= named.sum_of(:covered, area.electorates())
+  }
+
+  claim if area.has_room() { area.exact_counted() <= area.exact_ceiling() }
+  claim area.exact_ceiling() <= area.places.sum(place => place.electorate)
+
+  spec ballot = range_list(0, area.office.votes.size)
+  parts_keep_order(named, area.ceilings(), area.electorates())
+  parts_add_up(named, area.electorates())
+  parts_keep_order(named, area.places.map(place => place.tally.votes.sum()), area.ceilings())
+  part_by_places_or_candidates(
+    named,
+    :left_out,
+    area.places,
+    ballot,
+    (place, candidate) => place.tally.votes_for(candidate),
+    place => place.tally.votes.sum(),
+  )
+  prove area.office.votes.sum() <= area.exact_covered_counted()
+  prove area.exact_counted()
+    == area.exact_covered_counted()
+      + ballot.sum(candidate => named.sum_of(:left_out, area.votes_by_place(candidate)))
+}
+
+proof fn higher_tallies_lower_nobody(before: AreaCount, after: AreaCount) {
+  require after.places.size == before.places.size
+  claim every candidate in 0..before.office.votes.size {
+    if after.office.names == before.office.names
+        and after.office.votes_for(candidate) >= before.office.votes_for(candidate)
+        and every at, place in before.places {
+          after.places[at].tally.votes_for(candidate) >= place.tally.votes_for(candidate)
+        } {
+      after.exact_votes(candidate) >= before.exact_votes(candidate)
+    }
+  } by {
+    parts_keep_order(
+      before.office.names,
+      before.votes_by_place(candidate),
+      after.votes_by_place(candidate),
+    )
   }
 }
 
@@ -495,12 +556,33 @@ fn check_nobody_falls(before: AreaCount, after: AreaCount) {
 pub proof fn no_vote_is_counted_twice(area: AreaCount, candidate: Size, cast: [Int]) {
   require candidate < area.office.votes.size, cast.size == area.places.size
   require every at, place in area.places { place.tally.votes[candidate] <= cast[at] }
-  require area.office.votes[candidate] <= cast.sum()
+  require area.office.votes[candidate] <= area.office.names.sum_of(:covered, cast)
   claim if area.votes_for(candidate) returns shown {
     shown <= cast.sum()
-      and shown >= area.office.votes[candidate]
+      and shown
+        >= area.office.votes[candidate]
+          + area.office.names.sum_of(:left_out, area.votes_by_place(candidate))
       and shown >= area.places.sum(place => place.tally.votes[candidate])
   }
+
+  parts_keep_order(area.office.names, area.votes_by_place(candidate), cast)
+  parts_add_up(area.office.names, area.votes_by_place(candidate))
+  parts_add_up(area.office.names, cast)
+}
+
+// A report from a place that the total leaves out moves the air by just what it moves that place.
+pub proof fn a_place_left_out_counts_once(
+  before: AreaCount,
+  after: AreaCount,
+  place: Size,
+  report: Report,
+  is_late: Bool,
+  candidate: Size,
+) {
+  require after.follows(before, place, report, is_late), not before.office.names.covers(place)
+  claim after.exact_votes(candidate) - before.exact_votes(candidate)
+    == after.places[place].tally.votes_for(candidate)
+      - before.places[place].tally.votes_for(candidate)
 }
 
 // An office may have added a place's wrong figure to the `elsewhere` votes of its other places.
@@ -514,7 +596,7 @@ pub proof fn a_correction_leaves_no_trace(
   candidate: Size,
   elsewhere: Int,
 ) {
-  require after.follows(before, place, report, is_late: false)
+  require after.follows(before, place, report, is_late: false), before.office.names.covers(place)
   require report.kind is :correction(_), not report.is_our_mistake
   require candidate < report.figures.size, elsewhere >= 0
   require before.office.votes_for(candidate)
@@ -531,6 +613,10 @@ pub proof fn outstanding_covers_every_ending(area: AreaCount, turnouts: [Int]) {
       and (not place.tally.is_final or turnouts[at] == place.tally.votes.sum())
   }
 
-  require not area.office.is_final or turnouts.sum() == area.office.votes.sum()
+  require not area.office.is_final
+    or area.office.names.sum_of(:covered, turnouts) == area.office.votes.sum()
   claim turnouts.sum() - area.counted() <= area.outstanding()
+
+  parts_keep_order(area.office.names, turnouts, area.ceilings())
+  parts_add_up(area.office.names, turnouts)
 }

@@ -388,6 +388,13 @@ pub fn Desk.handle(edit self, request: Request, now: Moment) -> Call {
   }
 
   call = @calls[number - 1]
+  prove if call.status is :held {
+    every at, other in old @calls {
+      not (old self).awaits_answer(other, call.source, call.report)
+        or (@calls[at] == other and @awaits_answer(other, call.source, call.report))
+    }
+  }
+
   if call.status is :held and @doubts_about(call).is_empty() { @record(@airing(call), now) }
   @calls[number - 1]
 }

@@ -95,7 +95,7 @@ pub fn about_figures(
     if looks_like_total(report.figures, before.votes) { doubts.push(:looks_like_total) }
   } else if source.place is none {
     for candidate, figure in report.figures {
-      places_sum = area.covered_sum(report.names, candidate)
+      places_sum = area.places_sum(report.names, :covered, candidate)
       if figure < places_sum {
         doubts.push(:behind_places(candidate, places_sum))
         break

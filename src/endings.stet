@@ -1,6 +1,7 @@
 // The ways that the real counts could end, for claims about what may be said before they have.
 import ./area_count { AreaCount }
 import ./count { Count }
+import ./names { part_by_places_or_candidates, parts_add_up, parts_keep_order }
 
 // The votes that were really cast in an area: a row for each place, in ballot order.
 pub spec data AreaEnding { places: List<List<Int>> }
@@ -12,6 +13,12 @@ spec fn AreaEnding.votes_for(self, candidate: Int) -> Int {
 
 spec fn AreaEnding.turnout(self) -> Int { @places.sum(cast => cast.sum()) }
 
+spec fn AreaEnding.votes_by_place(self, candidate: Int) -> [Int] {
+  @places.map(cast => cast.get(candidate) else 0)
+}
+
+spec fn AreaEnding.turnouts(self) -> [Int] { @places.map(cast => cast.sum()) }
+
 pub spec fn Ending.votes_for(self, candidate: Int) -> Int {
   @areas.sum(area => area.votes_for(candidate))
 }
@@ -19,7 +26,8 @@ pub spec fn Ending.votes_for(self, candidate: Int) -> Int {
 pub spec fn Ending.turnout(self) -> Int { @areas.sum(area => area.turnout()) }
 
 // An ending is possible if it fits the electorates, no caller's tally overstates it, and the counts
-// that were called final are. It knows nothing of how the desk merges an area with its places.
+// that were called final are. An area's total speaks only for the places that it covers. This knows
+// nothing of how the desk merges an area with its places.
 spec fn AreaEnding.is_possible(self, area: AreaCount) -> Bool {
   @places.size == area.places.size
     and every at, place in area.places {
@@ -29,8 +37,11 @@ spec fn AreaEnding.is_possible(self, area: AreaCount) -> Bool {
         and every candidate, votes in cast { place.tally.votes_for(candidate) <= votes }
         and (not place.tally.is_final or cast.sum() == place.tally.votes.sum())
     }
-    and every candidate, votes in area.office.votes { votes <= @votes_for(candidate) }
-    and (not area.office.is_final or @turnout() == area.office.votes.sum())
+    and every candidate, votes in area.office.votes {
+      votes <= area.office.names.sum_of(:covered, @votes_by_place(candidate))
+    }
+    and (not area.office.is_final
+      or area.office.names.sum_of(:covered, @turnouts()) == area.office.votes.sum())
 }
 
 pub spec fn Ending.is_possible(self, count: Count) -> Bool {
@@ -74,7 +85,19 @@ proof fn area_bounds(area: AreaCount, ending: AreaEnding) {
   }
 
   spec ballot = range_list(0, area.office.votes.size)
-  prove every candidate in ballot { area.exact_votes(candidate) <= ending.votes_for(candidate) }
+  parts_keep_order(area.office.names, ending.turnouts(), area.ceilings())
+  parts_add_up(area.office.names, ending.turnouts())
+  prove every candidate in ballot {
+    area.exact_votes(candidate) <= ending.votes_for(candidate)
+  } by {
+    parts_keep_order(
+      area.office.names,
+      area.votes_by_place(candidate),
+      ending.votes_by_place(candidate),
+    )
+    parts_add_up(area.office.names, ending.votes_by_place(candidate))
+  }
+
   sum_by_rows_or_columns(
     ending.places,
     ballot,
