@@ -86,7 +86,6 @@ proof fn area_bounds(area: AreaCount, ending: AreaEnding) {
 
   spec ballot = range_list(0, area.office.votes.size)
   parts_keep_order(area.office.names, ending.turnouts(), area.ceilings())
-  parts_add_up(area.office.names, ending.turnouts())
   prove every candidate in ballot {
     area.exact_votes(candidate) <= ending.votes_for(candidate)
   } by {
