@@ -395,6 +395,11 @@ pub fn Desk.handle(edit self, request: Request, now: Moment) -> Call {
     }
   }
 
+  // Recording a call removes none of the doubts that its read-back showed.
+  prove if call.status is :held and @doubts_about(call).is_empty() {
+    (old self).doubts_about(call).is_empty()
+  }
+
   if call.status is :held and @doubts_about(call).is_empty() { @record(@airing(call), now) }
   @calls[number - 1]
 }
