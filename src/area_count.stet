@@ -130,6 +130,11 @@ spec fn AreaCount.electorates(self) -> [Int] { @places.map(place => Int(place.el
 
 // Adds something up over the places that these names cover, or those that they leave out.
 fn AreaCount.sum_over(self, names: Names, part: Part, amount: fn(PlaceCount) -> Int) -> Int {
+  // This runs for every frame, so a total with no names isn't checked place by place.
+  if names.is_empty() {
+    return if part is :covered { @places.sum(amount) } else { 0 }
+  }
+
   var sum = 0
   for at, place in @places {
     if names.part_of(at) == part { sum += amount(place) }
