@@ -16,12 +16,23 @@ exceeds the most votes that could remain.
 | The kind of report | `a` addition, `t` running total, `c` correction |
 | The figures, in ballot order | digits, then Enter or Space. `f` marks the count as final |
 | The read-back | `y` agreed, `n` retype, `s` swap a pair that looks swapped |
+| Only for an area | `p`, at the figures or the read-back, names the places that they include |
 | Only for a correction | `w` the caller withdraws the old figures, or at a place `m` our mistake |
 
-Ask whose slip it was. What a place withdraws with `w` also comes off its area's total, unless that
-total is newer, and the screen first shows how much. The area's later reports are then held until you
-release one, or discard the correction, so ask whether they include it. With `m`, for a figure that we
-misheard or mistyped, the area's total stays as it is.
+Ask an area which places its figures include, on every call. In the list that `p` opens, ↑↓ move,
+Space ticks or unticks, `a` ticks all, Enter keeps the ticks and Esc leaves them as they were. A report
+*covers* the places that it names, or all of them if it names none. Votes from the other places are
+added on top, and a final total doesn't finish them.
+
+The top line says how many places are in. A place is in if it has votes or a final count of its own on
+the air, or if its area's total names it, or is final and covers it. The list of callers says `via area`
+for those that are in only through their area, so that you can chase them.
+
+For a correction, ask whose slip it was. What a place withdraws with `w` also comes off its area's
+total, unless that total is newer or doesn't cover the place, and the screen first shows how much. The
+area's later reports that cover the place are then held until you release one, or discard the
+correction, so ask whether they include it. With `m`, for a figure that we misheard or mistyped, the
+area's total stays as it is.
 
 Tab goes to the held calls, where `r` releases one after you've rung back, `e` amends it and `d`
 discards it. A doubt marked `?` can be waived that way, and one marked `!` can't. If newer figures
@@ -42,7 +53,8 @@ Try these on the sample, with Enter after each number:
 ## The night's folder
 
 - **results.json** is replaced whole after each accepted call. It has the votes by candidate and by
-  area, `leader`, `lead`, `most_outstanding`, `unassailable` and a `summary` to read out.
+  area, `leader`, `lead`, `most_outstanding`, `unassailable` and a `summary` to read out. It has
+  `places` and `places_reporting` for the district and for each area.
 - **calls.json** records every call and decision.
 - **district.json** lists the candidates, areas and places. For a district of your own, put one
   like [the sample](src/sample_district.json) there before `--new`. A place's `expected` figures are
@@ -50,8 +62,14 @@ Try these on the sample, with Enter after each number:
 
 ## What the desk can't do for you
 
-- **It doesn't know which places an area's total includes.** It shows the larger of that total and
-  the places' sum, so the air can run behind the real count.
+- **It trusts the places that an area names.** A place that's wrongly left out counts twice until
+  that's corrected. A correction may change the names alone.
+- **If an area names no places, it doesn't know which the total includes.** It shows the larger of
+  that total and the places' sum, so the air can run behind the real count.
+- **A `w` that's amended, or discarded and taken again, counts as new.** It then comes off an area
+  total that had already allowed for it. The screen shows the amount first.
+- **`m` gives nothing back to an area's total.** If a mistyped `w` took too much off, the area stays
+  low until its next report is released.
 - **An area's wrong total stands until the area corrects it,** even after its places are put right.
   If it has a swap, both candidates can show the larger figure.
 - **It trusts "final".** A count that's wrongly marked final can make a lead look unassailable.
@@ -65,7 +83,7 @@ Try these on the sample, with Enter after each number:
 - **23 candidates fit at 80x24,** with names as long as the sample's. With more, or with several
   doubts, a held call's last lines and the release question can be cut off, so use a larger terminal.
   The form scrolls, and shows at most 15 candidates at a read-back. While it asks for `w` or `m` it
-  shows 12, or 8 if they all lose votes, and fewer if there are doubts.
+  shows 12, or 8 if they all lose votes, and fewer if there are doubts. Named places take one more row.
 
 ## What's proved, and what isn't
 
@@ -76,15 +94,19 @@ The proofs cover calls into the code that don't panic.
 - It's made of the calls that are on the air, each exactly once. A call that's held or discarded
   leaves it as it was.
 - An addition adds to its caller's tally, a total or a correction replaces it, and no other place's
-  changes. A report of the right kind only conflicts with the count if there's no room for its votes.
-- For each candidate, an area shows the larger of its own total and its places' sum, as they now
-  stand. That can be fewer than the area reported, since a place's `w` takes off an older area
-  total exactly what each candidate lost at that place, down to zero.
-- An area's own total, final or not, is never changed by an `m` at a place, or by any call that's older
-  than that total.
-- No candidate's total falls, and no final count at a place changes, except by a correction that
-  names the figures it withdraws. The form sends a correction only after `y` and then `w`, or at a
-  place `m`.
+  changes. A report of the right kind only conflicts with the count if there's no room for its votes,
+  or it's an area's running total that would lower someone.
+- For each candidate, an area shows the larger of its own total and its covered places' sum, as they
+  now stand, plus the votes at each of its other places, exactly once. That can be fewer than the area
+  reported, since a covered place's `w` takes off an older area total exactly what each candidate lost
+  at that place, down to zero.
+- An area's own total, final or not, is never changed by an `m` at a place, by a place that it leaves
+  out, or by any call that's older than that total.
+- Whichever places are named, no candidate's total falls, and no final count at a place changes, except
+  by a correction that names the figures it withdraws. The form sends a correction only after `y` and
+  then `w`, or at a place `m`.
+- An area's running total changes its final total, or what that covers, only if it covers all of those
+  places and more. It's then final only if it's marked so. Comparing the two lists is only tested.
 
 **Held calls**
 
@@ -92,21 +114,23 @@ The proofs cover calls into the code that don't panic.
   or newer figures on the air, can't be waived. A report is only left held if it has a doubt.
 - A held call is overtaken by newer figures just when NOTES.md says. Any other report is doubted if
   it conflicts with the count, has an odd turnout, or is a batch that follows a held call or equals
-  what another of its caller's calls added. Spotting swaps, totals that are announced as additions
-  and area totals that are behind their places is only tested.
+  what another of its caller's calls added. So is a running total that drops a name that's on the
+  air, and its doubt gives the first. Spotting swaps, totals that are announced as additions and area
+  totals that are behind their places is only tested.
 - An area's report that isn't overtaken is doubted for a place's `w` just when NOTES.md says, and the
-  doubt names the latest. Until a newer report from the area is on the air, only a release can air one,
-  unless the correction is discarded or is amended to be no longer a `w`.
+  doubt names the latest. Until a newer report that covers the place is on the air, only a release can
+  air one, unless the correction is discarded or is amended to be no longer a `w`.
 
 **The results**
 
 - The text that's saved as the results reads back as the count's own figures, by candidate and by
-  area. It names a leader exactly when there is one, and says "unassailable" exactly when the lead
-  exceeds the votes outstanding. The summary says the same.
+  area, with the places that are in. It names a leader exactly when there is one, and says
+  "unassailable" exactly when the lead exceeds the votes outstanding, including those at places that a
+  final total leaves out. The summary says the same.
 - However the real counts end, no candidate has fewer votes than the results show, no more arrive than
   they call outstanding, and an unassailable leader wins outright. So no overlap is counted twice.
-  This holds if the electorates are right, no tally on the air overstates its caller's count, and the
-  counts that were called final are. A wrong figure that's on the air can break it until it's
+  This holds if the electorates are right, no tally on the air overstates the places that it covers,
+  and the counts that were called final are. A wrong figure or name on the air can break it until it's
   corrected, and so can a repeated batch that's waived or that the desk can't recognize.
 
 **The files**
@@ -123,10 +147,10 @@ The proofs cover calls into the code that don't panic.
 - that the right files are read and written under the lock, and that a saved night reads back the
   same, through full disks, power cuts and several clerks at once;
 - whole nights against the real ballots, with wrong figures, corrections, amendments, final area
-  totals and held calls that are released in any order;
+  totals, changing names and held calls that are released in any order;
 - that a night which an earlier release saved keeps its results;
-- the checks on district.json, turning keys into figures, when `e` is offered, and the screen, with
-  its warning of held calls and what it says that `w` would take off.
+- the checks on district.json, turning keys into figures and ticks, when `e` is offered, and the
+  screen, with its warning of held calls, its `via area` marks and what it says that `w` would take off.
 
 A desk that's started on a calls.json that was edited or replaced by hand replays it as it stands,
 without judging its doubts again, so an older copy lowers the totals with no correction.
