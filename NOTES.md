@@ -2,8 +2,10 @@
 
 ## Open questions
 
-- **May an area's running total be below its last one, if it covers fewer places and lowers nobody on
-  the air?** It's held with `!`, and takes a correction, since SPEC.md asks one of any falling total.
+- **Should `=` fill in 0 in an addition?** It was asked to copy "So far" in any call, but an addition
+  would then count those votes twice, against rule 1, and often with no doubt: after 100/50/20/10,
+  `60` `=` `=` `=` would air 160/100/40/20. So there it fills in 0, which leaves the candidate the same
+  as before, and that call airs 160/50/20/10.
 
 ## Rules that must always hold
 
@@ -20,6 +22,9 @@
    than that total.
 8. After a place withdraws figures, no newer report from its area that covers it airs until a clerk
    releases one, or discards the correction.
+9. `=` never sends a call. Every call has its read-back, and the same checks as if its figures had been
+   typed.
+10. The places that a call names are those that its read-back showed.
 
 ## Other rules
 
@@ -48,7 +53,8 @@
 - A report can't go on the air if it would give the places that an area's total covers more votes than
   their voters and final counts allow. Room at its other places doesn't help.
 - An area's running total can't go on the air if it would lower anyone there, or is below the area's
-  last total for anyone. If either names places, its doubt says to check them, or take a correction.
+  last total for anyone, even if it covers fewer places. If either names places, its doubt says to
+  check them, or take a correction.
 - An area's report is judged by the places that it covers alone: their voters, final counts, sum and
   expected figures. For swaps, its earlier total is a guide only if that covered the same places. That
   goes for a correction too.
@@ -83,6 +89,14 @@
 - A place is reporting if it has votes or a final count of its own on the air, or if its area's total
   names it, or is final and covers it.
 - A tie for first place has no leader, even when no votes remain.
+- `=` takes the figure that's shown when it's pressed, and that doesn't follow later calls. So in a
+  correction whose figures have changed on the air, it takes the old "Was" until `c` is chosen again.
+  In the list of places it always goes by the air.
+- If a call becomes an addition on the form, the figures that `=` filled in become 0, and if it stops
+  being one, they become those under "So far" or "Was". Figures that were typed, retyped or saved with
+  a held call stay as they are.
+- Every `c` on an area's new call with nothing ticked ticks the places on the air, even at the
+  read-back or after they were unticked. Changing the kind to `t` keeps the ticks.
 - A figure has at most nine digits, and an area has under a billion voters. A blank isn't a zero.
 - After the first call, the candidates and codes in district.json can't change. Before it, a desk
   that's open has to be started again to take such a change, and saves nothing until then.
