@@ -30,6 +30,9 @@ pub fn Clerk.screen(self, size: (Int, Int) = (80, 24)) -> Text {
   @drawn(size).words().list().join(" ")
 }
 
+// The words on the bottom row at 80x24, which lacks the first keys if they've wrapped.
+pub fn Clerk.key_line(self) -> Text { @drawn((80, 24)).lines()[23].words().list().join(" ") }
+
 // The words in one panel at 80x24, so that a sentence reads on where it wraps.
 fn Clerk.panel(self, borders_before: Size) -> Text {
   var inside = ""

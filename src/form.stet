@@ -1,6 +1,6 @@
 // The form for one call, driven by single keys: the kind, the figures, and then the read-back.
 import extra/tui { Key }
-import ./area_count { Kind, Report }
+import ./area_count { Kind, Report, Tally }
 import ./desk { Call, Desk, Request }
 import ./district { Source, Votes }
 import ./doubts { Doubt }
@@ -56,6 +56,11 @@ pub fn Form.report(self, is_our_mistake: Bool = false) -> Report? {
   var figures = List<Votes>()
   for figure in @typed { figures.push(try figure) }
   Report { kind: @kind, figures, is_final: @is_final, is_our_mistake, names: @names }
+}
+
+// The caller's figures that are shown under "So far", or for a correction under "Was".
+pub fn Form.earlier(self, desk: Desk) -> Tally {
+  if @kind is :correction(withdrawn) { withdrawn } else { desk.count.tally(@source) }
 }
 
 pub fn Form.may_be_our_mistake(self) -> Bool {
@@ -121,7 +126,7 @@ pub fn Form.press(edit self, key: Key, desk: Desk) -> Outcome {
       places = desk.district.areas[@source.area].places.size
       @place_list = PlaceList { ticks: List.filled_by(places, at => @names.includes(at)) }
     }
-    (:figures, _) => @edit_figures(key)
+    (:figures, _) => @edit_figures(key, desk)
     (:read_back, :char('y')) => {
       if @kind is not :correction(_) { return :finished(@request()) }
       @stage = :whose_slip
@@ -160,7 +165,7 @@ fn Form.tick_places(edit self, key: Key) {
   }
 }
 
-fn Form.edit_figures(edit self, key: Key) {
+fn Form.edit_figures(edit self, key: Key, desk: Desk) {
   match key {
     :char(char) if char.to_digit(10) is some(digit) => {
       so_far = if @is_fresh { 0 } else { @typed[@row] else 0 }
@@ -172,9 +177,19 @@ fn Form.edit_figures(edit self, key: Key) {
       @typed[@row] = if votes < 10 { none } else { votes / 10 }
       @is_fresh = false
     }
+    :char('=') => {
+      @typed[@row] = @same_as_before(@row, desk)
+      @advance()
+    }
     :enter | :char(' ') => @advance()
     else => @move(key)
   }
+}
+
+// The figure that leaves a candidate as they were. Adding their votes so far would count those
+// twice.
+fn Form.same_as_before(self, row: Size, desk: Desk) -> Votes {
+  if @kind is :addition { 0 } else { @earlier(desk).votes[row] }
 }
 
 // Goes down the ballot, then to any row that was skipped, and then to the read-back.

@@ -90,3 +90,9 @@ test "p does nothing for a place, before the kind is chosen or once a correction
   expect sent("c6 3 1 p \rypa\rw", north)
     == naming("x-", correction(Tally { votes: [0, 0, 0] }, [6, 3, 1]))
 }
+
+test "= moves on as Enter does, and its figure can be retyped" {
+  expect sent("tv==6 v y") == total([6, 0, 0])
+  expect outcome("tv==y") == :open
+  expect sent("t9=^6 3 =y") == total([6, 3, 0])
+}

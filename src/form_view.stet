@@ -103,7 +103,8 @@ pub fn keys(form: Form, desk: Desk) -> List<(Text, Text)> {
   if form.source.place is none { changes.push(("p", "places")) }
   match form.stage {
     :kind => [("Esc", "drop call")]
-    :figures => [("Enter", "next"), ("↑↓", "move")] + changes + [("Esc", "drop call")]
+    :figures =>
+      [("Enter", "next"), ("=", "same"), ("↑↓", "move")] + changes + [("Esc", "drop call")]
     :read_back => {
       if form.suspected_swap(desk) is not none { changes.insert(0, ("s", "swap")) }
       [("y", "agreed"), ("n", "retype"), ("↑↓", "move")] + changes
@@ -156,12 +157,7 @@ fn place_list(list: PlaceList, source: Source, desk: Desk) {
 
 // A row for each candidate: what the caller had, what they've said, and what that comes to.
 fn ballot(form: Form, desk: Desk) {
-  before = if form.kind is :correction(withdrawn) {
-    withdrawn
-  } else {
-    desk.count.tally(form.source)
-  }
-
+  before = form.earlier(desk)
   (old_title, said_title, outcome_title) = match form.kind {
     :addition => ("So far", "Adds", "Makes")
     :running_total => ("So far", "Total", "Change")

@@ -311,3 +311,86 @@ test "a final total leaves the result open while a place that it leaves out coul
       == (lead, outstanding, places, is_called)
   }
 }
+
+const custom_house = "11\rt700 350 110 60 y"
+
+test "= takes the figures so far, and the air waits for the read-back" {
+  var clerk = after("{custom_house}11\rt750 380 ==")
+  read_back = clerk.screen()
+  expect clerk.work().contains("READ BACK")
+    and clerk.work().contains(
+      "700 750 +50 2 Tom Brandreth 350 380 +30 3 Priya Castell 110 110 0 4 Owen Dunmore 60 60 0"
+    )
+  clerk.enter("=")
+  expect clerk.screen() == read_back and air(clerk) == [700, 350, 110, 60]
+  clerk.enter("y")
+  expect air(clerk) == [750, 380, 110, 60]
+}
+
+test "a correction that's keyed with = still needs its own key" {
+  var clerk = after("{custom_house}11\rc=305 ==y")
+  expect air(clerk) == [700, 350, 110, 60]
+  clerk.enter("m")
+  expect air(clerk) == [700, 305, 110, 60]
+}
+
+test "= replaces what's typed, with 0 if the caller has nothing on the air" {
+  expect air(after("43\rt12 30 9==y")) == [12, 30, 0, 0]
+}
+
+test "= takes nothing from a held call" {
+  clerk = after("31\rt88 214 31 42 y31\rt150 260 35 45 y31\rt95 ===y")
+  expect clerk.desk.calls[1].status is :held and air(clerk) == [95, 214, 31, 42]
+}
+
+test "= mends a figure in a held call" {
+  var clerk = after("{custom_house}11\rt750 38 115 62 y\t")
+  expect clerk.work().contains("! Tom Brandreth's total would fall")
+  clerk.enter("env=\r\ry")
+  expect air(clerk) == [750, 350, 115, 62]
+}
+
+test "a call that's keyed with = is judged and saved as if the caller's own figures were typed" {
+  (keyed, typed) = each(
+    ("10\rt====", "10\rt1400 800 270 140 "),
+    ("11\rt====f", "11\rt0 0 0 0 f"),
+    ("12\rt=700 ==", "12\rt400 700 70 30 "),
+    ("12\rc999 ===", "12\rc999 200 70 30 "),
+  )
+  expect after(opening + keyed).screen() == after(opening + typed).screen()
+  desk = after("{opening}{keyed}yw").desk
+  expect desk.held_count() == 1 and desk.history == after("{opening}{typed}yw").desk.history
+}
+
+test "= takes the figure that's shown, after another clerk has changed the air" {
+  (kind, shown, held) = each(("t", "380 380 0", 0), ("c", "350 350 0", 1))
+  var clerk = after("{custom_house}11\r{kind}760 ")
+  clerk.desk = after("{custom_house}11\rt750 380 ==y").desk
+  clerk.enter("===")
+  expect clerk.work().contains("Tom Brandreth {shown}")
+  clerk.enter("yw")
+  expect clerk.desk.held_count() == held and air(clerk)[1] == 380
+}
+
+const early_count = "11\rt100 50 20 10 y"
+
+test "= in an addition counts no vote twice" {
+  expect air(after("{early_count}11\ra60 ===y")) == [160, 50, 20, 10]
+}
+
+test "the line of keys shows = where it works, on one row at 80x24" {
+  (keys, line) = each(
+    ("11\ra", "Enter next = same ↑↓ move a/t/c kind Esc drop call"),
+    ("11\rcf", "Enter next = same ↑↓ move a/t/c kind f not final Esc drop call"),
+    ("10\rtf", "Enter next = same ↑↓ move t/c kind f not final p places Esc drop call"),
+  )
+  expect after(keys).key_line() == line
+}
+
+test "at other steps = isn't offered, and is only a character to search for" {
+  keys = each("11\r", "11\rc====", "11\rc====y", "\t", "\tr", "\td", "\t\t")
+  calls = "{custom_house}31\rt150 260 35 45 y"
+  screen = after(calls + keys).screen()
+  expect after("{calls}{keys}=").screen() == screen and not screen.contains("=")
+  expect after("=").work().contains("Code or name: =_")
+}

@@ -157,7 +157,7 @@ fn key_line(shortcuts: [(Text, Text)]) {
   var runs = List<Run>()
   for (key, action) in shortcuts {
     runs.push(Run { text: " {key} ", style: styles.accent })
-    runs.push(Run { text: "{action}  " })
+    runs.push(Run { text: "{action} " })
   }
 
   ui.styled_text(runs)

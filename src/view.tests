@@ -133,7 +133,7 @@ test "the read-back, held calls and log give the codes named, or how many if the
 
 const bursts = [
   "11\r", "10\r", "2\r", "a", "t", "c", "f", "60 30 10 ", "30 60 10 ", "999999999", "y", "y", "yw",
-  "ym", "n", "s", "\t", "r", "d", "e", "^", "v", "<", "!", "\r", "p", "p \r", "pa\r",
+  "ym", "n", "s", "\t", "r", "d", "e", "^", "v", "<", "!", "\r", "p", "p \r", "pa\r", "=", "===",
 ]
 
 test "no keys break the screen, or lower a total without a key that confirms a correction" (
