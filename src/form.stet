@@ -29,6 +29,8 @@ pub type Form {
   // While this is open it takes every key, and the stage waits behind it.
   pub readonly place_list: PlaceList? = none,
   pub readonly typed: List<Votes?>,
+  // For each row, whether `=` filled it in and it hasn't been retyped.
+  is_same: List<Bool>,
   pub readonly row: Size = 0,
   // On arriving at a row, the first digit replaces what's there.
   is_fresh: Bool = true,
@@ -36,7 +38,7 @@ pub type Form {
   claim @stage is not :whose_slip or @kind is :correction(_)
 
 pub fn Form.new(source: Source, candidates: Size) -> Form {
-  Form { source, typed: List.filled(candidates, none) }
+  Form { source, typed: List.filled(candidates, none), is_same: List.filled(candidates, false) }
 }
 
 pub fn Form.amending(call: Call) -> Form {
@@ -48,6 +50,7 @@ pub fn Form.amending(call: Call) -> Form {
     is_final: call.report.is_final,
     names: call.report.names,
     typed: call.report.figures.map(votes => some(votes)),
+    is_same: List.filled(call.report.figures.size, false),
   }
 }
 
@@ -117,9 +120,9 @@ pub fn Form.press(edit self, key: Key, desk: Desk) -> Outcome {
     (:whose_slip, :escape | :char('n')) => @stage = :read_back
     (:whose_slip, _) => {}
     (:kind | :figures, :escape) => return :abandoned
-    (_, :char('a')) => if @source.place is not none { @choose(:addition) }
-    (_, :char('t')) => @choose(:running_total)
-    (_, :char('c')) => @choose(:correction(desk.count.tally(@source)))
+    (_, :char('a')) => if @source.place is not none { @choose(:addition, desk) }
+    (_, :char('t')) => @choose(:running_total, desk)
+    (_, :char('c')) => @choose(:correction(desk.count.tally(@source)), desk)
     (:kind, _) => {}
     (_, :char('f')) => @is_final = not @is_final and @kind is not :addition
     (_, :char('p')) => if @source.place is none {
@@ -134,6 +137,7 @@ pub fn Form.press(edit self, key: Key, desk: Desk) -> Outcome {
     (:read_back, :char('n') | :escape) => @stage = :figures
     (:read_back, :char('s')) => if @suspected_swap(desk) is some((first, second)) {
       @typed.swap(first, second)
+      @is_same.swap(first, second)
     }
     (:read_back, _) => @move(key)
   }
@@ -141,12 +145,19 @@ pub fn Form.press(edit self, key: Key, desk: Desk) -> Outcome {
   :open
 }
 
-fn Form.choose(edit self, take kind: Kind) {
+fn Form.choose(edit self, take kind: Kind, desk: Desk) {
   require @stage is not :whose_slip
 
   if kind is :addition { @is_final = false }
   if @stage is :kind { @stage = :figures }
+  was_addition = @kind is :addition
   @kind = kind
+  if was_addition == (@kind is :addition) { return }
+
+  // "Same as before" takes one figure in an addition, and another in a total.
+  for row, is_same in @is_same {
+    if is_same { @typed[row] = @same_as_before(row, desk) }
+  }
 }
 
 fn Form.tick_places(edit self, key: Key) {
@@ -170,15 +181,18 @@ fn Form.edit_figures(edit self, key: Key, desk: Desk) {
     :char(char) if char.to_digit(10) is some(digit) => {
       so_far = if @is_fresh { 0 } else { @typed[@row] else 0 }
       @typed[@row] = Votes.of(so_far * 10 + digit) else return
+      @is_same[@row] = false
       @is_fresh = false
     }
     :backspace => {
       votes = @typed[@row] else return @move(:up)
       @typed[@row] = if votes < 10 { none } else { votes / 10 }
+      @is_same[@row] = false
       @is_fresh = false
     }
     :char('=') => {
       @typed[@row] = @same_as_before(@row, desk)
+      @is_same[@row] = true
       @advance()
     }
     :enter | :char(' ') => @advance()

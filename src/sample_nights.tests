@@ -374,8 +374,18 @@ test "= takes the figure that's shown, after another clerk has changed the air" 
 
 const early_count = "11\rt100 50 20 10 y"
 
-test "= in an addition counts no vote twice" {
-  expect air(after("{early_count}11\ra60 ===y")) == [160, 50, 20, 10]
+test "= counts no vote twice and drops none, whenever the kind is chosen" {
+  keys = each("a60 ===y", "t60 ===ay", "c60 =a==y", "a160 ===ty", "a160 ===cym", "t160 ===aty")
+  expect air(after("{early_count}11\r{keys}")) == [160, 50, 20, 10]
+}
+
+test "a change of kind keeps a figure that was typed over =, or swapped into its row" {
+  (keys, votes) = each(
+    ("t60 =^7 ==ay", [160, 57, 20, 10]),
+    ("t60 =^< ==ay", [160, 55, 20, 10]),
+    ("t=300 ==say", [400, 50, 20, 10]),
+  )
+  expect air(after("{early_count}11\r{keys}")) == votes
 }
 
 test "the line of keys shows = where it works, on one row at 80x24" {
