@@ -109,7 +109,7 @@ pub fn Form.press(edit self, key: Key, desk: Desk) -> Outcome {
   claim if old @place_list is not none { result is :open }
 
   if @place_list is not none {
-    @tick_places(key)
+    @tick_places(key, desk)
     return :open
   }
 
@@ -127,7 +127,7 @@ pub fn Form.press(edit self, key: Key, desk: Desk) -> Outcome {
     (_, :char('f')) => @is_final = not @is_final and @kind is not :addition
     (_, :char('p')) => if @source.place is none {
       places = desk.district.areas[@source.area].places.size
-      @place_list = PlaceList { ticks: List.filled_by(places, at => @names.includes(at)) }
+      @place_list = PlaceList { ticks: @names.ticks(places) }
     }
     (:figures, _) => @edit_figures(key, desk)
     (:read_back, :char('y')) => {
@@ -160,13 +160,14 @@ fn Form.choose(edit self, take kind: Kind, desk: Desk) {
   }
 }
 
-fn Form.tick_places(edit self, key: Key) {
+fn Form.tick_places(edit self, key: Key, desk: Desk) {
   edit list = @place_list else panic("the list of places is open")
   match key {
     :up if list.row > 0 => list.row -= 1
     :down if list.row + 1 < list.ticks.size => list.row += 1
     :char(' ') => list.ticks[list.row] = not list.ticks[list.row]
     :char('a') => list.ticks = List.filled(list.ticks.size, true)
+    :char('=') => list.ticks = desk.count.tally(@source).names.ticks(list.ticks.size)
     :enter => {
       @names = names.from_ticks(list.ticks)
       @place_list = none

@@ -90,7 +90,14 @@ fn cost_of_withdrawal(form: Form, desk: Desk, total: Str) -> Text {
 
 pub fn keys(form: Form, desk: Desk) -> List<(Text, Text)> {
   if form.place_list is not none {
-    return [("Space", "tick"), ("a", "all"), ("↑↓", "move"), ("Enter", "keep"), ("Esc", "cancel")]
+    return [
+      ("Space", "tick"),
+      ("a", "all"),
+      ("=", "same"),
+      ("↑↓", "move"),
+      ("Enter", "keep"),
+      ("Esc", "cancel"),
+    ]
   }
 
   var changes: List<(Text, Text)> = [

@@ -9,6 +9,8 @@ pub fn from_ticks(ticks: [Bool]) -> Names {
   if ticks.has(true) { ticks } else { [] }
 }
 
+pub fn Names.ticks(self, places: Size) -> List<Bool> { List.filled_by(places, at => @includes(at)) }
+
 pub fn Names.includes(self, place: Int) -> Bool { @get(place) == true }
 
 pub fn Names.covers(self, place: Int) -> Bool {

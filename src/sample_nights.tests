@@ -393,6 +393,7 @@ test "the line of keys shows = where it works, on one row at 80x24" {
     ("11\ra", "Enter next = same ↑↓ move a/t/c kind Esc drop call"),
     ("11\rcf", "Enter next = same ↑↓ move a/t/c kind f not final Esc drop call"),
     ("10\rtf", "Enter next = same ↑↓ move t/c kind f not final p places Esc drop call"),
+    ("10\rtp", "Space tick a all = same ↑↓ move Enter keep Esc cancel"),
   )
   expect after(keys).key_line() == line
 }
@@ -403,4 +404,37 @@ test "at other steps = isn't offered, and is only a character to search for" {
   screen = after(calls + keys).screen()
   expect after("{calls}{keys}=").screen() == screen and not screen.contains("=")
   expect after("=").work().contains("Code or name: =_")
+}
+
+// The codes that are ticked in the open list of places.
+fn ticked(clerk: Clerk) -> Text {
+  ["11", "12", "13", "14"].filter(code => clerk.work().contains("[x] {code}")).join(" ")
+}
+
+test "= in the list ticks just the places that the total on the air names" {
+  var clerk = after("{opening}10\rtp")
+  expect ticked(clerk) == ""
+  clerk.enter("vv ")
+  expect ticked(clerk) == "13"
+  clerk.enter("=")
+  expect ticked(clerk) == "11 14"
+  clerk.enter("\r1500 850 ==y")
+  expect air(clerk) == [1900, 1050, 340, 170]
+}
+
+test "= in the list ticks none if no total on the air names any" {
+  earlier = each("", "10\rt1400 800 270 140 y", "10\rt9999 1 1 1 {naming_11_14}y")
+  clerk = after("{earlier}10\rtpa=")
+  expect clerk.work().contains("[ ] 11") and ticked(clerk) == ""
+}
+
+test "Esc leaves the ticks as they were before =" {
+  expect ticked(after("{opening}10\rt{naming_13}p=!p")) == "13"
+}
+
+test "= in a correction's list goes by the air, after another clerk has changed it" {
+  var clerk = after("{opening}10\rcp")
+  clerk.desk = after("{opening}10\rt1850 1030 350 180 {naming_11_12_14}y").desk
+  clerk.enter("=")
+  expect ticked(clerk) == "11 12 14"
 }
