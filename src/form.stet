@@ -104,8 +104,15 @@ pub fn Form.press(edit self, key: Key, desk: Desk) -> Outcome {
       and (old @stage is :whose_slip or (old @stage is :read_back and key is :char('y')))
   }
 
-  // The names change only by Enter on the list of places, and nothing is sent from there.
-  claim @names == old @names or (old @place_list is not none and key is :enter)
+  // The names change only by Enter on the list of places, or by `c` on a new call that has none.
+  claim @names == old @names
+    or (old @place_list is not none and key is :enter)
+    or (key is :char('c')
+      and @amends is none
+      and (old @names).is_empty()
+      and @names == desk.count.tally(@source).names)
+
+  // Nothing is sent from the list of places.
   claim if old @place_list is not none { result is :open }
 
   if @place_list is not none {
@@ -122,7 +129,11 @@ pub fn Form.press(edit self, key: Key, desk: Desk) -> Outcome {
     (:kind | :figures, :escape) => return :abandoned
     (_, :char('a')) => if @source.place is not none { @choose(:addition, desk) }
     (_, :char('t')) => @choose(:running_total, desk)
-    (_, :char('c')) => @choose(:correction(desk.count.tally(@source)), desk)
+    (_, :char('c')) => {
+      on_air = desk.count.tally(@source)
+      if @source.place is none and @amends is none and @names.is_empty() { @names = on_air.names }
+      @choose(:correction(on_air), desk)
+    }
     (:kind, _) => {}
     (_, :char('f')) => @is_final = not @is_final and @kind is not :addition
     (_, :char('p')) => if @source.place is none {

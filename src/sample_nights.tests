@@ -223,7 +223,7 @@ test "a place that's wrongly left out is asked about, and counts twice until tha
   expect clerk.work().ends_with("185 ? It no longer names 12 Fish Market.")
   clerk.enter("ry!")
   expect air(clerk) == [2300, 1250, 430, 215]
-  clerk.enter("10\rc1900 1050 360 185 {naming_11_12_14}yw")
+  clerk.enter("10\rc1900 1050 360 185 pv \ryw")
   expect air(clerk) == [1900, 1050, 360, 185]
 }
 
@@ -270,7 +270,7 @@ test "the names, the figures and all six of an area's doubts are in sight at 80x
   others = "21\rt1 1 1 1 y".repeat(each(0, 9))
   earlier = "{others}30\rt1 1 1 1 pa\ry31\rt20 300 5 5 y31\rc20 290 5 5 yw"
   (kind, then) = each(("t", ""), ("t", "y\t"), ("c", "y"), ("c", "yw\t"))
-  shown = after("{earlier}30\r{kind}800 30 5 5 fp vv \r{then}").work()
+  shown = after("{earlier}30\r{kind}800 30 5 5 fpav \r{then}").work()
   expect shown.contains("Names 31, 33") and shown.contains("Owen Dunmore")
   expect shown.contains("One needs correcting.") and shown.contains("Do these figures include it?")
   expect shown.contains("no longer names 32") == (kind == "t") and not shown.contains("…")
@@ -437,4 +437,37 @@ test "= in a correction's list goes by the air, after another clerk has changed 
   clerk.desk = after("{opening}10\rt1850 1030 350 180 {naming_11_12_14}y").desk
   clerk.enter("=")
   expect ticked(clerk) == "11 12 14"
+}
+
+test "an area's correction starts with its places ticked, and they can be unticked" {
+  var clerk = after("{opening}10\rc1390 ===")
+  expect clerk.work().contains("READ BACK: Correction Names 11, 14 Was")
+    and clerk.work().contains(
+      "1,400 1,390 -10 2 Tom Brandreth 800 800 0 3 Priya Castell 270 270 0 4 Owen Dunmore 140 140 0"
+    )
+  clerk.enter("yw")
+  expect air(clerk) == [1790, 1000, 340, 170] and clerk.screen().contains(" 3 of 13 places in")
+
+  clerk = after("{opening}10\rc1390 ===p vvv \r")
+  expect not clerk.work().contains("Names")
+  clerk.enter("yw")
+  expect air(clerk) == [1390, 800, 270, 140]
+}
+
+test "c ticks the places on the air only on a new call with nothing ticked" {
+  (keys, codes) = each(
+    ("t====c", "11 14"),
+    ("cp vvv \rc", "11 14"),
+    ("ct", "11 14"),
+    ("t{naming_13}c", "13"),
+    ("t1390 ===y\tec", ""),
+    ("t1390 ==={naming_13}y\tec", "13"),
+  )
+  clerk = after("{opening}10\r{keys}p")
+  expect clerk.work().contains("Which places") and ticked(clerk) == codes
+}
+
+test "no key ticks a place once a correction's read-back is agreed" {
+  keys = each("c", "=", "p=\r")
+  expect air(after("{opening}10\rc1390 ===p vvv \ry{keys}w")) == [1390, 800, 270, 140]
 }
