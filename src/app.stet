@@ -40,6 +40,9 @@ pub fn App.press(edit self, key: Key, desk: Desk) -> Request? {
       }
   }
 
+  // On no tab does `=` send anything.
+  claim if key is :char('=') { result is none }
+
   // A held call is only released or discarded by a yes to that very question.
   claim if result is some(:release(_, _) | :discard(_)) {
     result == old @pending and key is :char('y')

@@ -35,7 +35,12 @@ pub type Form {
   // On arriving at a row, the first digit replaces what's there.
   is_fresh: Bool = true,
 }
-  claim @stage is not :whose_slip or @kind is :correction(_)
+  claim @stage is not :whose_slip or (@kind is :correction(_) and @place_list is none)
+  claim @is_same.size == @typed.size
+  // No figure that `=` filled in adds a vote, whenever the kind was chosen.
+  claim if @kind is :addition {
+    every row, is_same in @is_same { not is_same or @typed[row] == 0 }
+  }
 
 pub fn Form.new(source: Source, candidates: Size) -> Form {
   Form { source, typed: List.filled(candidates, none), is_same: List.filled(candidates, false) }
@@ -62,8 +67,8 @@ pub fn Form.report(self, is_our_mistake: Bool = false) -> Report? {
 }
 
 // The caller's figures that are shown under "So far", or for a correction under "Was".
-pub fn Form.earlier(self, desk: Desk) -> Tally {
-  if @kind is :correction(withdrawn) { withdrawn } else { desk.count.tally(@source) }
+pub fn earlier_tally(kind: Kind, source: Source, desk: Desk) -> Tally {
+  if kind is :correction(withdrawn) { withdrawn } else { desk.count.tally(source) }
 }
 
 pub fn Form.may_be_our_mistake(self) -> Bool {
@@ -101,6 +106,7 @@ pub fn Form.press(edit self, key: Key, desk: Desk) -> Outcome {
   claim if @stage is :whose_slip {
     @typed == old @typed
       and @kind == old @kind
+      and @names == old @names
       and (old @stage is :whose_slip or (old @stage is :read_back and key is :char('y')))
   }
 
@@ -112,8 +118,28 @@ pub fn Form.press(edit self, key: Key, desk: Desk) -> Outcome {
       and (old @names).is_empty()
       and @names == desk.count.tally(@source).names)
 
-  // Nothing is sent from the list of places.
-  claim if old @place_list is not none { result is :open }
+  // A call names the places that were read back, and is never sent by `=` or from the list of
+  // places.
+  claim if result is :finished(:submit(_, report) | :amend(_, report)) {
+    report.names == old @names
+  }
+
+  claim if old @place_list is not none or key is :char('=') { result is :open }
+
+  // At the figures, `=` changes one row, to what leaves that candidate as they were.
+  claim if key is :char('=') and old @stage is :figures and old @place_list is none {
+    @is_same[old @row] and every row, figure in @typed {
+      if row != old @row {
+        figure == (old @typed)[row]
+      } else {
+        match @kind {
+          :addition => figure == 0
+          :running_total => figure == desk.count.tally(@source).votes[row]
+          :correction(withdrawn) => figure == withdrawn.votes[row]
+        }
+      }
+    }
+  }
 
   if @place_list is not none {
     @tick_places(key, desk)
@@ -167,7 +193,7 @@ fn Form.choose(edit self, take kind: Kind, desk: Desk) {
 
   // "Same as before" takes one figure in an addition, and another in a total.
   for row, is_same in @is_same {
-    if is_same { @typed[row] = @same_as_before(row, desk) }
+    if is_same { @typed[row] = same_as_before(@kind, @source, row, desk) }
   }
 }
 
@@ -203,7 +229,7 @@ fn Form.edit_figures(edit self, key: Key, desk: Desk) {
       @is_fresh = false
     }
     :char('=') => {
-      @typed[@row] = @same_as_before(@row, desk)
+      @typed[@row] = same_as_before(@kind, @source, @row, desk)
       @is_same[@row] = true
       @advance()
     }
@@ -214,8 +240,8 @@ fn Form.edit_figures(edit self, key: Key, desk: Desk) {
 
 // The figure that leaves a candidate as they were. Adding their votes so far would count those
 // twice.
-fn Form.same_as_before(self, row: Size, desk: Desk) -> Votes {
-  if @kind is :addition { 0 } else { @earlier(desk).votes[row] }
+fn same_as_before(kind: Kind, source: Source, row: Size, desk: Desk) -> Votes {
+  if kind is :addition { 0 } else { earlier_tally(kind, source, desk).votes[row] }
 }
 
 // Goes down the ballot, then to any row that was skipped, and then to the read-back.

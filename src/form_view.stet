@@ -5,7 +5,7 @@ import ./area_count { Tally, without_withdrawn }
 import ./desk { Desk }
 import ./district { Source }
 import ./doubts { Doubt }
-import ./form { Form, PlaceList }
+import ./form { Form, PlaceList, earlier_tally }
 import ./names { Names }
 import ./styles
 import ./wording
@@ -164,7 +164,7 @@ fn place_list(list: PlaceList, source: Source, desk: Desk) {
 
 // A row for each candidate: what the caller had, what they've said, and what that comes to.
 fn ballot(form: Form, desk: Desk) {
-  before = form.earlier(desk)
+  before = earlier_tally(form.kind, form.source, desk)
   (old_title, said_title, outcome_title) = match form.kind {
     :addition => ("So far", "Adds", "Makes")
     :running_total => ("So far", "Total", "Change")
