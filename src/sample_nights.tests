@@ -471,3 +471,25 @@ test "no key ticks a place once a correction's read-back is agreed" {
   keys = each("c", "=", "p=\r")
   expect air(after("{opening}10\rc1390 ===p vvv \ry{keys}w")) == [1390, 800, 270, 140]
 }
+
+// Keys that change an area's kind, figures or ticks, and come back to the read-back.
+const second_thoughts = [
+  "c", "t", "=", "n====", "p=\r", "p=!", "p \r", "pvvv \r", "pa\r", "pc=v \r",
+]
+
+test "a call, new or amended, names the places that its read-back showed" (
+  choices: [u8; 4],
+  is_amended: Bool,
+) {
+  var clerk = after("{opening}10\rt1390 ===")
+  if is_amended { clerk.enter("y\te") }
+  for choice in choices { clerk.enter(second_thoughts[choice % second_thoughts.size]) }
+  heading = clerk.work().cut_text("Change").0
+  expect heading.starts_with("READ BACK")
+
+  clerk.enter("yw")
+  expect clerk.app.form is none and clerk.desk.calls.size == 3
+  for at, place in clerk.desk.district.areas[0].places {
+    expect clerk.desk.calls[2].report.names.includes(at) == heading.contains(place.code)
+  }
+}

@@ -120,9 +120,24 @@ def names_in_a_large_area(folder):
     assert results(folder)["places_reporting"] == 1000
 
 
+def same_as_before_in_a_large_area(folder):
+    """Carries on that night, keeping the 999 names and all but the first figure."""
+    clerk = Clerk(folder)
+    start = time.monotonic()
+    rest = "=" * 11
+    clerk.type(f"100000\rtp=\r171000 {rest}y")
+    clerk.type(f"100000\rc170990 {rest}yw")
+    clerk.type(f"100001\ra3 {rest}y")
+    clerk.leave()
+    print(f"a total, a correction and a batch keyed with = took {time.monotonic() - start:.2f} s")
+    votes = [each["votes"] for each in results(folder)["candidates"]]
+    assert votes == [170_990 + 112 + 3] + [170_000 + 112] * 11, votes
+
+
 signal.alarm(240)
 sample_night()
 large_night(area_count=20, clerk_count=4, calls_each=5)
 large_night(area_count=1, clerk_count=8, calls_each=3)
 corrections_in_a_large_area("large1")
 names_in_a_large_area("large1")
+same_as_before_in_a_large_area("large1")
