@@ -14,13 +14,18 @@ exceeds the most votes that could remain.
 |-|-|
 | Who is calling | a code or part of a name, then Enter |
 | The kind of report | `a` addition, `t` running total, `c` correction |
-| The figures, in ballot order | digits, then Enter or Space. `f` marks the count as final |
+| The figures, in ballot order | digits, then Enter or Space, or `=` for the same as before. `f` marks the count as final |
 | The read-back | `y` agreed, `n` retype, `s` swap a pair that looks swapped |
 | Only for an area | `p`, at the figures or the read-back, names the places that they include |
 | Only for a correction | `w` the caller withdraws the old figures, or at a place `m` our mistake |
 
+`=` fills the row with the figure under "So far" or "Was", and moves on. That's the caller's own figure
+on the air, or 0 if they have none. In an addition it fills in 0, so that the candidate stays the same.
+
 Ask an area which places its figures include, on every call. In the list that `p` opens, ↑↓ move,
-Space ticks or unticks, `a` ticks all, Enter keeps the ticks and Esc leaves them as they were. A report
+Space ticks or unticks, `a` ticks all, `=` ticks just those that the area's total on the air names,
+Enter keeps the ticks and Esc leaves them as they were. On a new call with nothing ticked, `c` ticks
+those places too. A running total starts with none ticked, and an amendment with its call's own. A report
 *covers* the places that it names, or all of them if it names none. Votes from the other places are
 added on top, and a final total doesn't finish them.
 
@@ -76,7 +81,9 @@ Try these on the sample, with Enter after each number:
 - **Any clerk may release a call.** Nothing checks that they rang back, or records who it was.
 - **It knows a repeated batch only by its figures.** One that was part of an earlier total, or was
   mistyped and then corrected, looks new and is counted twice. If in doubt, ask for a total.
-- **It starts on an older calls.json without a warning,** so that a backup can be restored. The
+- **A held call doesn't remember which figures came from `=`.** If you amend a held total into an
+  addition, key those rows again, or their votes are counted twice.
+ calls.json without a warning,** so that a backup can be restored. The
   results fall to match, and the later calls have to be taken again.
 - **An electorate can't be lowered below a figure that has aired,** even one that was corrected. It
   then stays too high, which overstates the votes that could remain.
@@ -107,6 +114,13 @@ The proofs cover calls into the code that don't panic.
   then `w`, or at a place `m`.
 - An area's running total changes its final total, or what that covers, only if it covers all of those
   places and more. It's then final only if it's marked so. Comparing the two lists is only tested.
+
+**The form**
+
+- `=` never sends a call. At the figures it fills in just the current row: with the caller's own figure
+  on the air in a running total, the one being withdrawn in a correction, and 0 in an addition.
+- A call names the places that were on its form when `y` agreed the read-back. Showing them is only
+  tested, and so is which places `=` and `c` tick.
 
 **Held calls**
 
