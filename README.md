@@ -83,7 +83,7 @@ Try these on the sample, with Enter after each number:
   mistyped and then corrected, looks new and is counted twice. If in doubt, ask for a total.
 - **A held call doesn't remember which figures came from `=`.** If you amend a held total into an
   addition, key those rows again, or their votes are counted twice.
- calls.json without a warning,** so that a backup can be restored. The
+- **It starts on an older calls.json without a warning,** so that a backup can be restored. The
   results fall to match, and the later calls have to be taken again.
 - **An electorate can't be lowered below a figure that has aired,** even one that was corrected. It
   then stays too high, which overstates the votes that could remain.
@@ -101,8 +101,9 @@ The proofs cover calls into the code that don't panic.
 - It's made of the calls that are on the air, each exactly once. A call that's held or discarded
   leaves it as it was.
 - An addition adds to its caller's tally, a total or a correction replaces it, and no other place's
-  changes. A report of the right kind only conflicts with the count if there's no room for its votes,
-  or it's an area's running total that would lower someone.
+  changes.
+- A report only conflicts with the count if there's no room for its votes, if it needs to be a
+  correction or a total and isn't one, or if it corrects figures or names that have since changed.
 - For each candidate, an area shows the larger of its own total and its covered places' sum, as they
   now stand, plus the votes at each of its other places, exactly once. That can be fewer than the area
   reported, since a covered place's `w` takes off an older area total exactly what each candidate lost
@@ -110,30 +111,35 @@ The proofs cover calls into the code that don't panic.
 - An area's own total, final or not, is never changed by an `m` at a place, by a place that it leaves
   out, or by any call that's older than that total.
 - Whichever places are named, no candidate's total falls, and no final count at a place changes, except
-  by a correction that names the figures it withdraws. The form sends a correction only after `y` and
-  then `w`, or at a place `m`.
+  by a correction of the caller's figures that are on the air. If it changes an area's places too, the
+  air can move by more than its read-back shows.
 - An area's running total changes its final total, or what that covers, only if it covers all of those
   places and more. It's then final only if it's marked so. Comparing the two lists is only tested.
 
 **The form**
 
+- A call is only sent after `y` at its read-back. A correction then needs `w`, or at a place `m`.
 - `=` never sends a call. At the figures it fills in just the current row: with the caller's own figure
-  on the air in a running total, the one being withdrawn in a correction, and 0 in an addition.
+  on the air in a running total, the one being withdrawn in a correction, and 0 in an addition. That
+  the call then has the form's caller and figures, and is checked like a typed one, is only tested.
 - A call names the places that were on its form when `y` agreed the read-back. Showing them is only
   tested, and so is which places `=` and `c` tick.
 
 **Held calls**
 
 - A report with a doubt stays held until a release waives that very doubt. A conflict with the count,
-  or newer figures on the air, can't be waived. A report is only left held if it has a doubt.
-- A held call is overtaken by newer figures just when NOTES.md says. Any other report is doubted if
-  it conflicts with the count, has an odd turnout, or is a batch that follows a held call or equals
-  what another of its caller's calls added. So is a running total that drops a name that's on the
-  air, and its doubt gives the first. Spotting swaps, totals that are announced as additions and area
-  totals that are behind their places is only tested.
-- An area's report that isn't overtaken is doubted for a place's `w` just when NOTES.md says, and the
-  doubt names the latest. Until a newer report that covers the place is on the air, only a release can
-  air one, unless the correction is discarded or is amended to be no longer a `w`.
+  or newer figures on the air, can't be waived. A new or amended report is only held if it has a doubt.
+- A held call is *overtaken* once newer figures from its caller are on the air, unless both are
+  additions. So is an area's, once a newer `w` from a place that it covers is on the air. Nothing else
+  overtakes a call.
+- Any other report is doubted if it conflicts with the count, or has a turnout over 90% or a final one
+  under 20%. So is an addition that follows its caller's held call or repeats what one of their calls
+  added, and an area's running total that stops naming a place.
+- After a place's `w`, its area's newer reports that cover it can only air by a release. That lasts
+  until one of them is released, or the correction is discarded or amended to be no longer a `w`.
+
+Spotting swaps, totals that are announced as additions and area totals that are behind their places is
+only tested.
 
 **The results**
 
@@ -142,15 +148,18 @@ The proofs cover calls into the code that don't panic.
   "unassailable" exactly when the lead exceeds the votes outstanding, including those at places that a
   final total leaves out. The summary says the same.
 - However the real counts end, no candidate has fewer votes than the results show, no more arrive than
-  they call outstanding, and an unassailable leader wins outright. So no overlap is counted twice.
-  This holds if the electorates are right, no tally on the air overstates the places that it covers,
-  and the counts that were called final are. A wrong figure or name on the air can break it until it's
-  corrected, and so can a repeated batch that's waived or that the desk can't recognize.
+  they call outstanding, and an unassailable leader wins outright. So a vote that both a place and its
+  area report isn't counted twice.
+
+That last rule assumes that the electorates are right, that counts marked final are final, and that no
+caller has more votes on the air than were cast at the places it covers. A wrong figure or tick can
+break it until it's corrected. So can an addition whose votes were already in, such as a repeated batch
+or a running total that's keyed with `a`. The desk doesn't catch all of those.
 
 **The files**
 
-- A clerk is only told that a call is saved after the desk's history has been written to last, and the
-  call's results are only written after that.
+- A clerk is only told that a call is saved once it's safely on the disk, and the call's results are
+  only written after that.
 - Whatever happens to the files, a desk that's open never drops or rewrites a step of its history, and
   never changes its candidates or codes.
 
