@@ -342,6 +342,13 @@ pub fn Desk.handle(edit self, request: Request, now: Moment) -> Call {
     }
   }
 
+  // Only a release airs a final count while its caller has any other figures held.
+  claim if succeeds and result.status is :on_air(_) and request is not :release(_, _) {
+    not result.report.is_final or every call in old @calls {
+      call.number == result.number or call.source != result.source or call.status is not :held
+    }
+  }
+
   // No call changes an area's own total if that total is the newer.
   claim if succeeds {
     every call in old @calls {
