@@ -2,10 +2,10 @@
 
 ## Open questions
 
-- **Should `=` fill in 0 in an addition?** It was asked to copy "So far" in any call, but an addition
-  would then count those votes twice, against rule 1, and often with no doubt: after 100/50/20/10,
-  `60` `=` `=` `=` would air 160/100/40/20. So there it fills in 0, which leaves the candidate the same
-  as before, and that call airs 160/50/20/10.
+- **Should a call that's amended into a final count wait behind a held call with a higher number?** An
+  addition only waits behind lower numbers. But an amended call counts as the newer, and if it aired it
+  would make older figures final and strand the held ones, which can call the wrong winner. So it's
+  held, with a `?` that names the other call, and can be released.
 
 ## Rules that must always hold
 
@@ -25,6 +25,7 @@
 9. `=` never sends a call. Every call has its read-back, and the same checks as if its figures had been
    typed.
 10. The places that a call names are those that its read-back showed.
+11. While a caller has a held call, no later call of theirs that's marked final airs without a release.
 
 ## Other rules
 
@@ -66,6 +67,8 @@
     the air;
   - an addition that equals what another of the caller's calls added, that's at least the caller's
     total so far for every candidate, or that follows a held call from the same caller;
+  - a running total or a correction that's marked final, from a place or an area, while a call of
+    theirs from before it was taken or amended is held. Its doubt names the last in the list;
   - an area total that's below its covered places' sum for any candidate. Releasing it doesn't lower
     them;
   - an area's running total that fails to name a place that the total on the air names, even by naming

@@ -44,6 +44,8 @@ discards it. A doubt marked `?` can be waived that way, and one marked `!` can't
 have overtaken a call, discard it, and take the fresh total as a new call. Tab again shows every
 call. Ctrl-Q quits.
 
+An addition or a final count is held while its caller has an earlier call held, so settle that one first.
+
 If the lead is unassailable while any call is held, a warning beside the verdict says to settle them
 before calling the result. results.json has no such warning.
 
@@ -135,6 +137,8 @@ The proofs cover calls into the code that don't panic.
 - Any other report is doubted if it conflicts with the count, or has a turnout over 90% or a final one
   under 20%. So is an addition that follows its caller's held call or repeats what one of their calls
   added, and an area's running total that stops naming a place.
+- While a caller has a held call, no other call of theirs that's marked final airs without a release.
+  Which call its doubt names is only tested.
 - After a place's `w`, its area's newer reports that cover it can only air by a release. That lasts
   until one of them is released, or the correction is discarded or amended to be no longer a `w`.
 

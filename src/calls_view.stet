@@ -13,7 +13,7 @@ const columns = [
   ui.TableColumn { title: "", width: :fixed(9) },
 ]
 
-// At 80x24, a call with this many doubts needs the separator's row.
+// At 80x24, a call with this many doubts needs the separator's row, and some of the figures'.
 const crowded_doubts = 6
 
 pub fn show(app: App, desk: Desk, now: Moment) {
@@ -35,8 +35,9 @@ pub fn show(app: App, desk: Desk, now: Moment) {
     })
 
     found = if selected.status is :held { desk.doubts_about(selected) } else { [] }
-    if found.size < crowded_doubts { ui.separator() }
-    details(selected, desk)
+    is_crowded = found.size >= crowded_doubts
+    if not is_crowded { ui.separator() }
+    details(selected, desk, is_crowded)
     list_doubts(found, desk)
   })
 }
@@ -65,7 +66,7 @@ fn question(request: Request, desk: Desk) {
   }
 }
 
-fn details(call: Call, desk: Desk) {
+fn details(call: Call, desk: Desk, is_crowded: Bool = false) {
   kind = wording.kind(call.report.kind, call.report.is_final)
   ui.text(
     "Call {call.number}, {wording.caller(desk.district, call.source)}: {kind}",
@@ -76,7 +77,7 @@ fn details(call: Call, desk: Desk) {
     "{desk.district.candidates[at]} {call.report.figures[at].with_commas()}"
   })
 
-  ui.text(figures.join(if figures.size <= 6 { "\n" } else { "; " }))
+  ui.text(figures.join(if figures.size <= 6 and not is_crowded { "\n" } else { "; " }))
   if call.report.kind is :correction(withdrawn) {
     whose = if call.report.is_our_mistake {
       "Our mistake. Replaces"

@@ -123,6 +123,16 @@ pub fn Desk.doubts(self, number: Size, heard: Size, source: Source, report: Repo
       }))
   }
 
+  // A final count is doubted while a call of its caller's that came before it is held.
+  claim if not result.any(doubt => doubt is :overtaken(_)) {
+    result.any(doubt => doubt is :final_after_held(_))
+      == (report.is_final and @calls.any(call => {
+        call.source == source
+          and call.status is :held
+          and (call.number < number or (call.number > number and call.heard < heard))
+      }))
+  }
+
   // An area's report is doubted for an older withdrawal that's unanswered, and names the latest.
   claim if not result.any(doubt => doubt is :overtaken(_)) {
     result.any(doubt => doubt is :follows_withdrawal(_))
@@ -156,6 +166,11 @@ pub fn Desk.doubts(self, number: Size, heard: Size, source: Source, report: Repo
     if earlier.last_where(call => call.source == source and call.status is :held) is some(call) {
       found.push(:follows_held(call.number))
     }
+  }
+
+  if report.is_final
+      and @calls.last_where(call => call.is_held_before(number, heard, source)) is some(call) {
+    found.push(:final_after_held(call.number))
   }
 
   if source.place is none
@@ -264,6 +279,14 @@ fn Call.overtakes(self, number: Size, heard: Size, source: Source, earlier: Repo
   }
 
   source.place is none and @heard > heard and @withdraws_in(source.area, earlier.names)
+}
+
+// Whether this is another held call from the caller, from before a report was taken or amended.
+fn Call.is_held_before(self, number: Size, heard: Size, source: Source) -> Bool {
+  @source == source
+    and @status is :held
+    and @number != number
+    and (@number < number or @heard < heard)
 }
 
 // Whether this call withdraws figures at a place that these names cover, now or once it's released.

@@ -28,6 +28,8 @@ pub type Doubt =
   | repeats(call: Size)
   // This addition builds on a call that's still held.
   | follows_held(call: Size)
+  // This final count would shut out the figures in a call that's still held.
+  | final_after_held(call: Size)
   // This report from an area may still have the votes that one of its places has withdrawn.
   | follows_withdrawal(call: Size)
   // A later call is on the air, which may include this one or have corrected it.
@@ -44,7 +46,11 @@ pub fn about_figures(
   is_late: Bool = false,
 ) -> List<Doubt> {
   claim every doubt in result {
-    doubt is not :repeats(_) | :follows_held(_) | :follows_withdrawal(_) | :overtaken(_)
+    doubt is not :repeats(_)
+      | :follows_held(_)
+      | :final_after_held(_)
+      | :follows_withdrawal(_)
+      | :overtaken(_)
   }
 
   // There's a Conflict among them exactly when the count would refuse the report.

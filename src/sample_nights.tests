@@ -82,6 +82,8 @@ test "both keys and every figure are in sight at 80x24, however many doubts ther
       "{harbour}12\rt488 215 71 9 fy11\rc10 20 1800 4 fy",
       "{harbour}11\rc10 20 999999999 4 fy",
       "31\rt20 40 10 10 y30\rt400 900 150 150 fy31\rc500 1 1 1 fy",
+      "{harbour}11\rt9999 1 1 1 y11\rc10 20 90 40 fy",
+      "31\rt20 40 10 10 y30\rt400 900 150 150 fy31\rt9999 1 1 1 y31\rc500 1 1 1 fy",
     )
   )
 
@@ -266,15 +268,17 @@ test "a withdrawal touches only the area's reports that cover its place" {
   expect air(clerk) == [1700, 1030, 350, 175]
 }
 
-test "the names, the figures and all six of an area's doubts are in sight at 80x24" {
+test "the names, the figures and all seven of an area's doubts are in sight at 80x24" {
   // A call's number can push its heading onto a second line.
   others = "21\rt1 1 1 1 y".repeat(each(0, 9))
   earlier = "{others}30\rt1 1 1 1 pa\ry31\rt20 300 5 5 y31\rc20 290 5 5 yw"
-  (kind, then) = each(("t", ""), ("t", "y\t"), ("c", "y"), ("c", "yw\t"))
-  shown = after("{earlier}30\r{kind}800 30 5 5 fpav \r{then}").work()
+  held = each("", "30\rt9999 1 1 1 y")
+  (kind, then) = each(("t", ""), ("t", "y\tv"), ("c", "y"), ("c", "yw\tv"))
+  shown = after("{earlier}{held}30\r{kind}800 30 5 5 fpav \r{then}").work()
   expect shown.contains("Names 31, 33") and shown.contains("Owen Dunmore")
   expect shown.contains("One needs correcting.") and shown.contains("Do these figures include it?")
   expect shown.contains("no longer names 32") == (kind == "t") and not shown.contains("…")
+  expect shown.contains("is still held.") == (held != "")
 }
 
 fn published(clerk: Clerk) -> results.Results { json.decode<results.Results>(results_file(clerk)) }

@@ -13,6 +13,9 @@ import ./wording
 // In a narrower terminal, the form gets the whole width.
 const min_columns_for_results = 80
 
+// At 80x24, a form with this many doubts can need the row that's kept for notices.
+const crowded_doubts = 4
+
 pub fn show(app: App, desk: Desk, warning: Text?, now: Moment) {
   header(app.tab, desk)
   if warning is some(reason) {
@@ -31,7 +34,12 @@ pub fn show(app: App, desk: Desk, warning: Text?, now: Moment) {
     if columns >= min_columns_for_results { on_air(desk) }
   }))
 
-  if app.notice is some(notice) { notice_line(notice, desk) } else { ui.label("") }
+  if app.notice is some(notice) {
+    notice_line(notice, desk)
+  } else if app.form is not some(form) or form.doubts(desk).size < crowded_doubts {
+    ui.label("")
+  }
+
   key_line(keys(app, desk))
 }
 

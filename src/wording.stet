@@ -32,6 +32,7 @@ pub fn doubt(district: District, found: Doubt) -> Text {
     :drops_place(place) => "It no longer names {caller(district, place)}."
     :repeats(call) => "Call {call} already brought these same votes."
     :follows_held(call) => "It adds to call {call}, which is still held."
+    :final_after_held(call) => "It's final, but call {call} is still held."
     :follows_withdrawal(call) =>
       "Call {call} corrects one of its places. Do these figures include it?"
     :overtaken(call) =>
