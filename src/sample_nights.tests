@@ -546,3 +546,28 @@ test "a call that's amended into a final count waits behind one that was taken b
   expect clerk.desk.held_count() == 2
   expect clerk.work().ends_with("? It's final, but call 3 is still held.")
 }
+
+const first_boxes = "11\rt300 150 50 30 y"
+
+test "a running total that's announced as an addition is held, with = or without" {
+  (rest, released) = each(("50 30 ", [620, 310, 100, 60]), ("==", [620, 310, 50, 30]))
+  var clerk = after("{first_boxes}11\ra320 160 {rest}")
+  expect clerk.work().contains("? This looks like a running total.")
+  clerk.enter("y")
+  if each(false, true) { clerk = restarted(clerk) }
+  clerk.enter("\t")
+  expect air(clerk) == [300, 150, 50, 30]
+  expect clerk.work().contains("? This looks like a running total.")
+  clerk.enter("ry")
+  expect air(clerk) == released
+}
+
+test "an addition airs if a typed figure is too low for a total, or it adds nothing" {
+  (keys, votes) = each(
+    ("320 140 ==", [620, 290, 50, 30]),
+    ("320 160 0 0 ", [620, 310, 50, 30]),
+    ("====", [300, 150, 50, 30]),
+  )
+  clerk = after("{first_boxes}11\ra{keys}y")
+  expect air(clerk) == votes and clerk.desk.held_count() == 0
+}
