@@ -571,3 +571,28 @@ test "an addition airs if a typed figure is too low for a total, or it adds noth
   clerk = after("{first_boxes}11\ra{keys}y")
   expect air(clerk) == votes and clerk.desk.held_count() == 0
 }
+
+// What a caller says of one candidate: how many votes they've gained, or "same as before".
+type Row = gains(u8) | same
+
+fn opening_total(votes: [u8]) -> Text { "11\rt{votes.map(figure => "{figure} ").join("")}y\try!" }
+
+// The keys for a running total.
+fn keyed(rows: [Row], so_far: [u8]) -> Text {
+  List
+    .filled_by(rows.size, at => match rows[at] {
+      :gains(votes) => "{Int(so_far[at]) + votes} "
+      :same => "="
+    })
+    .join("")
+}
+
+test "no running total that's announced as an addition moves the air, however it's keyed" (
+  so_far: [u8; 4],
+  rows: [Row; 4],
+) {
+  if so_far.all(votes => votes == 0) { return }  // A first batch is a total too.
+  (kind, change) = each(("a", ""), ("t", "a"), ("c", "a"))
+  clerk = after("{opening_total(so_far)}11\r{kind}{keyed(rows, so_far)}{change}y")
+  expect clerk.desk.calls.size == 2 and air(clerk) == so_far.map(votes => Int(votes))
+}
