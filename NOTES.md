@@ -23,7 +23,7 @@
 8. After a place withdraws figures, no newer report from its area that covers it airs until a clerk
    releases one, or discards the correction.
 9. `=` never sends a call. Every call has its read-back, and the same checks as if its figures had been
-   typed.
+   typed. In an addition that's 0, except in the check for a running total.
 10. The places that a call names are those that its read-back showed.
 11. While a caller has a held call, no later call of theirs that's marked final airs without a release.
 
@@ -65,8 +65,10 @@
     of 10 points the other way, going by the caller's earlier figures or else the expected ones.
     A correction goes by the expected ones alone, apart from any pair that's already reversed on
     the air;
-  - an addition that equals what another of the caller's calls added, that's at least the caller's
-    total so far for every candidate, or that follows a held call from the same caller;
+  - an addition that equals what another of the caller's calls added, or that follows a held call from
+    the same caller;
+  - an addition that adds something, and is at least the caller's total so far for every candidate. For
+    this check alone, a row that `=` filled in counts as the figure so far;
   - a running total or a correction that's marked final, from a place or an area, while a call of
     theirs from before it was taken or amended is held. Its doubt names the last in the list;
   - an area total that's below its covered places' sum for any candidate. Releasing it doesn't lower

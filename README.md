@@ -83,6 +83,9 @@ Try these on the sample, with Enter after each number:
 - **Any clerk may release a call.** Nothing checks that they rang back, or records who it was.
 - **It knows a repeated batch only by its figures.** One that was part of an earlier total, or was
   mistyped and then corrected, looks new and is counted twice. If in doubt, ask for a total.
+- **A typed 0 is only a 0.** An addition is held if it looks like a running total, and for that check
+  `=` counts as the figure so far. If you type 0 for "same as before", such a total can air as an
+  addition, and its votes are counted twice.
 - **A held call doesn't remember which figures came from `=`.** If you amend a held total into an
   addition, key those rows again, or their votes are counted twice.
 - **It starts on an older calls.json without a warning,** so that a backup can be restored. The

@@ -24,6 +24,8 @@ pub data Report {
   // Whether a place's correction mends what a clerk misheard or mistyped, which its area never had.
   is_our_mistake: Bool = false,
   names: Names = [],
+  // The rows of the ballot that were given as "same as before". In an addition their figures are 0.
+  same_rows: List<Size> = [],
 }
 
 pub Tally is Json { omits_defaults = true }

@@ -98,7 +98,7 @@ pub fn about_figures(
   }
 
   if report.kind is :addition {
-    if looks_like_total(report.figures, before.votes) { doubts.push(:looks_like_total) }
+    if looks_like_total(report, before.votes) { doubts.push(:looks_like_total) }
   } else if source.place is none {
     for candidate, figure in report.figures {
       places_sum = area.places_sum(report.names, :covered, candidate)
@@ -129,8 +129,11 @@ fn turnout_doubt(votes: Int, electorate: Int, is_final: Bool) -> Doubt? {
   none
 }
 
-fn looks_like_total(batch: [Votes], so_far: [Votes]) -> Bool {
-  so_far.any(votes => votes > 0) and every at, votes in so_far { batch[at] >= votes }
+// In a total, "same as before" would stand for the figure so far.
+fn looks_like_total(batch: Report, so_far: [Votes]) -> Bool {
+  so_far.any(votes => votes > 0)
+    and batch.figures.any(votes => votes > 0)
+    and every at, votes in so_far { batch.figures[at] >= votes or batch.same_rows.has(at) }
 }
 
 fn suspected_swap(

@@ -63,7 +63,8 @@ pub fn Form.amending(call: Call) -> Form {
 pub fn Form.report(self, is_our_mistake: Bool = false) -> Report? {
   var figures = List<Votes>()
   for figure in @typed { figures.push(try figure) }
-  Report { kind: @kind, figures, is_final: @is_final, is_our_mistake, names: @names }
+  same_rows = List.filled_by(@is_same.size, row => Size(row)).filter(row => @is_same[row])
+  Report { kind: @kind, figures, is_final: @is_final, is_our_mistake, names: @names, same_rows }
 }
 
 // The caller's figures that are shown under "So far", or for a correction under "Was".

@@ -92,7 +92,7 @@ test "p does nothing for a place, before the kind is chosen or once a correction
 }
 
 test "= moves on as Enter does, and its figure can be retyped" {
-  expect sent("tv==6 v y") == total([6, 0, 0])
+  expect sent("tv==6 v y") == Report { ..total([6, 0, 0]), same_rows: [1, 2] }
   expect outcome("tv==y") == :open
-  expect sent("t9=^6 3 =y") == total([6, 3, 0])
+  expect sent("t9=^6 3 =y") == Report { ..total([6, 3, 0]), same_rows: [2] }
 }

@@ -1,8 +1,9 @@
 // Nights on the sample district, as a clerk would type them. 10 is Harbour, and 11 is in it.
 import json
 import ./app { Tab }
+import ./area_count { Report }
 import ./clerks { Clerk }
-import ./desk { Desk }
+import ./desk { Call, Desk }
 import ./district
 import ./results
 
@@ -355,7 +356,7 @@ test "= mends a figure in a held call" {
   expect air(clerk) == [750, 350, 115, 62]
 }
 
-test "a call that's keyed with = is judged and saved as if the caller's own figures were typed" {
+test "a call that's keyed with = is judged and saved as if typed, but for a note of those rows" {
   (keyed, typed) = each(
     ("10\rt====", "10\rt1400 800 270 140 "),
     ("11\rt====f", "11\rt0 0 0 0 f"),
@@ -364,7 +365,10 @@ test "a call that's keyed with = is judged and saved as if the caller's own figu
   )
   expect after(opening + keyed).screen() == after(opening + typed).screen()
   desk = after("{opening}{keyed}yw").desk
-  expect desk.held_count() == 1 and desk.history == after("{opening}{typed}yw").desk.history
+  by_hand = after("{opening}{typed}yw").desk
+  expect desk.held_count() == 1 and desk.history.size == by_hand.history.size
+  expect desk.calls.map(call => Call { ..call, report: Report { ..call.report, same_rows: [] } })
+    == by_hand.calls
 }
 
 test "= takes the figure that's shown, after another clerk has changed the air" {
@@ -388,7 +392,7 @@ test "a change of kind keeps a figure that was typed over =, or swapped into its
   (keys, votes) = each(
     ("t60 =^7 ==ay", [160, 57, 20, 10]),
     ("t60 =^< ==ay", [160, 55, 20, 10]),
-    ("t=300 ==say", [400, 50, 20, 10]),
+    ("t=300 ==say\try", [400, 50, 20, 10]),  // This one looks like a running total.
   )
   expect air(after("{early_count}11\r{keys}")) == votes
 }
