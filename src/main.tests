@@ -145,3 +145,19 @@ test "a results file that can't be kept up is reported on the screen and at the 
     expect clerk.wait_for_exit(1s) == 1 and read_file("night/calls.json") == "damaged"
   })
 }
+
+test "a held total that's amended into an addition after a restart adds only what was typed"
+    with scenarios {
+  (last_row, dunmore) = each(("=", 60), ("60 ", 120))
+  scenarios.run(main, autostart: false, () => {
+    clerk = sit_down("--new night")
+    press(
+      clerk,
+      "11\rt700 350 110 60 y11\rt100 50 15 {last_row}y",
+      "Call 2 from Custom House: HELD.",
+    )
+    power_loss()
+    press(sit_down(), "\teay", "Call 2 from Custom House: on air.")
+    expect published_votes() == [800, 400, 125, dunmore]
+  })
+}

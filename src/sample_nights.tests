@@ -600,3 +600,14 @@ test "no running total that's announced as an addition moves the air, however it
   clerk = after("{opening_total(so_far)}11\r{kind}{keyed(rows, so_far)}{change}y")
   expect clerk.desk.calls.size == 2 and air(clerk) == so_far.map(votes => Int(votes))
 }
+
+test "a held addition that's amended into a total takes the figures so far in its = rows" {
+  expect air(after("{first_boxes}11\ra320 160 ==y\tety")) == [320, 160, 50, 30]
+}
+
+test "a held call's = rows stay as they were held if its kind isn't changed" {
+  var clerk = after("{custom_house}11\rc690 ===")
+  clerk.desk = after("{custom_house}11\rt750 380 ==y").desk
+  clerk.enter("ym\te{each("", "c")}")
+  expect clerk.app.form?.report()?.figures == [690, 350, 110, 60]
+}
