@@ -221,7 +221,7 @@ pub fn Desk.can_release(self, call: Call) -> Bool {
 // Whether some amendment of a held call wouldn't be overtaken.
 pub fn Desk.can_amend(self, call: Call) -> Bool {
   // Whatever overtakes an addition overtakes every other kind of report too.
-  batch = Report { ..call.report, kind: :addition }
+  batch = Report { ..call.report, kind: :addition, same_rows: [] }
   not @calls.any(other => other.overtakes(call.number, call.heard, call.source, batch))
 }
 

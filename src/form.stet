@@ -47,6 +47,9 @@ pub fn Form.new(source: Source, candidates: Size) -> Form {
 }
 
 pub fn Form.amending(call: Call) -> Form {
+  // The form knows which rows `=` filled in, as it did before the call was held.
+  claim every row, is_same in result.is_same { is_same == call.report.same_rows.has(row) }
+
   Form {
     source: call.source,
     amends: call,
@@ -61,6 +64,10 @@ pub fn Form.amending(call: Call) -> Form {
 
 // This is none until every candidate has a figure, since a blank is never taken for a zero.
 pub fn Form.report(self, is_our_mistake: Bool = false) -> Report? {
+  claim if result is some(report) {
+    every row, is_same in @is_same { is_same == report.same_rows.has(row) }
+  }
+
   var figures = List<Votes>()
   for figure in @typed { figures.push(try figure) }
   same_rows = List.filled_by(@is_same.size, row => Size(row)).filter(row => @is_same[row])

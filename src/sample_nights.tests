@@ -611,3 +611,28 @@ test "a held call's = rows stay as they were held if its kind isn't changed" {
   clerk.enter("ym\te{each("", "c")}")
   expect clerk.app.form?.report()?.figures == [690, 350, 110, 60]
 }
+
+test "a change of kind does the same to a call that's been held as to a new one" (
+  so_far: [u8; 4],
+  rows: [Row; 3],
+  choices: [u8; 4],
+) {
+  kinds = choices.map(choice => ["a", "t", "c"][choice % 3])
+
+  // The last figure is impossible, so the call is held whatever its kind.
+  var fresh = after("{opening_total(so_far)}11\r{kinds[0]}{keyed(rows, so_far)}9999 ")
+  var held = copy fresh
+  for kind in kinds[1..] {
+    held.enter("ym")
+    held = restarted(held)
+    held.enter("\te{kind}")
+    fresh.enter(kind)
+    report = held.app.form?.report() else panic("the held call is open")
+    expect fresh.app.form?.report() == report
+    for at, row in rows {
+      if row is :same {
+        expect report.figures[at] == if kind == "a" { 0 } else { so_far[at] }
+      }
+    }
+  }
+}
