@@ -26,6 +26,8 @@
    typed. In an addition that's 0, except in the check for a running total.
 10. The places that a call names are those that its read-back showed.
 11. While a caller has a held call, no later call of theirs that's marked final airs without a release.
+12. A row that `=` filled in never adds votes in an addition, however the call was held or amended.
+13. A night that's already saved opens with the same results.
 
 ## Other rules
 
@@ -98,8 +100,8 @@
   correction whose figures have changed on the air, it takes the old "Was" until `c` is chosen again.
   In the list of places it always goes by the air.
 - If a call becomes an addition on the form, the figures that `=` filled in become 0, and if it stops
-  being one, they become those under "So far" or "Was". Figures that were typed, retyped or saved with
-  a held call stay as they are.
+  being one, they become those under "So far" or "Was". That goes for a held call too, at any desk and
+  after a restart. Figures that were typed, retyped or saved by an earlier release stay as they are.
 - Every `c` on an area's new call with nothing ticked ticks the places on the air, even at the
   read-back or after they were unticked. Changing the kind to `t` keeps the ticks.
 - A figure has at most nine digits, and an area has under a billion voters. A blank isn't a zero.

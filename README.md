@@ -21,6 +21,7 @@ exceeds the most votes that could remain.
 
 `=` fills the row with the figure under "So far" or "Was", and moves on. That's the caller's own figure
 on the air, or 0 if they have none. In an addition it fills in 0, so that the candidate stays the same.
+If a new or a held call becomes an addition, or stops being one, those rows are filled in again.
 
 Ask an area which places its figures include, on every call. In the list that `p` opens, ↑↓ move,
 Space ticks or unticks, `a` ticks all, `=` ticks just those that the area's total on the air names,
@@ -86,8 +87,6 @@ Try these on the sample, with Enter after each number:
 - **A typed 0 is only a 0.** An addition is held if it looks like a running total, and for that check
   `=` counts as the figure so far. If you type 0 for "same as before", such a total can air as an
   addition, and its votes are counted twice.
-- **A held call doesn't remember which figures came from `=`.** If you amend a held total into an
-  addition, key those rows again, or their votes are counted twice.
 - **It starts on an older calls.json without a warning,** so that a backup can be restored. The
   results fall to match, and the later calls have to be taken again.
 - **An electorate can't be lowered below a figure that has aired,** even one that was corrected. It
@@ -127,6 +126,8 @@ The proofs cover calls into the code that don't panic.
 - `=` never sends a call. At the figures it fills in just the current row: with the caller's own figure
   on the air in a running total, the one being withdrawn in a correction, and 0 in an addition. That
   the call then has the form's caller and figures, and is checked like a typed one, is only tested.
+- A row that `=` filled in adds no votes in an addition. A call records just those rows, and the form
+  that amends it starts with the same ones. What they become in a total or a correction is only tested.
 - A call names the places that were on its form when `y` agreed the read-back. Showing them is only
   tested, and so is which places `=` and `c` tick.
 

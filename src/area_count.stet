@@ -27,7 +27,9 @@ pub data Report {
   // The rows of the ballot that were given as "same as before".
   same_rows: List<Size> = [],
 }
-  where every row in same_rows { row < figures.size and (kind is not :addition or figures[row] == 0) }, "a row that's the same as before has to be on the ballot, and add no votes"
+  where every row in same_rows {
+    row < figures.size and (kind is not :addition or figures[row] == 0)
+  }, "a row that's the same as before has to be on the ballot, and add no votes"
 
 pub Tally is Json { omits_defaults = true }
 pub Report is Json { omits_defaults = true }

@@ -58,7 +58,7 @@ pub fn Form.amending(call: Call) -> Form {
     is_final: call.report.is_final,
     names: call.report.names,
     typed: call.report.figures.map(votes => some(votes)),
-    is_same: List.filled(call.report.figures.size, false),
+    is_same: List.filled_by(call.report.figures.size, row => call.report.same_rows.has(row)),
   }
 }
 
@@ -68,9 +68,12 @@ pub fn Form.report(self, is_our_mistake: Bool = false) -> Report? {
     every row, is_same in @is_same { is_same == report.same_rows.has(row) }
   }
 
-  var figures = List<Votes>()
-  for figure in @typed { figures.push(try figure) }
-  same_rows = List.filled_by(@is_same.size, row => Size(row)).filter(row => @is_same[row])
+  var figures = List<Votes>(), same_rows = List<Size>()
+  for row, figure in @typed {
+    figures.push(try figure)
+    if @is_same[row] { same_rows.push(row) }
+  }
+
   Report { kind: @kind, figures, is_final: @is_final, is_our_mistake, names: @names, same_rows }
 }
 

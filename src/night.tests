@@ -1,6 +1,7 @@
 import sim
 import system { FakeDisk }
 import tasks
+import ./area_count { Report }
 import ./fixtures {
   addition, correction, final_total, mill, naming, north, school, total, vale_json,
 }
@@ -309,6 +310,17 @@ test "names read back the same, and are refused if they don't fit their caller" 
   )
   rewrite("calls.json", from, to)
   expect complaint().contains(expected)
+}
+
+test "= rows are only saved if there are any, and are refused if they don't fit their figures" {
+  var night = new_night()
+  _ = night.send(:submit(mill, total([60, 30, 10])))
+  expect not io.read_text("night/calls.json").contains("same_rows")
+  _ = night.send(:submit(mill, Report { ..addition([6, 3, 0]), same_rows: [2] }))
+  expect Night.open("night").desk().calls == night.desk().calls
+
+  rewrite("calls.json", "[2]", each("[1]", "[3]"))
+  expect complaint().contains("same as before")
 }
 
 test "of two clerks who rename an area's total at once, the second is held" {
