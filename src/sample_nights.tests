@@ -636,3 +636,22 @@ test "a change of kind does the same to a call that's been held as to a new one"
     }
   }
 }
+
+// Another clerk types these keys, and this one's desk catches up.
+fn meanwhile(edit clerk: Clerk, typed: Str) {
+  var other = Clerk { desk: clerk.desk }
+  other.enter(typed)
+  clerk.desk = other.desk
+}
+
+test "choosing c again brings a newer total's places along with its figures" {
+  (ticks, codes) = each(("", "11, 12, 14"), ("pv v \r", "11, 12, 13, 14"))
+  var clerk = after("{opening}10\rc{ticks}")
+  meanwhile(edit clerk, "10\rt1800 1000 340 170 {naming_11_12_14}y")
+  clerk.enter("1790 ===")
+  expect clerk.work().contains("The figures on the air have changed.")
+  clerk.enter("{each("", "yw\te")}cnv===")
+  expect clerk.work().contains("Names {codes} Was")
+  clerk.enter("yw")
+  expect air(clerk) == [1790, 1000, 340, 170]
+}
