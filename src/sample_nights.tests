@@ -655,3 +655,34 @@ test "choosing c again brings a newer total's places along with its figures" {
   clerk.enter("yw")
   expect air(clerk) == [1790, 1000, 340, 170]
 }
+
+// The keys that leave just these of Harbour's places ticked.
+fn ticking(ticks: [Bool]) -> Text {
+  "pa{ticks.map(is_ticked => if is_ticked { "v" } else { " v" }).join("")}\r"
+}
+
+test "a correction's ticks follow each newer total that c brings, unless they're the clerk's own" (
+  totals: [[Bool; 4]; 3],
+  own: [Bool; 4]?,
+  is_held: Bool,
+  strays_from_c: Bool,
+) {
+  var clerk = after("10\rt200 100 40 20 {ticking(totals[0])}y10\rc190 ===")
+  var expected = own else totals[0]
+  if own is some(ticks) { clerk.enter(ticking(ticks)) }
+  for at in 1..totals.size {
+    meanwhile(edit clerk, "10\rc{200 + at} ==={ticking(totals[at])}yw")
+    expect air(clerk)[0] == 200 + at
+
+    // A total that aired after the call was held would overtake it, so it's held last.
+    is_amended = is_held and at == totals.size - 1
+    if is_amended { clerk.enter("yw\te") }
+    clerk.enter(if strays_from_c { "tc" } else { "c" })
+    if expected == totals[at - 1] or not (is_amended or expected.has(true)) {
+      expected = totals[at]
+    }
+
+    form = clerk.app.form else panic("the correction is open")
+    for place, is_ticked in expected { expect form.names.includes(place) == is_ticked }
+  }
+}
