@@ -104,6 +104,9 @@
   after a restart. Figures that were typed, retyped or saved by an earlier release stay as they are.
 - Every `c` on an area's new call with nothing ticked ticks the places on the air, even at the
   read-back or after they were unticked. Changing the kind to `t` keeps the ticks.
+- If the ticks are just those of the total that was last under "Was" on the form, `c` makes them those
+  of the total on the air. That goes for new and amended calls, if either total names none, and if `t`
+  was chosen in between.
 - A figure has at most nine digits, and an area has under a billion voters. A blank isn't a zero.
 - After the first call, the candidates and codes in district.json can't change. Before it, a desk
   that's open has to be started again to take such a change, and saves nothing until then.

@@ -26,7 +26,8 @@ If a new or a held call becomes an addition, or stops being one, those rows are 
 Ask an area which places its figures include, on every call. In the list that `p` opens, ↑↓ move,
 Space ticks or unticks, `a` ticks all, `=` ticks just those that the area's total on the air names,
 Enter keeps the ticks and Esc leaves them as they were. On a new call with nothing ticked, `c` ticks
-those places too. A running total starts with none ticked, and an amendment with its call's own. A report
+those places too. If `c` brings a newer total under "Was", and the ticks were just the older one's, they
+become the newer one's. A running total starts with none ticked, and an amendment with its own. A report
 *covers* the places that it names, or all of them if it names none. Votes from the other places are
 added on top, and a final total doesn't finish them.
 
@@ -129,7 +130,8 @@ The proofs cover calls into the code that don't panic.
 - A row that `=` filled in adds no votes in an addition. A call records just those rows, and the form
   that amends it starts with the same ones. What they become in a total or a correction is only tested.
 - A call names the places that were on its form when `y` agreed the read-back. Showing them is only
-  tested, and so is which places `=` and `c` tick.
+  tested, and so is which places `=` and the first `c` tick.
+- While a correction's ticks are those of the total under "Was", choosing `c` again keeps them so.
 
 **Held calls**
 

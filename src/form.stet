@@ -26,6 +26,8 @@ pub type Form {
   pub readonly kind: Kind = :running_total,
   pub readonly is_final: Bool = false,
   pub readonly names: Names = [],
+  // Those of the total that was last under "Was", even if the kind has changed since.
+  was_names: Names? = none,
   // While this is open it takes every key, and the stage waits behind it.
   pub readonly place_list: PlaceList? = none,
   pub readonly typed: List<Votes?>,
@@ -36,6 +38,7 @@ pub type Form {
   is_fresh: Bool = true,
 }
   claim @stage is not :whose_slip or (@kind is :correction(_) and @place_list is none)
+  claim @kind is not :correction(withdrawn) or @was_names == withdrawn.names
   claim @is_same.size == @typed.size
   // No figure that `=` filled in adds a vote, whenever the kind was chosen.
   claim if @kind is :addition {
@@ -57,6 +60,7 @@ pub fn Form.amending(call: Call) -> Form {
     kind: call.report.kind,
     is_final: call.report.is_final,
     names: call.report.names,
+    was_names: if call.report.kind is :correction(withdrawn) { withdrawn.names } else { none },
     typed: call.report.figures.map(votes => some(votes)),
     is_same: List.filled_by(call.report.figures.size, row => call.report.same_rows.has(row)),
   }
@@ -121,13 +125,17 @@ pub fn Form.press(edit self, key: Key, desk: Desk) -> Outcome {
       and (old @stage is :whose_slip or (old @stage is :read_back and key is :char('y')))
   }
 
-  // The names change only by Enter on the list of places, or by `c` on a new call that has none.
+  // The names change only by Enter on the list of places, or by `c` if they aren't the clerk's own.
   claim @names == old @names
     or (old @place_list is not none and key is :enter)
     or (key is :char('c')
-      and @amends is none
-      and (old @names).is_empty()
+      and ((@amends is none and (old @names).is_empty()) or old @was_names == old @names)
       and @names == desk.count.tally(@source).names)
+
+  // A correction that leaves a total's places alone only comes to change them through that list.
+  claim if old @kind is :correction(older) and @kind is :correction(newer) {
+    old @names != older.names or @names == newer.names or old @place_list is not none
+  }
 
   // A call names the places that were read back, and is never sent by `=` or from the list of
   // places.
@@ -168,7 +176,7 @@ pub fn Form.press(edit self, key: Key, desk: Desk) -> Outcome {
     (_, :char('t')) => @choose(:running_total, desk)
     (_, :char('c')) => {
       on_air = desk.count.tally(@source)
-      if @source.place is none and @amends is none and @names.is_empty() { @names = on_air.names }
+      if (@amends is none and @names.is_empty()) or @was_names == @names { @names = on_air.names }
       @choose(:correction(on_air), desk)
     }
     (:kind, _) => {}
@@ -197,6 +205,7 @@ fn Form.choose(edit self, take kind: Kind, desk: Desk) {
   require @stage is not :whose_slip
 
   if kind is :addition { @is_final = false }
+  if kind is :correction(withdrawn) { @was_names = withdrawn.names }
   if @stage is :kind { @stage = :figures }
   was_addition = @kind is :addition
   @kind = kind
