@@ -287,6 +287,28 @@ test "clerks who release a correction and a newer area total at once take nothin
   expect answers.all(call => call.status is :on_air(_)) and published() == [200, 190, 40]
 }
 
+test "a withdrawal doesn't come off an area total that its clerk hasn't seen yet" {
+  var night = new_night()
+  _ = night.send(:submit(mill, total([60, 30, 10])))
+  area = night.send(:submit(north, final_total([160, 90, 20])))
+  was = night.desk().count.tally(mill)
+  request: Request = if each(false, true) {
+    upset = night.send(:submit(mill, correction(was, [30, 60, 10])))
+    :release(upset, night.desk().doubts_about(upset))
+  } else {
+    :submit(mill, correction(was, [30, 30, 10]))
+  }
+
+  var other = Night.open("night")
+  _ = other.send(:release(area, other.desk().doubts_about(area)))
+  expect night.send(request) fails Trouble { .. }
+  expect published() == [160, 90, 20]
+
+  // The screen has now caught up.
+  _ = night.send(request)
+  expect published() == [130, 90, 20]
+}
+
 test "calls that name no places are saved without names" {
   var night = new_night()
   _ = night.send(:submit(north, total([60, 30, 10])))

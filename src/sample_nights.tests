@@ -686,3 +686,18 @@ test "a correction's ticks follow each newer total that c brings, unless they're
     for place, is_ticked in expected { expect form.names.includes(place) == is_ticked }
   }
 }
+
+// Harbour's final total is held for its turnout, and then a withdrawal at 11 as a swap.
+const held_withdrawal = "{custom_house}10\rt2300 2000 700 300 fy11\rc200 ===yw"
+
+test "a held withdrawal's release question says what it would now take off its area's total" {
+  var clerk = after("{held_withdrawal}\tvr")
+  expect clerk.work().contains("Takes nothing off Harbour's total. Have you rung back")
+  if each(false, true) { meanwhile(edit clerk, "\try") } else { clerk.enter("n^ryr") }
+  expect clerk.work().contains(
+    "Takes off Harbour's total: Imogen Achebe 500, and reopens it. That total stops being final."
+  )
+  expect air(clerk) == [2300, 2000, 700, 300]
+  clerk.enter("y")
+  expect air(clerk) == [1800, 2000, 700, 300]
+}
