@@ -186,3 +186,36 @@ test "after a place withdraws figures, no newer area report that covers it airs 
     }
   }
 }
+
+// Releases a place's held call, and compares what its question said with what then happened.
+fn check_release(take shift: Shift, call: Call) {
+  office = Source { area: call.source.area }
+  before = copy shift.clerk.desk.count.tally(office)
+  shift.with_held(call.number, "r")
+  warning = copy shift.clerk.work().cut_text("Takes ").1 else ""
+  shift.clerk.enter("y")
+  expect shift.clerk.desk.calls[call.number - 1].status is :on_air(_)
+
+  after = shift.clerk.desk.count.tally(office)
+  is_withdrawal = shift.said.any(said => said.call == call.number and said.key == "w")
+  expect warning.starts_with("nothing off") == (is_withdrawal and after.votes == before.votes)
+  expect warning.contains("stops being final") == (before.is_final and not after.is_final)
+  for at, name in shift.clerk.desk.district.candidates {
+    lost = before.votes[at] - after.votes[at]
+    expect warning.contains(name) == (lost > 0)
+    expect lost == 0 or [",", "."].any(end => warning.contains("{name} {lost}{end}"))
+  }
+}
+
+test "releasing a place's call does to its area's total just what the question said" (seed: u64) {
+  var shift = Shift.new(seed)
+  for _ in 0..steps {
+    shift.step()
+    desk = shift.clerk.desk
+    for call in desk.calls {
+      if call.source.place is not none and call.status is :held and desk.can_release(call) {
+        check_release(shift, call)
+      }
+    }
+  }
+}
