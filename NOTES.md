@@ -52,6 +52,8 @@
     its names. A `w` that's amended or taken again counts as new.
   - `m` means our mistake. It replaces the place's figures, with the same checks. The area's own total
     stays as it is, final or not, and gets back nothing that a `w` took off.
+- A place's `w` is refused, on the form or at its release, if another clerk has changed what it would do
+  to its area's total and this screen hasn't shown that yet. Nothing is saved, and it can be given again.
 - A correction is held if the figures or names that it withdraws have changed since the clerk saw them.
 - A report can't go on the air if it would give the places that an area's total covers more votes than
   their voters and final counts allow. Room at its other places doesn't help.

@@ -46,7 +46,9 @@ discards it. A doubt marked `?` can be waived that way, and one marked `!` can't
 have overtaken a call, discard it, and take the fresh total as a new call. Tab again shows every
 call. Ctrl-Q quits.
 
-An addition or a final count is held while its caller has an earlier call held, so settle that one first.
+An addition or a final count is held while its caller has an earlier call held, so settle that one
+first. Before a place's `w` is released, the question shows what it would now take off its area's total,
+and whether that would stop being final.
 
 If the lead is unassailable while any call is held, a warning beside the verdict says to settle them
 before calling the result. results.json has no such warning.
@@ -96,6 +98,7 @@ Try these on the sample, with Enter after each number:
   doubts, a held call's last lines and the release question can be cut off, so use a larger terminal.
   The form scrolls, and shows at most 15 candidates at a read-back. While it asks for `w` or `m` it
   shows 12, or 8 if they all lose votes, and fewer if there are doubts. Named places take one more row.
+  The release question for a `w` fits 11 if they all lose votes.
 
 ## What's proved, and what isn't
 

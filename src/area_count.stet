@@ -353,6 +353,37 @@ pub fn without_withdrawn(office: Tally, before: Tally, after: Tally) -> Tally {
   Tally { votes, names: copy office.names }
 }
 
+// The votes that come off an area's own total, in ballot order, and whether it stops being final.
+pub data Loss { votes: List<Int>, reopens: Bool }
+
+// What the area's own total would lose by a place's report. Only a withdrawal costs it anything.
+pub fn AreaCount.loss_from(self, place: Size, report: Report, is_late: Bool) -> Loss {
+  require report.figures.size == @office.votes.size, place < @places.size
+  claim if @with_report(place, report, is_late) returns next {
+    result.is_between(@office, next.office)
+  }
+
+  var after = @office
+  if report.kind is :correction(withdrawn)
+      and report.is_withdrawal()
+      and not is_late
+      and @office.names.covers(place) {
+    corrected = Tally { votes: report.figures, is_final: report.is_final, names: report.names }
+    after = without_withdrawn(@office, withdrawn, corrected)
+  }
+
+  Loss {
+    votes: List.filled_by(after.votes.size, at => @office.votes[at] - after.votes[at]),
+    reopens: @office.is_final and not after.is_final,
+  }
+}
+
+pub spec fn Loss.is_between(self, before: Tally, after: Tally) -> Bool {
+  @reopens == (before.is_final and not after.is_final)
+    and @votes.size == before.votes.size
+    and every at, lost in @votes { after.votes_for(at) == before.votes_for(at) - lost }
+}
+
 // Whether this is an office's tally once a place's has been corrected from `before` to `after`.
 // Each candidate loses what they lost at that place, down to zero, and gains nothing.
 pub spec fn Tally.is_lowered_from(self, office: Tally, before: Tally, after: Tally) -> Bool {

@@ -2,7 +2,7 @@
 import extra/term_ui as ui
 import ./app { App }
 import ./desk { Call, Desk, Request }
-import ./form_view { list_doubts, list_names }
+import ./form_view { cost_of_withdrawal, list_doubts, list_names }
 import ./styles
 import ./wording
 
@@ -59,11 +59,19 @@ fn question(request: Request, desk: Desk) {
   if request is :release(call, waived) {
     details(call, desk)
     list_doubts(waived, desk)
+    if call.report.is_withdrawal() { warn_of_loss(call, desk) }
     ui.text("\nHave you rung back, and do they stand by it?", style: styles.accent)
   } else if request is :discard(call) {
     details(call, desk)
     ui.text("\nDiscard this call for good?", style: styles.accent)
   }
+}
+
+// The area's total may have changed since the call was held, so this goes by the air as it is now.
+fn warn_of_loss(call: Call, desk: Desk) {
+  loss = desk.area_loss(call.heard, call.source, call.report) else return
+  ui.text(cost_of_withdrawal(loss, call.source, desk), style: styles.strong)
+  if loss.reopens { ui.text("That total stops being final.", style: styles.bad) }
 }
 
 fn details(call: Call, desk: Desk, is_crowded: Bool = false) {

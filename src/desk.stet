@@ -1,6 +1,6 @@
 // The night's calls, and what has become of each. Every call starts out held, and putting one on
 // the air is the only way to change the count.
-import ./area_count { Report }
+import ./area_count { Loss, Report }
 import ./count { Count, nobody_falls }
 import ./district { District, Source }
 import ./doubts { Doubt }
@@ -208,6 +208,12 @@ fn Desk.has_newer_total(self, area: Size, heard: Size) -> Bool {
   @calls.any(
     call => call.heard > heard and call.source == Source { area } and call.status is :on_air(_)
   )
+}
+
+// What its area's own total would now lose by a report that was heard at this step. It's none for
+// the area's own report.
+pub fn Desk.area_loss(self, heard: Size, source: Source, report: Report) -> Loss? {
+  @count.areas[source.area].loss_from(try source.place, report, @is_late(heard, source, report))
 }
 
 pub fn Desk.doubts_about(self, call: Call) -> List<Doubt> {

@@ -1,7 +1,7 @@
 // Draws the form for one call.
 import unicode
 import extra/term_ui as ui
-import ./area_count { Tally, without_withdrawn }
+import ./area_count { Loss }
 import ./desk { Desk }
 import ./district { Source }
 import ./doubts { Doubt }
@@ -54,9 +54,15 @@ fn ask_whose_slip(form: Form, desk: Desk) {
     return ui.text("Does the caller withdraw the old figures?", style: styles.bad)
   }
 
-  total = "{desk.district.areas[form.source.area].name}'s total"
-  choice("w", "The caller withdraws figures they gave out. {cost_of_withdrawal(form, desk, total)}")
-  choice("m", "Our mistake, misheard or mistyped. {total} stays as it is.")
+  report = form.report() else panic("a form that's been read back has every figure")
+  loss = desk.area_loss(desk.history.size, form.source, report) else panic("the caller is a place")
+  cost = cost_of_withdrawal(loss, form.source, desk)
+  choice("w", "The caller withdraws figures they gave out. {cost}")
+  choice("m", "Our mistake, misheard or mistyped. {area_total(form.source, desk)} stays as it is.")
+}
+
+fn area_total(source: Source, desk: Desk) -> Text {
+  "{desk.district.areas[source.area].name}'s total"
 }
 
 fn choice(key: Str, meaning: Str) {
@@ -66,24 +72,19 @@ fn choice(key: Str, meaning: Str) {
   })
 }
 
-// Says what `w` would do to the area's own total, which is named by `total`.
-fn cost_of_withdrawal(form: Form, desk: Desk, total: Str) -> Text {
-  report = form.report() else panic("a form that's been read back has every figure")
-  :correction(withdrawn) = report.kind else panic("only a correction is withdrawn")
-  before = desk.count.areas[form.source.area].office
-  if form.source.place is some(at) and not before.names.covers(at) {
+// Says what a place's `w` would do to its area's own total.
+pub fn cost_of_withdrawal(loss: Loss, source: Source, desk: Desk) -> Text {
+  total = area_total(source, desk)
+  if source.place is some(at) and not desk.count.areas[source.area].office.names.covers(at) {
     return "Takes nothing off {total}, which doesn't cover this place."
   }
 
-  after =
-    without_withdrawn(before, withdrawn, Tally { votes: report.figures, is_final: report.is_final })
   var losses = List<Text>()
   for at, name in desk.district.candidates {
-    lost = before.votes[at] - after.votes[at]
-    if lost > 0 { losses.push("{name} {lost.with_commas()}") }
+    if loss.votes[at] > 0 { losses.push("{name} {loss.votes[at].with_commas()}") }
   }
 
-  reopening = if before.is_final and not after.is_final { ", and reopens it" } else { "" }
+  reopening = if loss.reopens { ", and reopens it" } else { "" }
   if losses.is_empty() { return "Takes nothing off {total}{reopening}." }
   "Takes off {total}: {losses.join(", ")}{reopening}."
 }

@@ -112,11 +112,19 @@ pub fn Night.send(edit self, request: Request) -> Call {
   claim before Desk.handle(_, _, _) { Night.catch_up returned _ }
   claim before Night.publish(_) { io.save returned _ }
 
+  on_screen = @loaded
   _lock = lock(@folder)
   @catch_up()
   var desk = @loaded.desk
   call = desk.handle(request, Clock.now()) catch refusal {
     fail Trouble { message: refusal.message }
+  }
+
+  // The clerk agreed to what a `w` would take off its area's total before this desk caught up.
+  if call.status is :on_air(_)
+      and on_screen.desk.area_loss(call.heard, call.source, call.report)
+        != @loaded.desk.area_loss(call.heard, call.source, call.report) {
+    fail Trouble { message: "the area's total has just changed, so check what this takes off" }
   }
 
   calls_json = json.encode(CallsFile { layout: layout_of(desk.district), history: desk.history })

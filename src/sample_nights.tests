@@ -701,3 +701,16 @@ test "a held withdrawal's release question says what it would now take off its a
   clerk.enter("y")
   expect air(clerk) == [1800, 2000, 700, 300]
 }
+
+test "the longest release question for a withdrawal is in sight at 80x24" {
+  others = "11\rt1 1 1 1 y".repeat(9)
+  earlier = "21\rt1200 1000 110 110 y\try!20\rt2200 1500 500 200 fy21\rt9999 1 1 1 y"
+  shown = after("{others}{earlier}21\rc10 9 1 80 fyw\tvr").work()
+  expect shown.starts_with("Call 13, 21 Corn Exchange: Correction, FINAL Imogen Achebe 10")
+  expect shown.contains("Owen Dunmore 80") and shown.count("? ") == 3
+  expect shown.ends_with(
+    "Takes off Old Town's total: Imogen Achebe 1,190, Tom Brandreth 991, Priya Castell 109, "
+      + "Owen Dunmore 30, and reopens it. That total stops being final. "
+      + "Have you rung back, and do they stand by it?"
+  )
+}
