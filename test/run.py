@@ -134,6 +134,22 @@ def same_as_before_in_a_large_area(folder):
     assert votes == [170_990 + 112 + 3] + [170_000 + 112] * 11, votes
 
 
+def held_calls_in_a_large_area(folder):
+    """Carries on that night, amending a held total into a batch, and releasing a withdrawal."""
+    clerk = Clerk(folder)
+    start = time.monotonic()
+    rest = "=" * 11
+    clerk.type(f"100998\rt5 {rest}y")
+    clerk.type(f"100998\rc60 {rest}fyw")
+    clerk.type(f"100001\rt2 {rest}y")
+    clerk.type("\t\x1b[Feay")  # End chooses the last held call.
+    clerk.type("\t\x1b[Fry")
+    clerk.leave()
+    print(f"3 held calls, an amendment and a release took {time.monotonic() - start:.2f} s")
+    votes = [each["votes"] for each in results(folder)["candidates"]]
+    assert votes == [170_990 - 40 + 115 + 2] + [170_000 + 112] * 11, votes
+
+
 signal.alarm(240)
 sample_night()
 large_night(area_count=20, clerk_count=4, calls_each=5)
@@ -141,3 +157,4 @@ large_night(area_count=1, clerk_count=8, calls_each=3)
 corrections_in_a_large_area("large1")
 names_in_a_large_area("large1")
 same_as_before_in_a_large_area("large1")
+held_calls_in_a_large_area("large1")
