@@ -23,7 +23,7 @@
 8. After a place withdraws figures, no newer report from its area that covers it airs until a clerk
    releases one, or discards the correction.
 9. `=` never sends a call. Every call has its read-back, and the same checks as if its figures had been
-   typed. In an addition that's 0, except in the check for a running total.
+   typed. In an addition `=` counts as 0, except in the check for a running total.
 10. The places that a call names are those that its read-back showed.
 11. While a caller has a held call, no later call of theirs that's marked final airs without a release.
 12. A row that `=` filled in never adds votes in an addition, however the call was held or amended.

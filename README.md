@@ -116,6 +116,9 @@ The proofs cover calls into the code that don't panic.
   now stand, plus the votes at each of its other places, exactly once. That can be fewer than the area
   reported, since a covered place's `w` takes off an older area total exactly what each candidate lost
   at that place, down to zero.
+- The amount that's worked out for a `w` beforehand is what the count would take off the area's total,
+  and says whether that would stop being final. That it's worked out from the right total, shown, and
+  checked again at saving is only tested.
 - An area's own total, final or not, is never changed by an `m` at a place, by a place that it leaves
   out, or by any call that's older than that total.
 - Whichever places are named, no candidate's total falls, and no final count at a place changes, except
@@ -130,8 +133,9 @@ The proofs cover calls into the code that don't panic.
 - `=` never sends a call. At the figures it fills in just the current row: with the caller's own figure
   on the air in a running total, the one being withdrawn in a correction, and 0 in an addition. That
   the call then has the form's caller and figures, and is checked like a typed one, is only tested.
-- A row that `=` filled in adds no votes in an addition. A call records just those rows, and the form
-  that amends it starts with the same ones. What they become in a total or a correction is only tested.
+- A row that `=` filled in adds no votes in an addition. A call records those rows, and the form that
+  amends it starts with the same ones. That other keys keep track of them, and what a change of kind
+  puts there in a total or a correction, is only tested.
 - A call names the places that were on its form when `y` agreed the read-back. Showing them is only
   tested, and so is which places `=` and the first `c` tick.
 - While a correction's ticks are those of the total under "Was", choosing `c` again keeps them so.
