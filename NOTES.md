@@ -1,12 +1,5 @@
 # Notes
 
-## Open questions
-
-- **Should a call that's amended into a final count wait behind a held call with a higher number?** An
-  addition only waits behind lower numbers. But an amended call counts as the newer, and if it aired it
-  would make older figures final and strand the held ones, which can call the wrong winner. So it's
-  held, with a `?` that names the other call, and can be released.
-
 ## Rules that must always hold
 
 1. No vote is counted twice when reports overlap. A place's votes are added on top of its area's total
@@ -74,7 +67,8 @@
   - an addition that adds something, and is at least the caller's total so far for every candidate. For
     this check alone, a row that `=` filled in counts as the figure so far;
   - a running total or a correction that's marked final, from a place or an area, while a call of
-    theirs from before it was taken or amended is held. Its doubt names the last in the list;
+    theirs from before it was taken or amended is held. So a call that's amended into a final count
+    waits behind every other held call of its caller's. Its doubt names the last in the list;
   - an area total that's below its covered places' sum for any candidate. Releasing it doesn't lower
     them;
   - an area's running total that fails to name a place that the total on the air names, even by naming
