@@ -1,9 +1,12 @@
 // A clerk for tests that drive the keys and the screen together, with no terminal and no files.
+import json
 import extra/term_ui as ui
 import extra/tui { Key }
 import ./app { App }
 import ./desk { Desk }
+import ./district { District }
 import ./fixtures
+import ./results { Results }
 import ./view
 
 pub data Clerk { app: App = App {}, desk: Desk }
@@ -13,9 +16,37 @@ fn Clerk.press(edit self, key: Key) {
   @app.saved(@desk.handle(request, Moment.epoch()))
 }
 
-pub fn Clerk.enter(edit self, typed: Str) {
-  for char in typed.chars { @press(fixtures.key_for(char)) }
+pub fn Clerk.enter(edit self, keys: Str) {
+  for char in keys.chars { @press(fixtures.key_for(char)) }
 }
+
+// A clerk who has begun a night, and typed these keys.
+pub fn after(keys: Str, district: District = fixtures.sample()) -> Clerk {
+  var clerk = Clerk { desk: Desk.new(district) }
+  clerk.enter(keys)
+  clerk
+}
+
+// Another clerk types these keys, and this one's desk catches up.
+pub fn meanwhile(edit clerk: Clerk, keys: Str) {
+  var other = Clerk { desk: clerk.desk }
+  other.enter(keys)
+  clerk.desk = other.desk
+}
+
+pub fn restarted(clerk: Clerk) -> Clerk {
+  var desk = Desk.new(clerk.desk.district)
+  for entry in clerk.desk.history { desk.record(entry.event, entry.at) }
+  Clerk { desk }
+}
+
+pub fn air(clerk: Clerk) -> List<Int> { clerk.desk.count.votes() }
+
+pub fn results_file(clerk: Clerk) -> Text {
+  results.file_text(clerk.desk.district, clerk.desk.count)
+}
+
+pub fn published(clerk: Clerk) -> Results { json.decode<Results>(results_file(clerk)) }
 
 fn Clerk.drawn(self, size: (Int, Int)) -> Text {
   var session = ui.Session.new(size)

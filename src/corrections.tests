@@ -6,7 +6,7 @@ import ./area_count { Kind, Report }
 import ./clerks { Clerk }
 import ./desk { Call, Desk }
 import ./district { Source }
-import ./fixtures { mill, millpond, north, school, south, vale }
+import ./fixtures { mill, millpond, north, school, south, typed, vale }
 
 // A call's figures, the key that sent them, and the place that an area's report leaves out.
 type Said { call: Size, source: Source, key: Text, left_out: Source? }
@@ -36,8 +36,6 @@ fn Shift.with_held(edit self, call: Size, keys: Str) {
   @clerk.app = App { tab: :held, chosen_call: call }
   @clerk.enter(keys)
 }
-
-fn typed(figures: [Int]) -> Text { figures.map(votes => "{votes} ").join("") }
 
 // Fills in the open form with figures near those on the air, and sends it.
 fn Shift.fill_in(edit self) {
@@ -118,7 +116,7 @@ test "whenever we mistype a place's total, mending it leaves the night as it was
   wrong = List.filled_by(3, at => right.votes[at] + excess[at])
   if not shift.insist(mill, "t{typed(wrong)}y") { return }
 
-  figures = typed(right.votes.map(votes => Int(votes)))
+  figures = typed(right.votes)
   expect shift.insist(mill, "c{figures}{if right.is_final { "f" } else { "" }}ym")
   expect shift.clerk.desk.count == before.count
   for call in before.calls.filter(call => call.status is :held and call.source.place is none) {

@@ -16,6 +16,10 @@ pub fn vale() -> District {
   district.parse(vale_json) catch e { panic("{e.reason}") }
 }
 
+pub fn sample() -> District {
+  district.parse(district.sample_json) catch e { panic("{e.reason}") }
+}
+
 pub fn addition(figures: [Votes]) -> Report { Report { kind: :addition, figures } }
 pub fn total(figures: [Votes]) -> Report { Report { kind: :running_total, figures } }
 pub fn final_total(figures: [Votes]) -> Report { Report { ..total(figures), is_final: true } }
@@ -51,3 +55,6 @@ pub table key_for(char: Char) -> Key {
   '!'  => :escape
   else => :char(char)
 }
+
+// The keys that enter these figures, in ballot order.
+pub fn typed<N: Shown>(figures: [N]) -> Text { figures.map(votes => "{votes} ").join("") }

@@ -1,25 +1,9 @@
 // Nights on the sample district, as a clerk would type them. 10 is Harbour, and 11 is in it.
-import json
 import ./app { Tab }
 import ./area_count { Report }
-import ./clerks { Clerk }
-import ./desk { Call, Desk }
-import ./district
-import ./results
-
-fn after(typed: Str) -> Clerk {
-  var clerk = Clerk { desk: Desk.new(district.parse(district.sample_json)) }
-  clerk.enter(typed)
-  clerk
-}
-
-fn restarted(clerk: Clerk) -> Clerk {
-  var desk = Desk.new(clerk.desk.district)
-  for entry in clerk.desk.history { desk.record(entry.event, entry.at) }
-  Clerk { desk }
-}
-
-fn air(clerk: Clerk) -> List<Int> { clerk.desk.count.votes() }
+import ./clerks { Clerk, after, air, meanwhile, published, restarted, results_file }
+import ./desk { Call }
+import ./fixtures { sample, typed }
 
 const mistyped = "11\rt900 50 20 10 y"
 const mended = "11\rc90 50 20 10 y"
@@ -136,16 +120,14 @@ test "a correction doesn't come off a newer area total, whichever is released fi
 
 // Every place from this area on has given its expected figures as a final total.
 fn finished(first_area: Size = 0, but_for: Str = "") -> Clerk {
-  places = district.parse(district.sample_json).areas[first_area..].flat_map(area => area.places)
+  places = sample().areas[first_area..].flat_map(area => area.places)
   after(
     places
       .filter(place => place.code != but_for)
-      .map(place => "{place.code}\rt{place.expected.map(votes => "{votes} ").join("")}fy")
+      .map(place => "{place.code}\rt{typed(place.expected)}fy")
       .join("")
   )
 }
-
-fn results_file(clerk: Clerk) -> Text { results.file_text(clerk.desk.district, clerk.desk.count) }
 
 test "an unassailable lead has a warning while corrections that dispute it are held" {
   var clerk = finished()
@@ -282,8 +264,6 @@ test "the names, the figures and all seven of an area's doubts are in sight at 8
   expect shown.contains("is still held.") == (held != "")
 }
 
-fn published(clerk: Clerk) -> results.Results { json.decode<results.Results>(results_file(clerk)) }
-
 test "every tab and the results say how many places are in" {
   keys = each("", "10\r", "10\rtp", "\t", "\t\t")
   clerk = after(opening + keys)
@@ -357,15 +337,15 @@ test "= mends a figure in a held call" {
 }
 
 test "a call that's keyed with = is judged and saved as if typed, but for a note of those rows" {
-  (keyed, typed) = each(
+  (keyed, spelled_out) = each(
     ("10\rt====", "10\rt1400 800 270 140 "),
     ("11\rt====f", "11\rt0 0 0 0 f"),
     ("12\rt=700 ==", "12\rt400 700 70 30 "),
     ("12\rc999 ===", "12\rc999 200 70 30 "),
   )
-  expect after(opening + keyed).screen() == after(opening + typed).screen()
+  expect after(opening + keyed).screen() == after(opening + spelled_out).screen()
   desk = after("{opening}{keyed}yw").desk
-  by_hand = after("{opening}{typed}yw").desk
+  by_hand = after("{opening}{spelled_out}yw").desk
   expect desk.held_count() == 1 and desk.history.size == by_hand.history.size
   expect desk.calls.map(call => Call { ..call, report: Report { ..call.report, same_rows: [] } })
     == by_hand.calls
@@ -579,7 +559,7 @@ test "an addition airs if a typed figure is too low for a total, or it adds noth
 // What a caller says of one candidate: how many votes they've gained, or "same as before".
 type Row = gains(u8) | same
 
-fn opening_total(votes: [u8]) -> Text { "11\rt{votes.map(figure => "{figure} ").join("")}y\try!" }
+fn opening_total(votes: [u8]) -> Text { "11\rt{typed(votes)}y\try!" }
 
 // The keys for a running total.
 fn keyed(rows: [Row], so_far: [u8]) -> Text {
@@ -635,13 +615,6 @@ test "a change of kind does the same to a call that's been held as to a new one"
       }
     }
   }
-}
-
-// Another clerk types these keys, and this one's desk catches up.
-fn meanwhile(edit clerk: Clerk, typed: Str) {
-  var other = Clerk { desk: clerk.desk }
-  other.enter(typed)
-  clerk.desk = other.desk
 }
 
 test "choosing c again brings a newer total's places along with its figures" {

@@ -1,25 +1,20 @@
 // These tests drive the keys and the screen together, with no terminal and no files.
 import json
 import ./area_count { Report }
-import ./clerks { Clerk }
+import ./clerks { after }
+import ./district { Area, District, Place }
 import ./fixtures { vale }
-
-fn after(typed: Str) -> Clerk {
-  var clerk = Clerk { desk: Desk.new(vale()) }
-  clerk.enter(typed)
-  clerk
-}
 
 const swapped_call = "11\rt30 60 10 y"
 
 test "a stray Enter chooses no caller, but the arrows do" {
-  expect after("\r").app.form is none and after("1<\r").app.form is none
-  expect after("99\r").screen().contains("No caller matches.")
-  expect after("vv\r").app.form?.source == fixtures.mill
+  expect after("\r", vale()).app.form is none and after("1<\r", vale()).app.form is none
+  expect after("99\r", vale()).screen().contains("No caller matches.")
+  expect after("vv\r", vale()).app.form?.source == fixtures.mill
 }
 
 test "a held call is released only after the clerk says that they've rung back" {
-  var clerk = after("{swapped_call}\t")
+  var clerk = after("{swapped_call}\t", vale())
   expect clerk.screen().contains("1 1h05 11 Mill HELD") and clerk.screen().contains("look swapped")
   clerk.enter("rnyr")
   expect clerk.screen().contains("Have you rung back") and clerk.desk.count.votes() == [0, 0, 0]
@@ -28,46 +23,44 @@ test "a held call is released only after the clerk says that they've rung back" 
 }
 
 test "an impossible call can be discarded but not released, and stays in the log" {
-  var clerk = after("2\rt900 5 5 y\try")
+  var clerk = after("2\rt900 5 5 y\try", vale())
   expect clerk.desk.held_count() == 1 and not clerk.screen().contains("release")
   clerk.enter("dy\t")
   expect clerk.screen().contains("Millpond discarded") and clerk.desk.count.votes() == [0, 0, 0]
 }
 
 test "an amended call keeps its number, and goes on the air if it's now sound" {
-  clerk = after("{swapped_call}\tesy")
+  clerk = after("{swapped_call}\tesy", vale())
   expect clerk.screen().contains("Call 1 from Mill: on air.")
   expect clerk.desk.count.votes() == [60, 30, 10]
 }
 
 test "a call that's half taken survives a visit to the held calls" {
-  clerk = after("{swapped_call}12\rt40 4\tedy!0 10 y")
+  clerk = after("{swapped_call}12\rt40 4\tedy!0 10 y", vale())
   expect clerk.desk.count.votes() == [40, 40, 10] and clerk.desk.held_count() == 0
 }
 
 test "settling a call closes the form that was amending it" {
-  clerk = after("{swapped_call}\te\t{each("r", "d")}y!y")
+  clerk = after("{swapped_call}\te\t{each("r", "d")}y!y", vale())
   expect clerk.app.form is none and clerk.desk.held_count() == 0
 }
 
 test "a confirmed correction that's held lowers the total when it's released" {
-  var clerk = after("11\rt60 30 10 y11\rc30 60 10 yw")
+  var clerk = after("11\rt60 30 10 y11\rc30 60 10 yw", vale())
   expect clerk.desk.count.votes() == [60, 30, 10]
   clerk.enter("\try")
   expect clerk.desk.count.votes() == [30, 60, 10]
 }
 
 // Only codes have to be unique, and here all three places have the same name.
-fn among_namesakes(typed: Str) -> Clerk {
-  renamed =
+fn namesakes() -> District {
+  district.parse(
     fixtures.vale_json.replace("Millpond", "Hall").replace("Mill", "Hall").replace("School", "Hall")
-  var clerk = Clerk { desk: Desk.new(district.parse(renamed)) }
-  clerk.enter(typed)
-  clerk
+  )
 }
 
 test "a held call says which of two places with the same name to ring back" {
-  screen = among_namesakes("12\rt1 1 1 fy\t").screen()
+  screen = after("12\rt1 1 1 fy\t", namesakes()).screen()
   expect screen.contains("1 1h05 12 Hall HELD") and screen.contains("Call 1, 12 Hall:")
 }
 
@@ -77,7 +70,8 @@ test "no screen about a call looks the same for two callers" {
   (code, other) = each(("11", "12"), ("11", "2"), ("12", "2"))
 
   // A final count of nothing is held, with the same doubt at every place.
-  screens = [code, other].map(caller => { among_namesakes("{caller}\rt0 0 0 fy{keys}").screen() })
+  screens =
+    [code, other].map(caller => { after("{caller}\rt0 0 0 fy{keys}", namesakes()).screen() })
 
   expect screens[0] != screens[1]
 }
@@ -92,30 +86,24 @@ test "a long ballot scrolls, and its leader and verdict stay in sight" {
       + places
       + "}]}"
   )
-  var clerk = Clerk { desk: Desk.new(long) }
-  clerk.enter("11\rt{"1 ".repeat(29)}4321")
+  var clerk = after("11\rt{"1 ".repeat(29)}4321", long)
   expect clerk.screen().contains("30 Name30 0 4,321_")
   clerk.enter(" fy")
   expect clerk.screen().contains("Name30 4,321") and clerk.screen().contains("UNASSAILABLE")
 }
 
 // One area, 100, with the places 101 to 140.
-fn in_a_wide_area(typed: Str) -> Clerk {
-  places =
-    List.filled_by(40, at => district.Place { code: "{101 + at}", name: "Hall", electorate: 100 })
-  wide = district.District {
+fn wide_area() -> District {
+  places = List.filled_by(40, at => Place { code: "{101 + at}", name: "Hall", electorate: 100 })
+  District {
     name: "Wide",
     candidates: ["Ash", "Birch"],
-    areas: [district.Area { code: "100", name: "All", places }],
+    areas: [Area { code: "100", name: "All", places }],
   }
-
-  var clerk = Clerk { desk: Desk.new(wide) }
-  clerk.enter(typed)
-  clerk
 }
 
 test "a long list of places scrolls, and opens at the first again" {
-  var clerk = in_a_wide_area("100\rtp{"v".repeat(39)} ")
+  var clerk = after("100\rtp{"v".repeat(39)} ", wide_area())
   expect clerk.work().contains("[ ] 139 Hall ┃ [x] 140 Hall") and not clerk.work().contains("101")
   clerk.enter("\rp")
   expect clerk.work().contains("[ ] 101 Hall") and not clerk.work().contains("140")
@@ -128,7 +116,7 @@ test "the read-back, held calls and log give the codes named, or how many if the
     ("a", "Names 40 places "),
   )
   then = each("", "y\t", "y\tr", "y\td", "y\te", "y\t\t")
-  expect in_a_wide_area("100\rt1 1 fp{ticks}\r{then}").work().contains(shown)
+  expect after("100\rt1 1 fp{ticks}\r{then}", wide_area()).work().contains(shown)
 }
 
 const bursts = [
@@ -141,7 +129,7 @@ test "no keys break the screen, or lower a total without a key that confirms a c
   columns: u8,
   rows: u8,
 ) {
-  var clerk = after("12\rt40 40 10 y{swapped_call}")
+  var clerk = after("12\rt40 40 10 y{swapped_call}", vale())
   var confirmed = List<(Size, Report)>()
   for choice in choices {
     burst = bursts[choice % bursts.size]
