@@ -2,6 +2,7 @@
 import extra/tui { Key }
 import ./area_count { Report, Tally }
 import ./count { Count }
+import ./desk { Call, Desk }
 import ./district { District, Source, Votes }
 import ./names
 
@@ -43,6 +44,17 @@ pub fn count_after(reports: [(Source, Report)]) -> Count {
   var count = Count.new(vale())
   for (source, report) in reports { count.add(source, report) }
   count
+}
+
+pub const now = Moment.epoch()
+
+pub fn submit(edit desk: Desk, source: Source, report: Report) -> Call {
+  desk.handle(:submit(source, report), now)
+}
+
+// Waives whatever doubts there are.
+pub fn release(edit desk: Desk, call: Call) -> Call {
+  desk.handle(:release(call, desk.doubts_about(call)), now)
 }
 
 // Lets a test write any key as one character.

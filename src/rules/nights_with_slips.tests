@@ -1,21 +1,13 @@
 // Whole nights against the real ballots, in which callers get figures wrong and put them right, the
 // area's office passes wrong figures on, and clerks amend, release and discard as they like.
 import random
-import ./area_count { Report }
-import ./desk { Call, Desk, Request }
-import ./district { Source, Votes }
-import ./doubts { Doubt }
-import ./fixtures { addition, correction, naming, total, vale }
-import ./results { Results }
-
-table Phone | source: Source    | voters: Int {
-  mill      | fixtures.mill     | 1000
-  school    | fixtures.school   | 500
-  millpond  | fixtures.millpond | 200
-  north     | fixtures.north    | 1500
-}
-
-const places = [Phone.mill, :school, :millpond]
+import ../area_count { Report }
+import ../ballots { Batch, Phone, Pile, places }
+import ../desk { Call, Desk, Request }
+import ../district { Votes }
+import ../doubts { Doubt }
+import ../fixtures { addition, correction, naming, total, vale }
+import ../results { Results }
 
 // Which of its places the office adds up, and whether it says so.
 table Reach | ticks: Str | places: [Phone] {
@@ -25,7 +17,6 @@ table Reach | ticks: Str | places: [Phone] {
   both      | "xx"       | [:mill, :school]
 }
 
-type Batch = Int where 0 <= it <= 150
 type Slip = swap | extra_digit | lost_digit | early_final
 type Message = batch | repeated_batch | running_total | correction
 
@@ -39,8 +30,6 @@ type Step =
   | amend(u8, is_correction: Bool)
   | release(u8)
   | discard(u8)
-
-type Pile { cast: List<Votes> = [0, 0, 0], phoned: List<Votes> = [0, 0, 0], is_over: Bool = false }
 
 type World {
   desk: Desk,
@@ -98,7 +87,7 @@ fn World.truth(edit self, phone: Phone, message: Message) -> Report {
     is_final = known.all(((_, is_over)) => is_over)
   } else {
     edit pile = @piles[Int(phone)]
-    batch = List.filled_by(3, at => Votes(pile.cast[at] - pile.phoned[at]))
+    batch = pile.unphoned()
     pile.phoned = pile.cast
     if message is :batch | :repeated_batch { return addition(batch) }
     (figures, is_final) = (pile.cast, pile.is_over)
@@ -190,11 +179,7 @@ fn World.stands_by(self, call: Call, doubt: Doubt) -> Bool {
 fn World.play(edit self, step: Step) {
   match step {
     :count(:north, _) => {}
-    :count(place, batch) => {
-      edit pile = @piles[Int(place)]
-      if pile.is_over or pile.cast.sum() + batch.sum() > place.voters { return }
-      for at, votes in batch { pile.cast[at] += votes }
-    }
+    :count(place, batch) => @piles[Int(place)].count(batch, place.voters)
     :finish(:north) => for edit pile in @piles[..2] { pile.is_over = true }
     :finish(place) => @piles[Int(place)].is_over = true
     :reach(reach) => @reach = reach
