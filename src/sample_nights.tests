@@ -3,60 +3,8 @@ import ./app { Tab }
 import ./area_count { Report }
 import ./clerks { Clerk, after, air, meanwhile, published, restarted, results_file }
 import ./desk { Call }
-import ./fixtures { sample, typed }
-
-const mistyped = "11\rt900 50 20 10 y"
-const mended = "11\rc90 50 20 10 y"
-
-test "mending our own mistake leaves the area's total, and a withdrawal lowers it" {
-  calls = "{mistyped}10\rt1000 500 170 80 y{mended}"
-  expect air(after("{calls}w")) == [190, 500, 170, 80]
-
-  var clerk = after("{calls}m")
-  if each(false, true) { clerk = restarted(clerk) }
-  expect clerk.desk.count.areas[0].tally(0).votes == [90, 50, 20, 10]
-  expect air(clerk) == [1000, 500, 170, 80]
-  clerk.enter("10\rt1100 550 180 90 y")
-  expect air(clerk) == [1100, 550, 180, 90]
-}
-
-test "mending our own mistake leaves the area final, and a withdrawal reopens it" {
-  (key, achebe, outstanding) = each(("m", 2155, 0), ("w", 1345, 2673))
-  clerk = after("{mistyped}10\rt2155 1196 407 204 fy{mended}{key}")
-  harbour = clerk.desk.count.areas[0]
-  expect harbour.tally(0).votes == [90, 50, 20, 10]
-  expect harbour.votes() == [achebe, 1196, 407, 204] and harbour.outstanding() == outstanding
-}
-
-test "an area total that our own mistake held up can be released once that's mended" {
-  var clerk = after("{mistyped}10\rt800 400 140 70 y{mended}m")
-  expect air(clerk) == [90, 50, 20, 10] and clerk.desk.calls[1].status is :held
-  clerk.enter("\try")
-  expect air(clerk) == [800, 400, 140, 70]
-}
-
-test "before either key, the screen shows what a withdrawal would take off the area's total" {
-  (area_call, cost) = each(
-    ("10\rt1000 500 170 80 y", "Takes off Harbour's total: Imogen Achebe 810."),
-    ("10\rt2155 1196 407 204 fy", "Takes off Harbour's total: Imogen Achebe 810, and reopens it."),
-    ("10\rt800 400 140 70 y\try!", "Takes off Harbour's total: Imogen Achebe 800."),
-    ("", "Takes nothing off Harbour's total."),
-  )
-  clerk = after("{mistyped}{area_call}{mended}")
-  expect clerk.work().contains(cost) and clerk.work().ends_with("Harbour's total stays as it is.")
-  expect clerk.screen().ends_with("w withdraw them m our mistake Esc back")
-}
-
-test "the held calls and the log say whose slip it was, and amending asks again" {
-  var clerk = after("11\rt600 300 100 50 y11\rc300 600 100 50 ym\t")
-  expect clerk.work().contains("Our mistake. Replaces 600 / 300 / 100 / 50")
-  clerk.enter("eyy")
-  expect clerk.app.form?.stage == :whose_slip
-  clerk.enter("w\t")
-  expect clerk.work().contains("Caller's slip. Withdraws 600 / 300 / 100 / 50")
-  clerk.enter("esym\t\t")
-  expect clerk.desk.held_count() == 0 and clerk.work().contains("Our mistake. Replaces 600")
-}
+import ./fixtures { typed }
+import ./sample_calls { custom_house, finished, naming_11_12_14, naming_11_14, naming_13, opening }
 
 test "both keys and every figure are in sight at 80x24, however many doubts there are" {
   harbour = "11\rt1200 300 100 50 y14\rt744 462 166 81 fy10\rt3600 1000 350 150 fy"
@@ -79,54 +27,6 @@ test "both keys and every figure are in sight at 80x24, however many doubts ther
 
   expect clerk.work().contains("It will be held") and clerk.work().contains("and reopens it.")
   expect clerk.work().ends_with("total stays as it is.")
-}
-
-test "a call that no amendment could air can only be discarded, and asks for a new call" {
-  var clerk = after("31\rt100 40 15 20 y31\ra10 30 5 5 y\tesy\t")
-  expect air(clerk) == [40, 100, 15, 20]
-  before = clerk.screen()
-  expect before.contains("d discard") and not before.contains("e amend")
-  expect clerk.work().contains("Take the fresh total as a new call.")
-  clerk.enter("er")
-  expect clerk.screen() == before
-
-  clerk.enter("!31\rt50 130 20 25 y")
-  expect air(clerk) == [50, 130, 20, 25]
-}
-
-test "after a place's withdrawal, its area's totals are held until one is released" {
-  var clerk = after("11\rt900 350 110 60 y10\rt1300 550 180 90 y11\rc700 350 110 60 yw")
-  expect air(clerk) == [1100, 550, 180, 90]
-  for (figures, decision) in [("1300 550 180 90", "d"), ("1150 580 190 95", "r")] {
-    clerk.enter("10\rt{figures} y\t")
-    expect air(clerk) == [1100, 550, 180, 90]
-    expect clerk.work()
-      .ends_with("? Call 3 corrects one of its places. Do these figures include it?")
-    clerk.enter("{decision}y!")
-  }
-
-  expect air(clerk) == [1150, 580, 190, 95]
-  clerk.enter("10\rt1200 600 200 100 y")
-  expect air(clerk) == [1200, 600, 200, 100]
-}
-
-test "a correction doesn't come off a newer area total, whichever is released first" {
-  var clerk = after("11\rt600 300 100 50 y11\rc300 600 100 50 yw10\rt1100 1000 200 100 y\tv")
-  expect clerk.desk.held_count() == 2 and clerk.work().contains("? Call 2 corrects")
-  clerk.enter(each("ryry", "^ryry"))
-  expect clerk.desk.held_count() == 0
-  expect air(clerk) == [1100, 1000, 200, 100] and air(restarted(clerk)) == air(clerk)
-}
-
-// Every place from this area on has given its expected figures as a final total.
-fn finished(first_area: Size = 0, but_for: Str = "") -> Clerk {
-  places = sample().areas[first_area..].flat_map(area => area.places)
-  after(
-    places
-      .filter(place => place.code != but_for)
-      .map(place => "{place.code}\rt{typed(place.expected)}fy")
-      .join("")
-  )
 }
 
 test "an unassailable lead has a warning while corrections that dispute it are held" {
@@ -173,13 +73,6 @@ test "every tab warns, with the number held, just when a call is held against an
     expect shown.contains("before calling the result") == is_disputed
   }
 }
-
-// The keys that name some of Harbour's places, when none is ticked.
-const naming_11_14 = "p vvv \r"
-const naming_11_12_14 = "p v vv \r"
-const naming_13 = "pvv \r"
-
-const opening = "10\rt1400 800 270 140 {naming_11_14}y12\rt400 200 70 30 y"
 
 test "a place moves the air at once only if its area's total leaves it out" {
   var clerk = after(opening)
@@ -235,22 +128,6 @@ test "naming a close-run place clears a swap, unless the list is left by Esc" {
   expect air(clerk) == [360, 270, 50, 90] and clerk.screen().contains(" 1 of 13 places in")
 }
 
-test "a withdrawal touches only the area's reports that cover its place" {
-  var clerk = after("{opening}12\rc300 200 70 30 y")
-  expect clerk.work().contains("Takes nothing off Harbour's total, which doesn't cover this place.")
-  clerk.enter("w")
-  expect air(clerk) == [1700, 1000, 340, 170]
-  clerk.enter("10\rt1450 830 280 145 {naming_11_14}y")
-  expect air(clerk) == [1750, 1030, 350, 175]
-  clerk.enter("10\rt1850 1030 350 175 {naming_11_12_14}y\t")
-  expect clerk.work().contains("? Call 3 corrects one of its places.")
-
-  clerk.enter("dy!11\rt700 350 110 60 y11\rc650 350 110 60 y")
-  expect clerk.work().contains("Takes off Harbour's total: Imogen Achebe 50.")
-  clerk.enter("w")
-  expect air(clerk) == [1700, 1030, 350, 175]
-}
-
 test "the names, the figures and all seven of an area's doubts are in sight at 80x24" {
   // A call's number can push its heading onto a second line.
   others = "21\rt1 1 1 1 y".repeat(each(0, 9))
@@ -297,8 +174,6 @@ test "a final total leaves the result open while a place that it leaves out coul
       == (lead, outstanding, places, is_called)
   }
 }
-
-const custom_house = "11\rt700 350 110 60 y"
 
 test "= takes the figures so far, and the air waits for the read-back" {
   var clerk = after("{custom_house}11\rt750 380 ==")
@@ -658,21 +533,6 @@ test "a correction's ticks follow each newer total that c brings, unless they're
     form = clerk.app.form else panic("the correction is open")
     for place, is_ticked in expected { expect form.names.includes(place) == is_ticked }
   }
-}
-
-// Harbour's final total is held for its turnout, and then a withdrawal at 11 as a swap.
-const held_withdrawal = "{custom_house}10\rt2300 2000 700 300 fy11\rc200 ===yw"
-
-test "a held withdrawal's release question says what it would now take off its area's total" {
-  var clerk = after("{held_withdrawal}\tvr")
-  expect clerk.work().contains("Takes nothing off Harbour's total. Have you rung back")
-  if each(false, true) { meanwhile(edit clerk, "\try") } else { clerk.enter("n^ryr") }
-  expect clerk.work().contains(
-    "Takes off Harbour's total: Imogen Achebe 500, and reopens it. That total stops being final."
-  )
-  expect air(clerk) == [2300, 2000, 700, 300]
-  clerk.enter("y")
-  expect air(clerk) == [1800, 2000, 700, 300]
 }
 
 test "the longest release question for a withdrawal is in sight at 80x24" {
