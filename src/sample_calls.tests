@@ -27,3 +27,21 @@ pub fn finished(first_area: Size = 0, but_for: Str = "") -> Clerk {
       .join("")
   )
 }
+
+pub const first_boxes = "11\rt300 150 50 30 y"
+
+// What a caller says of one candidate: how many votes they've gained, or "same as before".
+pub type Row = gains(u8) | same
+
+// The keys for a running total.
+pub fn keyed(rows: [Row], so_far: [u8]) -> Text {
+  List
+    .filled_by(rows.size, at => match rows[at] {
+      :gains(votes) => "{Int(so_far[at]) + votes} "
+      :same => "="
+    })
+    .join("")
+}
+
+// 11's first total, which is released if it's held.
+pub fn opening_total(votes: [u8]) -> Text { "11\rt{typed(votes)}y\try!" }

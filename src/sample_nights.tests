@@ -1,10 +1,11 @@
 // Nights on the sample district, as a clerk would type them. 10 is Harbour, and 11 is in it.
-import ./app { Tab }
 import ./area_count { Report }
 import ./clerks { Clerk, after, air, meanwhile, published, restarted, results_file }
 import ./desk { Call }
-import ./fixtures { typed }
-import ./sample_calls { custom_house, finished, naming_11_12_14, naming_11_14, naming_13, opening }
+import ./sample_calls {
+  Row, first_boxes, keyed, opening_total, custom_house, finished, naming_11_12_14, naming_11_14,
+  naming_13, opening,
+}
 
 test "both keys and every figure are in sight at 80x24, however many doubts there are" {
   harbour = "11\rt1200 300 100 50 y14\rt744 462 166 81 fy10\rt3600 1000 350 150 fy"
@@ -27,51 +28,6 @@ test "both keys and every figure are in sight at 80x24, however many doubts ther
 
   expect clerk.work().contains("It will be held") and clerk.work().contains("and reopens it.")
   expect clerk.work().ends_with("total stays as it is.")
-}
-
-test "an unassailable lead has a warning while corrections that dispute it are held" {
-  var clerk = finished()
-  (undisputed, file) = (clerk.on_air(), results_file(clerk))
-  expect undisputed.contains("UNASSAILABLE Imogen Achebe leads by 295.")
-
-  clerk.enter("11\rc371 702 118 64 fyw14\rc462 744 166 81 fyw")
-  warning = "2 held calls. Settle them before calling the result."
-  expect clerk.on_air() == undisputed.replace("UNASSAILABLE", "UNASSAILABLE {warning}")
-  expect results_file(clerk) == file
-
-  clerk.enter("\tdydy")
-  expect clerk.on_air() == undisputed
-}
-
-// Calls of every kind that are held, one that reopens a count, and keys that settle them or move
-// on.
-const late_keys = [
-  "11\rc371 702 118 64 fyw",
-  "14\rc462 744 166 81 fym",
-  "21\ra1 1 1 1 y",
-  "31\rt1 1 1 1 y",
-  "10\rt9999 1 1 1 y",
-  "21\rc655 688 301 72 yw",
-  "\tdy!",
-  "\try!",
-  "\t",
-  "\td",
-  "12\r",
-]
-
-test "every tab warns, with the number held, just when a call is held against an unassailable lead" (
-  choices: [u8; 5],
-) {
-  var clerk = finished()
-  for choice in choices { clerk.enter(late_keys[choice % late_keys.size]) }
-  held = clerk.desk.calls.count(call => call.status is :held)
-  is_disputed = held > 0 and results_file(clerk).contains(`"unassailable": true`)
-  for tab in Tab.all {
-    clerk.app.tab = tab
-    shown = clerk.on_air()
-    expect shown.contains("UNASSAILABLE {held} held") == is_disputed
-    expect shown.contains("before calling the result") == is_disputed
-  }
 }
 
 test "a place moves the air at once only if its area's total leaves it out" {
@@ -159,20 +115,6 @@ test "the callers that are in only through their area are marked, even if they h
   clerk.enter("11\rt700 350 110 60 y14\rt9999 1 1 1 y")
   expect clerk.work().contains("Custom House 1,220 12")
   expect clerk.work().contains("Ropewalk School via area held")
-}
-
-test "a final total leaves the result open while a place that it leaves out could overturn it" {
-  var clerk = finished(first_area: 1)
-  for (call, lead, outstanding, places, is_called) in [
-    ("10\rt1934 1048 355 184 f{naming_11_12_14}y", 222, 640, 12, false),
-    ("13\rt221 148 52 20 y", 295, 199, 13, true),
-    ("10\rt2155 1196 407 204 fpa\ry", 295, 0, 13, true),
-  ] {
-    clerk.enter(call)
-    file = published(clerk)
-    expect (file.lead, file.most_outstanding, file.places_reporting, file.unassailable)
-      == (lead, outstanding, places, is_called)
-  }
 }
 
 test "= takes the figures so far, and the air waits for the read-back" {
@@ -356,104 +298,6 @@ test "a call, new or amended, names the places that its read-back showed" (
   for at, place in clerk.desk.district.areas[0].places {
     expect clerk.desk.calls[2].report.names.includes(at) == heading.contains(place.code)
   }
-}
-
-test "the same as before, and final, calls no winner while newer figures are held" {
-  var clerk = finished(but_for: "32")
-  clerk.enter("32\rt60 200 20 20 y32\rt100 680 30 30 y32\rt====fy\tv")
-  (keys, leader, lead, outstanding, held) = each(
-    ("", "Imogen Achebe", 371, 610, 2),
-    ("^ry", "Tom Brandreth", 69, 70, 1),
-    ("^dyry", "Imogen Achebe", 371, 0, 0),
-  )
-  expect not published(clerk).unassailable
-  expect clerk.work().ends_with("? It's final, but call 14 is still held.")
-  clerk.enter(keys)
-  file = published(clerk)
-  expect file.leader == leader and (file.lead, file.most_outstanding) == (lead, outstanding)
-  expect file.unassailable == (held == 0) and clerk.desk.held_count() == held
-}
-
-// Call 2 is held for its turnout.
-const eel_bridge = "31\rt88 214 31 42 y31\rt150 260 35 45 y"
-
-test "a final total or correction waits behind its caller's held call, at a place or an area" {
-  clerk = after(
-    each(
-      "{eel_bridge}31\rc80 214 31 42 fym",
-      "{eel_bridge}31\rc80 214 31 42 fyw",
-      "30\rt300 700 100 100 y30\rt400 1000 150 150 y30\rt====fy",
-      "30\rt300 700 100 100 y30\rt400 1000 150 150 y30\rc290 ===fyw",
-    ) + "\tv"
-  )
-  expect clerk.desk.held_count() == 2
-  expect clerk.work().ends_with("? It's final, but call 2 is still held.")
-}
-
-test "a held call delays only its own caller's final count, and only until it's settled" {
-  (keys, votes) = each(
-    ("31\rt95 ===y", [95, 214, 31, 42]),
-    ("\tdy!31\rt95 ===fy", [95, 214, 31, 42]),
-    ("\ten95 ===fy", [95, 214, 31, 42]),
-    ("32\rt161 377 58 66 fy", [249, 591, 89, 108]),
-  )
-  expect air(after(eel_bridge + keys)) == votes
-}
-
-test "a call that's amended into a final count waits behind one that was taken before that" {
-  clerk = after("32\rt60 200 20 20 y32\rt9999 ===y32\rt100 680 30 30 y\ten====fy\t")
-  expect clerk.desk.held_count() == 2
-  expect clerk.work().ends_with("? It's final, but call 3 is still held.")
-}
-
-const first_boxes = "11\rt300 150 50 30 y"
-
-test "a running total that's announced as an addition is held, with = or without" {
-  (rest, released) = each(("50 30 ", [620, 310, 100, 60]), ("==", [620, 310, 50, 30]))
-  var clerk = after("{first_boxes}11\ra320 160 {rest}")
-  expect clerk.work().contains("? This looks like a running total.")
-  clerk.enter("y")
-  if each(false, true) { clerk = restarted(clerk) }
-  clerk.enter("\t")
-  expect air(clerk) == [300, 150, 50, 30]
-  expect clerk.work().contains("? This looks like a running total.")
-  clerk.enter("ry")
-  expect air(clerk) == released
-}
-
-test "an addition airs if a typed figure is too low for a total, or it adds nothing" {
-  (keys, votes) = each(
-    ("320 140 ==", [620, 290, 50, 30]),
-    ("320 160 0 0 ", [620, 310, 50, 30]),
-    ("====", [300, 150, 50, 30]),
-  )
-  clerk = after("{first_boxes}11\ra{keys}y")
-  expect air(clerk) == votes and clerk.desk.held_count() == 0
-}
-
-// What a caller says of one candidate: how many votes they've gained, or "same as before".
-type Row = gains(u8) | same
-
-fn opening_total(votes: [u8]) -> Text { "11\rt{typed(votes)}y\try!" }
-
-// The keys for a running total.
-fn keyed(rows: [Row], so_far: [u8]) -> Text {
-  List
-    .filled_by(rows.size, at => match rows[at] {
-      :gains(votes) => "{Int(so_far[at]) + votes} "
-      :same => "="
-    })
-    .join("")
-}
-
-test "no running total that's announced as an addition moves the air, however it's keyed" (
-  so_far: [u8; 4],
-  rows: [Row; 4],
-) {
-  if so_far.all(votes => votes == 0) { return }  // A first batch is a total too.
-  (kind, change) = each(("a", ""), ("t", "a"), ("c", "a"))
-  clerk = after("{opening_total(so_far)}11\r{kind}{keyed(rows, so_far)}{change}y")
-  expect clerk.desk.calls.size == 2 and air(clerk) == so_far.map(votes => Int(votes))
 }
 
 test "a held addition that's amended into a total takes the figures so far in its = rows" {

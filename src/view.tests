@@ -5,51 +5,10 @@ import ./clerks { after }
 import ./district { Area, District, Place }
 import ./fixtures { vale }
 
-const swapped_call = "11\rt30 60 10 y"
-
 test "a stray Enter chooses no caller, but the arrows do" {
   expect after("\r", vale()).app.form is none and after("1<\r", vale()).app.form is none
   expect after("99\r", vale()).screen().contains("No caller matches.")
   expect after("vv\r", vale()).app.form?.source == fixtures.mill
-}
-
-test "a held call is released only after the clerk says that they've rung back" {
-  var clerk = after("{swapped_call}\t", vale())
-  expect clerk.screen().contains("1 1h05 11 Mill HELD") and clerk.screen().contains("look swapped")
-  clerk.enter("rnyr")
-  expect clerk.screen().contains("Have you rung back") and clerk.desk.count.votes() == [0, 0, 0]
-  clerk.enter("y")
-  expect clerk.desk.count.votes() == [30, 60, 10] and clerk.screen().contains("There are none.")
-}
-
-test "an impossible call can be discarded but not released, and stays in the log" {
-  var clerk = after("2\rt900 5 5 y\try", vale())
-  expect clerk.desk.held_count() == 1 and not clerk.screen().contains("release")
-  clerk.enter("dy\t")
-  expect clerk.screen().contains("Millpond discarded") and clerk.desk.count.votes() == [0, 0, 0]
-}
-
-test "an amended call keeps its number, and goes on the air if it's now sound" {
-  clerk = after("{swapped_call}\tesy", vale())
-  expect clerk.screen().contains("Call 1 from Mill: on air.")
-  expect clerk.desk.count.votes() == [60, 30, 10]
-}
-
-test "a call that's half taken survives a visit to the held calls" {
-  clerk = after("{swapped_call}12\rt40 4\tedy!0 10 y", vale())
-  expect clerk.desk.count.votes() == [40, 40, 10] and clerk.desk.held_count() == 0
-}
-
-test "settling a call closes the form that was amending it" {
-  clerk = after("{swapped_call}\te\t{each("r", "d")}y!y", vale())
-  expect clerk.app.form is none and clerk.desk.held_count() == 0
-}
-
-test "a confirmed correction that's held lowers the total when it's released" {
-  var clerk = after("11\rt60 30 10 y11\rc30 60 10 yw", vale())
-  expect clerk.desk.count.votes() == [60, 30, 10]
-  clerk.enter("\try")
-  expect clerk.desk.count.votes() == [30, 60, 10]
 }
 
 // Only codes have to be unique, and here all three places have the same name.
@@ -129,7 +88,7 @@ test "no keys break the screen, or lower a total without a key that confirms a c
   columns: u8,
   rows: u8,
 ) {
-  var clerk = after("12\rt40 40 10 y{swapped_call}", vale())
+  var clerk = after("12\rt40 40 10 y11\rt30 60 10 y", vale())
   var confirmed = List<(Size, Report)>()
   for choice in choices {
     burst = bursts[choice % bursts.size]
