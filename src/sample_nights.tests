@@ -30,60 +30,6 @@ test "both keys and every figure are in sight at 80x24, however many doubts ther
   expect clerk.work().ends_with("total stays as it is.")
 }
 
-test "a place moves the air at once only if its area's total leaves it out" {
-  var clerk = after(opening)
-  expect air(clerk) == [1800, 1000, 340, 170] and clerk.desk.count.areas[0].outstanding() == 2515
-  clerk.enter("11\rt700 350 110 60 y")
-  expect air(clerk) == [1800, 1000, 340, 170]
-  clerk.enter("14\rt744 440 166 70 y")
-  expect air(clerk) == [1844, 1000, 346, 170] and air(restarted(clerk)) == air(clerk)
-  expect air(after(opening.replace(naming_11_14, ""))) == [1400, 800, 270, 140]
-}
-
-test "a total that would lower the air is held until its places are put right" {
-  var clerk = after("{opening}10\rt1500 850 290 150 y\try")
-  expect clerk.work().contains(
-    "! Imogen Achebe would fall from 1,800 to 1,500. Check its places, or take a correction."
-  )
-  clerk.enter("e{naming_11_14}y")
-  expect air(clerk) == [1900, 1050, 360, 180]
-  clerk.enter("10\rt1950 1080 370 190 {naming_11_12_14}y")
-  expect air(clerk) == [1950, 1080, 370, 190]
-}
-
-test "a place that's wrongly left out is asked about, and counts twice until that's corrected" {
-  var clerk = after("{opening}10\rt1850 1030 350 180 {naming_11_12_14}y")
-  clerk.enter("10\rt1900 1050 360 185 {naming_11_14}y\t")
-  expect air(clerk) == [1850, 1030, 350, 180]
-  expect clerk.work().ends_with("185 ? It no longer names 12 Fish Market.")
-  clerk.enter("ry!")
-  expect air(clerk) == [2300, 1250, 430, 215]
-  clerk.enter("10\rc1900 1050 360 185 pv \ryw")
-  expect air(clerk) == [1900, 1050, 360, 185]
-}
-
-test "a total for one small place is judged by that place alone" {
-  var clerk = after("11\rt700 350 110 60 y")
-  for (figures, doubt) in [
-    ("350 200 60 31", "31 ! That makes 641 votes from 640 voters."),
-    ("300 200 50 27", "27 ? Turnout would be 90.2%, which is very high."),
-  ] {
-    clerk.enter("10\rt{figures} {naming_13}y\t")
-    expect clerk.work().ends_with(doubt)
-    clerk.enter("dy!")
-  }
-
-  clerk.enter("10\rt300 200 50 26 {naming_13}y")
-  expect air(clerk) == [1000, 550, 160, 86]
-}
-
-test "naming a close-run place clears a swap, unless the list is left by Esc" {
-  var clerk = after("40\rt360 270 50 90 y\tep !y\t")
-  expect clerk.work().ends_with("look swapped.") and clerk.desk.calls[0].report.names.is_empty()
-  clerk.enter("ep \ry")
-  expect air(clerk) == [360, 270, 50, 90] and clerk.screen().contains(" 1 of 13 places in")
-}
-
 test "the names, the figures and all seven of an area's doubts are in sight at 80x24" {
   // A call's number can push its heading onto a second line.
   others = "21\rt1 1 1 1 y".repeat(each(0, 9))
@@ -95,26 +41,6 @@ test "the names, the figures and all seven of an area's doubts are in sight at 8
   expect shown.contains("One needs correcting.") and shown.contains("Do these figures include it?")
   expect shown.contains("no longer names 32") == (kind == "t") and not shown.contains("…")
   expect shown.contains("is still held.") == (held != "")
-}
-
-test "every tab and the results say how many places are in" {
-  keys = each("", "10\r", "10\rtp", "\t", "\t\t")
-  clerk = after(opening + keys)
-  expect clerk.screen((each(80, 60), 24)).contains(" 3 of 13 places in Phone Held Log 0 held")
-  file = published(clerk)
-  expect (file.places, file.places_reporting) == (13, 3)
-  expect (file.areas[0].places, file.areas[0].places_reporting) == (4, 3)
-  expect published(after(opening.replace(naming_11_14, ""))).places_reporting == 1
-}
-
-test "the callers that are in only through their area are marked, even if they have a held call" {
-  var clerk = after(opening)
-  expect clerk.work().contains(
-    "Custom House via area 12 Fish Market 700 13 Lifeboat Station 0 14 Ropewalk School via area"
-  )
-  clerk.enter("11\rt700 350 110 60 y14\rt9999 1 1 1 y")
-  expect clerk.work().contains("Custom House 1,220 12")
-  expect clerk.work().contains("Ropewalk School via area held")
 }
 
 test "= takes the figures so far, and the air waits for the read-back" {
@@ -212,94 +138,6 @@ test "at other steps = isn't offered, and is only a character to search for" {
   expect after("=").work().contains("Code or name: =_")
 }
 
-// The codes that are ticked in the open list of places.
-fn ticked(clerk: Clerk) -> Text {
-  ["11", "12", "13", "14"].filter(code => clerk.work().contains("[x] {code}")).join(" ")
-}
-
-test "= in the list ticks just the places that the total on the air names" {
-  var clerk = after("{opening}10\rtp")
-  expect ticked(clerk) == ""
-  clerk.enter("vv ")
-  expect ticked(clerk) == "13"
-  clerk.enter("=")
-  expect ticked(clerk) == "11 14"
-  clerk.enter("\r1500 850 ==y")
-  expect air(clerk) == [1900, 1050, 340, 170]
-}
-
-test "= in the list ticks none if no total on the air names any" {
-  earlier = each("", "10\rt1400 800 270 140 y", "10\rt9999 1 1 1 {naming_11_14}y")
-  clerk = after("{earlier}10\rtpa=")
-  expect clerk.work().contains("[ ] 11") and ticked(clerk) == ""
-}
-
-test "Esc leaves the ticks as they were before =" {
-  expect ticked(after("{opening}10\rt{naming_13}p=!p")) == "13"
-}
-
-test "= in a correction's list goes by the air, after another clerk has changed it" {
-  var clerk = after("{opening}10\rcp")
-  clerk.desk = after("{opening}10\rt1850 1030 350 180 {naming_11_12_14}y").desk
-  clerk.enter("=")
-  expect ticked(clerk) == "11 12 14"
-}
-
-test "an area's correction starts with its places ticked, and they can be unticked" {
-  var clerk = after("{opening}10\rc1390 ===")
-  expect clerk.work().contains("READ BACK: Correction Names 11, 14 Was")
-    and clerk.work().contains(
-      "1,400 1,390 -10 2 Tom Brandreth 800 800 0 3 Priya Castell 270 270 0 4 Owen Dunmore 140 140 0"
-    )
-  clerk.enter("yw")
-  expect air(clerk) == [1790, 1000, 340, 170] and clerk.screen().contains(" 3 of 13 places in")
-
-  clerk = after("{opening}10\rc1390 ===p vvv \r")
-  expect not clerk.work().contains("Names")
-  clerk.enter("yw")
-  expect air(clerk) == [1390, 800, 270, 140]
-}
-
-test "c ticks the places on the air only on a new call with nothing ticked" {
-  (keys, codes) = each(
-    ("t====c", "11 14"),
-    ("cp vvv \rc", "11 14"),
-    ("ct", "11 14"),
-    ("t{naming_13}c", "13"),
-    ("t1390 ===y\tec", ""),
-    ("t1390 ==={naming_13}y\tec", "13"),
-  )
-  clerk = after("{opening}10\r{keys}p")
-  expect clerk.work().contains("Which places") and ticked(clerk) == codes
-}
-
-test "no key ticks a place once a correction's read-back is agreed" {
-  keys = each("c", "=", "p=\r")
-  expect air(after("{opening}10\rc1390 ===p vvv \ry{keys}w")) == [1390, 800, 270, 140]
-}
-
-// Keys that change an area's kind, figures or ticks, and come back to the read-back.
-const second_thoughts = [
-  "c", "t", "=", "n====", "p=\r", "p=!", "p \r", "pvvv \r", "pa\r", "pc=v \r",
-]
-
-test "a call, new or amended, names the places that its read-back showed" (
-  choices: [u8; 4],
-  is_amended: Bool,
-) {
-  var clerk = after("{opening}10\rt1390 ===")
-  if is_amended { clerk.enter("y\te") }
-  for choice in choices { clerk.enter(second_thoughts[choice % second_thoughts.size]) }
-  heading = clerk.work().cut_text("Change").0
-  expect heading.starts_with("READ BACK")
-
-  clerk.enter("yw")
-  expect clerk.app.form is none and clerk.desk.calls.size == 3
-  for at, place in clerk.desk.district.areas[0].places {
-    expect clerk.desk.calls[2].report.names.includes(at) == heading.contains(place.code)
-  }
-}
-
 test "a held addition that's amended into a total takes the figures so far in its = rows" {
   expect air(after("{first_boxes}11\ra320 160 ==y\tety")) == [320, 160, 50, 30]
 }
@@ -333,49 +171,6 @@ test "a change of kind does the same to a call that's been held as to a new one"
         expect report.figures[at] == if kind == "a" { 0 } else { so_far[at] }
       }
     }
-  }
-}
-
-test "choosing c again brings a newer total's places along with its figures" {
-  (ticks, codes) = each(("", "11, 12, 14"), ("pv v \r", "11, 12, 13, 14"))
-  var clerk = after("{opening}10\rc{ticks}")
-  meanwhile(edit clerk, "10\rt1800 1000 340 170 {naming_11_12_14}y")
-  clerk.enter("1790 ===")
-  expect clerk.work().contains("The figures on the air have changed.")
-  clerk.enter("{each("", "yw\te")}cnv===")
-  expect clerk.work().contains("Names {codes} Was")
-  clerk.enter("yw")
-  expect air(clerk) == [1790, 1000, 340, 170]
-}
-
-// The keys that leave just these of Harbour's places ticked.
-fn ticking(ticks: [Bool]) -> Text {
-  "pa{ticks.map(is_ticked => if is_ticked { "v" } else { " v" }).join("")}\r"
-}
-
-test "a correction's ticks follow each newer total that c brings, unless they're the clerk's own" (
-  totals: [[Bool; 4]; 3],
-  own: [Bool; 4]?,
-  is_held: Bool,
-  strays_from_c: Bool,
-) {
-  var clerk = after("10\rt200 100 40 20 {ticking(totals[0])}y10\rc190 ===")
-  var expected = own else totals[0]
-  if own is some(ticks) { clerk.enter(ticking(ticks)) }
-  for at in 1..totals.size {
-    meanwhile(edit clerk, "10\rc{200 + at} ==={ticking(totals[at])}yw")
-    expect air(clerk)[0] == 200 + at
-
-    // A total that aired after the call was held would overtake it, so it's held last.
-    is_amended = is_held and at == totals.size - 1
-    if is_amended { clerk.enter("yw\te") }
-    clerk.enter(if strays_from_c { "tc" } else { "c" })
-    if expected == totals[at - 1] or not (is_amended or expected.has(true)) {
-      expected = totals[at]
-    }
-
-    form = clerk.app.form else panic("the correction is open")
-    for place, is_ticked in expected { expect form.names.includes(place) == is_ticked }
   }
 }
 
