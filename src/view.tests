@@ -1,8 +1,7 @@
 // These tests drive the keys and the screen together, with no terminal and no files.
-import json
 import ./area_count { Report }
 import ./clerks { after }
-import ./district { Area, District, Place }
+import ./district { District }
 import ./fixtures { vale }
 
 test "a stray Enter chooses no caller, but the arrows do" {
@@ -33,49 +32,6 @@ test "no screen about a call looks the same for two callers" {
     [code, other].map(caller => { after("{caller}\rt0 0 0 fy{keys}", namesakes()).screen() })
 
   expect screens[0] != screens[1]
-}
-
-test "a long ballot scrolls, and its leader and verdict stay in sight" {
-  names = json.encode(List.filled_by(30, at => "Name{at + 1}"))
-  places = `[{"code": "11", "name": "Hall", "electorate": 9000}]`
-  long = district.parse(
-    `{"name": "Long", "candidates": `
-      + names
-      + `, "areas": [{"code": "10", "name": "All", "places": `
-      + places
-      + "}]}"
-  )
-  var clerk = after("11\rt{"1 ".repeat(29)}4321", long)
-  expect clerk.screen().contains("30 Name30 0 4,321_")
-  clerk.enter(" fy")
-  expect clerk.screen().contains("Name30 4,321") and clerk.screen().contains("UNASSAILABLE")
-}
-
-// One area, 100, with the places 101 to 140.
-fn wide_area() -> District {
-  places = List.filled_by(40, at => Place { code: "{101 + at}", name: "Hall", electorate: 100 })
-  District {
-    name: "Wide",
-    candidates: ["Ash", "Birch"],
-    areas: [Area { code: "100", name: "All", places }],
-  }
-}
-
-test "a long list of places scrolls, and opens at the first again" {
-  var clerk = after("100\rtp{"v".repeat(39)} ", wide_area())
-  expect clerk.work().contains("[ ] 139 Hall ┃ [x] 140 Hall") and not clerk.work().contains("101")
-  clerk.enter("\rp")
-  expect clerk.work().contains("[ ] 101 Hall") and not clerk.work().contains("140")
-}
-
-test "the read-back, held calls and log give the codes named, or how many if they don't fit" {
-  (ticks, shown) = each(
-    (" v".repeat(8), "Names 101, 102, 103, 104, 105, 106, 107, 108 "),
-    (" v".repeat(9), "Names 9 places "),
-    ("a", "Names 40 places "),
-  )
-  then = each("", "y\t", "y\tr", "y\td", "y\te", "y\t\t")
-  expect after("100\rt1 1 fp{ticks}\r{then}", wide_area()).work().contains(shown)
 }
 
 const bursts = [

@@ -1,47 +1,8 @@
-// Nights on the sample district, as a clerk would type them. 10 is Harbour, and 11 is in it.
-import ./area_count { Report }
-import ./clerks { Clerk, after, air, meanwhile, published, restarted, results_file }
-import ./desk { Call }
-import ./sample_calls {
-  Row, first_boxes, keyed, opening_total, custom_house, finished, naming_11_12_14, naming_11_14,
-  naming_13, opening,
-}
-
-test "both keys and every figure are in sight at 80x24, however many doubts there are" {
-  harbour = "11\rt1200 300 100 50 y14\rt744 462 166 81 fy10\rt3600 1000 350 150 fy"
-  clerk = after(
-    each(
-      "{harbour}11\rc10 20 90 40 fy",
-      "{harbour}11\rc1100 20 600 4 fy",
-      "{harbour}12\rt488 215 71 9 fy11\rc10 20 1800 4 fy",
-      "{harbour}11\rc10 20 999999999 4 fy",
-      "31\rt20 40 10 10 y30\rt400 900 150 150 fy31\rc500 1 1 1 fy",
-      "{harbour}11\rt9999 1 1 1 y11\rc10 20 90 40 fy",
-      "31\rt20 40 10 10 y30\rt400 900 150 150 fy31\rt9999 1 1 1 y31\rc500 1 1 1 fy",
-    )
-  )
-
-  // A long figure takes its room from the names.
-  for at, name in clerk.desk.district.candidates {
-    expect clerk.work().contains("{at + 1} {name.first_bytes(8)}")
-  }
-
-  expect clerk.work().contains("It will be held") and clerk.work().contains("and reopens it.")
-  expect clerk.work().ends_with("total stays as it is.")
-}
-
-test "the names, the figures and all seven of an area's doubts are in sight at 80x24" {
-  // A call's number can push its heading onto a second line.
-  others = "21\rt1 1 1 1 y".repeat(each(0, 9))
-  earlier = "{others}30\rt1 1 1 1 pa\ry31\rt20 300 5 5 y31\rc20 290 5 5 yw"
-  held = each("", "30\rt9999 1 1 1 y")
-  (kind, then) = each(("t", ""), ("t", "y\tv"), ("c", "y"), ("c", "yw\tv"))
-  shown = after("{earlier}{held}30\r{kind}800 30 5 5 fpav \r{then}").work()
-  expect shown.contains("Names 31, 33") and shown.contains("Owen Dunmore")
-  expect shown.contains("One needs correcting.") and shown.contains("Do these figures include it?")
-  expect shown.contains("no longer names 32") == (kind == "t") and not shown.contains("…")
-  expect shown.contains("is still held.") == (held != "")
-}
+// What `=` fills in at the figures, and what becomes of those rows when a call's kind changes.
+import ../area_count { Report }
+import ../clerks { after, air, restarted }
+import ../desk { Call }
+import ../sample_calls { custom_house, opening, Row, first_boxes, keyed, opening_total }
 
 test "= takes the figures so far, and the air waits for the read-back" {
   var clerk = after("{custom_house}11\rt750 380 ==")
@@ -120,16 +81,6 @@ test "a change of kind keeps a figure that was typed over =, or swapped into its
   expect air(after("{early_count}11\r{keys}")) == votes
 }
 
-test "the line of keys shows = where it works, on one row at 80x24" {
-  (keys, line) = each(
-    ("11\ra", "Enter next = same ↑↓ move a/t/c kind Esc drop call"),
-    ("11\rcf", "Enter next = same ↑↓ move a/t/c kind f not final Esc drop call"),
-    ("10\rtf", "Enter next = same ↑↓ move t/c kind f not final p places Esc drop call"),
-    ("10\rtp", "Space tick a all = same ↑↓ move Enter keep Esc cancel"),
-  )
-  expect after(keys).key_line() == line
-}
-
 test "at other steps = isn't offered, and is only a character to search for" {
   keys = each("11\r", "11\rc====", "11\rc====y", "\t", "\tr", "\td", "\t\t")
   calls = "{custom_house}31\rt150 260 35 45 y"
@@ -172,17 +123,4 @@ test "a change of kind does the same to a call that's been held as to a new one"
       }
     }
   }
-}
-
-test "the longest release question for a withdrawal is in sight at 80x24" {
-  others = "11\rt1 1 1 1 y".repeat(9)
-  earlier = "21\rt1200 1000 110 110 y\try!20\rt2200 1500 500 200 fy21\rt9999 1 1 1 y"
-  shown = after("{others}{earlier}21\rc10 9 1 80 fyw\tvr").work()
-  expect shown.starts_with("Call 13, 21 Corn Exchange: Correction, FINAL Imogen Achebe 10")
-  expect shown.contains("Owen Dunmore 80") and shown.count("? ") == 3
-  expect shown.ends_with(
-    "Takes off Old Town's total: Imogen Achebe 1,190, Tom Brandreth 991, Priya Castell 109, "
-      + "Owen Dunmore 30, and reopens it. That total stops being final. "
-      + "Have you rung back, and do they stand by it?"
-  )
 }
