@@ -11,7 +11,7 @@ import ./view
 
 pub data Clerk { app: App = App {}, desk: Desk }
 
-fn Clerk.press(edit self, key: Key) {
+pub fn Clerk.press(edit self, key: Key) {
   request = @app.press(key, @desk) else return
   @app.saved(@desk.handle(request, Moment.epoch()))
 }

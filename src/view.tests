@@ -1,13 +1,39 @@
 // These tests drive the keys and the screen together, with no terminal and no files.
+import extra/tui { Key }
 import ./area_count { Report }
 import ./clerks { after }
 import ./district { District }
 import ./fixtures { vale }
+import ./sample_calls { custom_house }
 
 test "a stray Enter chooses no caller, but the arrows do" {
   expect after("\r", vale()).app.form is none and after("1<\r", vale()).app.form is none
   expect after("99\r", vale()).screen().contains("No caller matches.")
   expect after("vv\r", vale()).app.form?.source == fixtures.mill
+}
+
+// The code of the caller that Enter takes after these keys.
+fn caller_after(keys: [Key]) -> Text {
+  var clerk = after("")
+  for key in keys { clerk.press(key) }
+  clerk.press(:enter)
+  form = clerk.app.form else panic("no call was taken")
+  clerk.desk.district.caller(form.source).code
+}
+
+test "the list of callers moves by a page, and to either end" {
+  expect caller_after([:down]) == "10"
+  expect caller_after([:down, :page_down]) == "31"
+  expect caller_after([:down, :page_down, :page_down]) == "43"
+  expect caller_after([:down, :end, :page_up]) == "21"
+  expect caller_after([:down, :end, :home]) == "10"
+}
+
+test "under 80 columns the results are left out, but not how many places are in" {
+  clerk = after(custom_house)
+  expect clerk.screen((80, 24)).contains("On the air")
+  narrow = clerk.screen((79, 24))
+  expect not narrow.contains("On the air") and narrow.contains(" 1 of 13 places in Phone")
 }
 
 // Only codes have to be unique, and here all three places have the same name.

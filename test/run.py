@@ -45,6 +45,14 @@ def results(folder):
         return json.load(file)
 
 
+def bad_command_lines():
+    os.mkdir("empty")
+    for arguments in [[], ["--old", "night"]]:
+        command = [os.environ["PROGRAM"], *arguments]
+        ended = subprocess.run(command, cwd="empty", capture_output=True)
+        assert ended.returncode == 2 and os.listdir("empty") == [], (ended, os.listdir("empty"))
+
+
 def sample_night():
     clerk = Clerk("--new", "sample")
     clerk.type("11\rt410\r220\r70\r35\ry")
@@ -151,6 +159,7 @@ def held_calls_in_a_large_area(folder):
 
 
 signal.alarm(240)
+bad_command_lines()
 sample_night()
 large_night(area_count=20, clerk_count=4, calls_each=5)
 large_night(area_count=1, clerk_count=8, calls_each=3)

@@ -39,6 +39,18 @@ test "an addition waits behind its caller's held call" {
   expect desk.count.votes() == [35, 65, 11]
 }
 
+test "an addition that waited behind a repeat stays held once that's discarded" {
+  var clerk = after("11\ra300 150 50 30 y11\ra300 150 50 30 y11\ra20 10 5 5 y\t")
+  expect clerk.work().ends_with("Owen Dunmore 30 ? Call 1 already brought these same votes.")
+  clerk.enter("v")
+  expect clerk.work().ends_with("Owen Dunmore 5 ? It adds to call 2, which is still held.")
+  clerk.enter("^dy")
+  expect clerk.work().contains("Call 3,") and clerk.work().ends_with("Owen Dunmore 5")
+  expect clerk.desk.calls[2].status is :held and air(clerk) == [300, 150, 50, 30]
+  clerk.enter("ry")
+  expect air(clerk) == [320, 160, 55, 35]
+}
+
 test "a running total that's announced as an addition is held, with = or without" {
   (rest, released) = each(("50 30 ", [620, 310, 100, 60]), ("==", [620, 310, 50, 30]))
   var clerk = after("{first_boxes}11\ra320 160 {rest}")

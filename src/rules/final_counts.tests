@@ -1,6 +1,16 @@
-// A final count waits while its caller has another call held.
+// A final count changes only by a correction, and waits while its caller has another call held.
 import ../clerks { after, air, published }
 import ../sample_calls { finished }
+
+test "the form says that a count is final, and a change to it can be dropped" {
+  var clerk = after("11\rt700 350 110 60 fy11\r")
+  expect clerk.work().ends_with("This count is already final.")
+  clerk.enter("t710\r===")
+  expect clerk.work().contains("! This count is final, so a change takes a correction.")
+  clerk.enter("!!")
+  expect clerk.screen().contains("Dropped. Nothing was changed.")
+  expect clerk.desk.calls.size == 1 and clerk.desk.held_count() == 0
+}
 
 test "the same as before, and final, calls no winner while newer figures are held" {
   var clerk = finished(but_for: "32")

@@ -1,6 +1,6 @@
 // An area's total covers the places that it names, and the others are added on top.
 import ../clerks { after, air, published, restarted }
-import ../sample_calls { naming_11_12_14, naming_11_14, naming_13, opening }
+import ../sample_calls { custom_house, naming_11_12_14, naming_11_14, naming_13, opening }
 
 test "a place moves the air at once only if its area's total leaves it out" {
   var clerk = after(opening)
@@ -10,6 +10,14 @@ test "a place moves the air at once only if its area's total leaves it out" {
   clerk.enter("14\rt744 440 166 70 y")
   expect air(clerk) == [1844, 1000, 346, 170] and air(restarted(clerk)) == air(clerk)
   expect air(after(opening.replace(naming_11_14, ""))) == [1400, 800, 270, 140]
+}
+
+test "a total that's behind its places is held, and releasing it doesn't lower them" {
+  var clerk = after("{custom_house}10\rt650 400 120 70 y\t")
+  expect clerk.work().ends_with("? Its places have already reported 700 for Imogen Achebe.")
+  expect air(clerk) == [700, 350, 110, 60]
+  clerk.enter("ry")
+  expect air(clerk) == [700, 400, 120, 70]
 }
 
 test "a total that would lower the air is held until its places are put right" {

@@ -1,6 +1,6 @@
 // What `=` fills in at the figures, and what becomes of those rows when a call's kind changes.
 import ../area_count { Report }
-import ../clerks { after, air, restarted }
+import ../clerks { after, air, meanwhile, restarted }
 import ../desk { Call }
 import ../sample_calls { custom_house, opening, Row, first_boxes, keyed, opening_total }
 
@@ -63,6 +63,18 @@ test "= takes the figure that's shown, after another clerk has changed the air" 
   expect clerk.work().contains("Tom Brandreth {shown}")
   clerk.enter("yw")
   expect clerk.desk.held_count() == held and air(clerk)[1] == 380
+}
+
+test "choosing c again brings newer figures under Was, and leaves the = rows as they were" {
+  var clerk = after("{custom_house}11\rc=305\r==")
+  meanwhile(edit clerk, "11\ra100 0 10 5 y")
+  clerk.enter("c")
+  expect clerk.work().contains(
+    "Was Now Change 1 Imogen Achebe 800 700 -100 2 Tom Brandreth 350 305 -45 "
+      + "3 Priya Castell 120 110 -10 4 Owen Dunmore 65 60 -5"
+  )
+  clerk.enter("ym")
+  expect air(clerk) == [700, 305, 110, 60]
 }
 
 const early_count = "11\rt100 50 20 10 y"

@@ -17,6 +17,15 @@ test "a final total leaves the result open while a place that it leaves out coul
   }
 }
 
+test "the summary says so when just one vote could remain" {
+  var clerk = finished(but_for: "43")
+  clerk.enter("43\rt23 78 16 12 y\t")
+  expect clerk.work().ends_with("? Turnout would be 99.2%, which is very high.")
+  clerk.enter("ry")
+  expect published(clerk).summary
+    == "Imogen Achebe leads by 281. At most 1 vote could remain. The lead is unassailable."
+}
+
 test "an unassailable lead has a warning while corrections that dispute it are held" {
   var clerk = finished()
   (undisputed, file) = (clerk.on_air(), results_file(clerk))
