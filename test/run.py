@@ -7,6 +7,7 @@ import pty
 import signal
 import struct
 import subprocess
+import tempfile
 import termios
 import threading
 import time
@@ -62,11 +63,24 @@ def sample_night():
     assert results("sample")["counted"] == 1640, results("sample")
 
 
-def large_night(area_count, clerk_count, calls_each):
-    """Clerks work at once, 10,000 calls into a night with 1,000 places and 12 candidates."""
-    folder = f"large{area_count}"
+CANDIDATES = 12
+AT_EACH_PLACE = 100
+DOWN, END = "\x1b[B", "\x1b[F"
+REST_AS_BEFORE = "=" * (CANDIDATES - 1)
+NAMING_ALL_BUT_THE_FIRST = "pa \r"
+
+
+def each_has(votes):
+    return f"{votes} " * CANDIDATES
+
+
+def large_night(area_count):
+    """Saves a night of 10,000 calls, after which each of 1,000 places has 100 votes for everyone.
+
+    The first area is 100000, and its places are numbered from 100001. Returns the folder.
+    """
     size = 1000 // area_count
-    names = [f"Candidate {at}" for at in range(12)]
+    names = [f"Candidate {at}" for at in range(CANDIDATES)]
     codes = [[f"{10 + area}{place:04}" for place in range(size + 1)] for area in range(area_count)]
     areas = [
         {"code": area, "name": area, "places": [{"code": c, "name": c, "electorate": 5000} for c in places]}
@@ -75,95 +89,111 @@ def large_night(area_count, clerk_count, calls_each):
     events = []
     for call in range(10_000):
         source = {"area": call % 1000 // size, "place": call % size}
-        report = {"kind": "running_total", "figures": [10 * (call // 1000 + 1)] * 12}
+        report = {"kind": "running_total", "figures": [10 * (call // 1000 + 1)] * CANDIDATES}
         events += [{"taken": [source, report]}, {"aired": call + 1}]
     history = [{"at": "2027-01-07T22:00:00Z", "event": event} for event in events]
 
-    os.mkdir(folder)
+    folder = tempfile.mkdtemp(dir=".")
     with open(f"{folder}/district.json", "w") as file:
         json.dump({"name": "Large", "candidates": names, "areas": areas}, file)
     with open(f"{folder}/calls.json", "w") as file:
         json.dump({"layout": {"candidates": names, "codes": codes}, "history": history}, file)
 
-    clerks = [Clerk(folder) for _ in range(clerk_count)]
-    calls = clerk_count * calls_each
-    callers = [code for area in codes for code in area[1:]]
+    return folder
+
+
+def check(what, folder, keys_by_clerk, first, others):
+    """Times clerks who type at once, and checks the first candidate's votes and the others'."""
+    clerks = [Clerk(folder) for _ in keys_by_clerk]
     start = time.monotonic()
-    for at, code in enumerate(callers[:calls]):
-        clerks[at % clerk_count].type(f"{code}\ra" + "7\r" * 12 + "y")
+    for clerk, keys in zip(clerks, keys_by_clerk):
+        clerk.type(keys)
     for clerk in clerks:
         clerk.leave()
-    print(f"{calls} calls took {time.monotonic() - start:.2f} s")
-    votes = [each["votes"] for each in results(folder)["candidates"]]
-    assert votes == [100_000 + 7 * calls] * 12, votes
+    print(f"{what} took {time.monotonic() - start:.2f} s")
+
+    published = results(folder)
+    votes = [each["votes"] for each in published["candidates"]]
+    assert votes == [first] + [others] * (CANDIDATES - 1), (what, votes)
+    assert published["places_reporting"] == 1000, what
+
+    os.remove(f"{folder}/results.json")
+    Clerk(folder).leave()
+    assert results(folder) == published, f"{what} read back differently"
 
 
-def corrections_in_a_large_area(folder):
-    """Carries on a large night with one area, whose last places have 100 votes for everyone."""
+def one_large_area(earlier_keys):
+    """A large night with every place in one area, at which an earlier clerk typed these keys."""
+    folder = large_night(area_count=1)
     clerk = Clerk(folder)
-    start = time.monotonic()
-    area_total = "100000\rt" + "150000 " * 12 + "y"
-    clerk.type(area_total)
-    clerk.type("100999\rc" + "90 " * 12 + "ym")
-    clerk.type("101000\rc" + "70 " * 12 + "yw")
-    clerk.type(area_total)
+    clerk.type(earlier_keys)
     clerk.leave()
-    print(f"2 corrections and 2 area totals took {time.monotonic() - start:.2f} s")
-    votes = [each["votes"] for each in results(folder)["candidates"]]
-    assert votes == [150_000 - 30] * 12, votes
+    return folder
 
 
-def names_in_a_large_area(folder):
-    """Carries on that night with totals that leave out the first place, which has 107 each."""
-    clerk = Clerk(folder)
-    start = time.monotonic()
-    clerk.type("100000\rt" + "160000 " * 12 + "pa \ry")
-    clerk.type("\t\x1b[Bry\t\t")  # It's held for the withdrawal, below the last total.
-    clerk.type("100001\ra" + "5 " * 12 + "y")
-    clerk.type("100000\rt" + "170000 " * 12 + "pa \ry")
-    clerk.leave()
-    print(f"2 totals that name 999 places, a release and a batch took {time.monotonic() - start:.2f} s")
-    votes = [each["votes"] for each in results(folder)["candidates"]]
-    assert votes == [170_000 + 107 + 5] * 12, votes
-    assert results(folder)["places_reporting"] == 1000
+def clerks_at_once(area_count, clerk_count, calls_each):
+    calls = clerk_count * calls_each
+    batches = [f"{100001 + at}\ra{each_has(7)}y" for at in range(calls)]
+    keys = ["".join(batches[clerk::clerk_count]) for clerk in range(clerk_count)]
+    votes = 1000 * AT_EACH_PLACE + 7 * calls
+    check(f"{calls} calls", large_night(area_count), keys, votes, votes)
 
 
-def same_as_before_in_a_large_area(folder):
-    """Carries on that night, keeping the 999 names and all but the first figure."""
-    clerk = Clerk(folder)
-    start = time.monotonic()
-    rest = "=" * 11
-    clerk.type(f"100000\rtp=\r171000 {rest}y")
-    clerk.type(f"100000\rc170990 {rest}yw")
-    clerk.type(f"100001\ra3 {rest}y")
-    clerk.leave()
-    print(f"a total, a correction and a batch keyed with = took {time.monotonic() - start:.2f} s")
-    votes = [each["votes"] for each in results(folder)["candidates"]]
-    assert votes == [170_990 + 112 + 3] + [170_000 + 112] * 11, votes
+def corrections():
+    """Only the `w` comes off the area's total, which is held when it's given again."""
+    area_total = f"100000\rt{each_has(150_000)}y"
+    keys = area_total + f"100999\rc{each_has(90)}ym" + f"101000\rc{each_has(70)}yw" + area_total
+    votes = 150_000 - (AT_EACH_PLACE - 70)
+    check("2 corrections and 2 area totals", large_night(area_count=1), [keys], votes, votes)
 
 
-def held_calls_in_a_large_area(folder):
-    """Carries on that night, amending a held total into a batch, and releasing a withdrawal."""
-    clerk = Clerk(folder)
-    start = time.monotonic()
-    rest = "=" * 11
-    clerk.type(f"100998\rt5 {rest}y")
-    clerk.type(f"100998\rc60 {rest}fyw")
-    clerk.type(f"100001\rt2 {rest}y")
-    clerk.type("\t\x1b[Feay")  # End chooses the last held call.
-    clerk.type("\t\x1b[Fry")
-    clerk.leave()
-    print(f"3 held calls, an amendment and a release took {time.monotonic() - start:.2f} s")
-    votes = [each["votes"] for each in results(folder)["candidates"]]
-    assert votes == [170_990 - 40 + 115 + 2] + [170_000 + 112] * 11, votes
+def named_places():
+    """The first place, with its batch, is added on top of the totals that leave it out."""
+    area_total = f"100000\rt{each_has(150_000)}y"
+    folder = one_large_area(area_total + f"101000\rc{each_has(70)}yw" + area_total)
+    keys = (
+        f"100000\rt{each_has(160_000)}{NAMING_ALL_BUT_THE_FIRST}y"
+        f"\t{DOWN}ry\t\t"  # It's held for the withdrawal, below the last total.
+        f"100001\ra{each_has(5)}y"
+        f"100000\rt{each_has(170_000)}{NAMING_ALL_BUT_THE_FIRST}y"
+    )
+    votes = 170_000 + AT_EACH_PLACE + 5
+    check("2 totals that name 999 places, a release and a batch", folder, [keys], votes, votes)
+
+
+def same_as_before():
+    """`=` keeps the 999 names, and all but the first figure."""
+    folder = one_large_area(f"100000\rt{each_has(170_000)}{NAMING_ALL_BUT_THE_FIRST}y")
+    keys = (
+        f"100000\rtp=\r171000 {REST_AS_BEFORE}y"
+        f"100000\rc170990 {REST_AS_BEFORE}yw"
+        f"100001\ra3 {REST_AS_BEFORE}y"
+    )
+    first, others = 170_990 + AT_EACH_PLACE + 3, 170_000 + AT_EACH_PLACE
+    check("a total, a correction and a batch keyed with =", folder, [keys], first, others)
+
+
+def held_calls():
+    """Three calls are held. The last is amended into a batch, and then the `w` is released."""
+    folder = one_large_area(f"100000\rt{each_has(170_000)}{NAMING_ALL_BUT_THE_FIRST}y")
+    keys = (
+        f"100998\rt5 {REST_AS_BEFORE}y"
+        f"100998\rc60 {REST_AS_BEFORE}fyw"
+        f"100001\rt2 {REST_AS_BEFORE}y"
+        f"\t{END}eay"
+        f"\t{END}ry"
+    )
+    withdrawn, batch = AT_EACH_PLACE - 60, 2
+    others = 170_000 + AT_EACH_PLACE
+    check("3 held calls, an amendment and a release", folder, [keys], others - withdrawn + batch, others)
 
 
 signal.alarm(240)
 bad_command_lines()
 sample_night()
-large_night(area_count=20, clerk_count=4, calls_each=5)
-large_night(area_count=1, clerk_count=8, calls_each=3)
-corrections_in_a_large_area("large1")
-names_in_a_large_area("large1")
-same_as_before_in_a_large_area("large1")
-held_calls_in_a_large_area("large1")
+clerks_at_once(area_count=20, clerk_count=4, calls_each=5)
+clerks_at_once(area_count=1, clerk_count=8, calls_each=3)
+corrections()
+named_places()
+same_as_before()
+held_calls()
