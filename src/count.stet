@@ -1,6 +1,7 @@
 // The figures that are on the air for the whole district.
-import ./area_count { AreaCount, Report, Tally }
+import ./area_count { AreaCount }
 import ./district { District, Source }
+import ./reports { Report, Tally }
 import ./standing { Standing }
 
 pub type Count { pub readonly candidates: Size, pub readonly areas: List<AreaCount> }

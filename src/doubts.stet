@@ -1,8 +1,8 @@
 // Reasons to keep a report off the air until someone has rung back.
-import ./area_count { Conflict, Report }
 import ./count { Count }
 import ./district { District, Source, Votes }
 import ./names { Names }
+import ./reports { Conflict, Report }
 
 const high_turnout_percent = 90
 const low_turnout_percent = 20

@@ -12,7 +12,7 @@ fn mill_again(earlier: [Votes], report: Report) -> List<Doubt> {
 }
 
 fn mill_corrects(earlier: [Votes], figures: [Votes]) -> List<Doubt> {
-  mill_again(earlier, correction(area_count.Tally { votes: earlier }, figures))
+  mill_again(earlier, correction(reports.Tally { votes: earlier }, figures))
 }
 
 test "turnout is doubted above 90%, and impossible above 100%" {

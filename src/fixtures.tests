@@ -1,10 +1,10 @@
 // A small district with round numbers, and short ways to write reports.
 import extra/tui { Key }
-import ./area_count { Report, Tally }
 import ./count { Count }
 import ./desk { Call, Desk }
 import ./district { District, Source, Votes }
 import ./names
+import ./reports { Report, Tally }
 
 pub const vale_json = `{"name": "Vale", "candidates": ["Ash", "Birch", "Cedar"], "areas": [`
   + `{"code": "10", "name": "North", "places": [`

@@ -1,10 +1,10 @@
 // The form for one call, driven by single keys: the kind, the figures, and then the read-back.
 import extra/tui { Key }
-import ./area_count { Kind, Report, Tally }
 import ./desk { Call, Desk, Request }
 import ./district { Source, Votes }
 import ./doubts { Doubt }
 import ./names { Names }
+import ./reports { Kind, Report, Tally }
 
 pub type Stage =
   | kind

@@ -1,5 +1,5 @@
-import ./area_count { Tally }
 import ./fixtures { addition, correction, final_total, key_for, mill, naming, north, total, vale }
+import ./reports { Tally }
 
 fn outcome(keys: Str, source: Source = mill) -> Outcome {
   desk = Desk.new(vale())

@@ -1,5 +1,5 @@
-import ./area_count { Report }
 import ./fixtures { final_total, mill, north, total, vale }
+import ./reports { Report }
 
 // Draws the form after these keys, with one earlier report on the air. Spacing is left out.
 fn drawn(earlier: (Source, Report), source: Source, typed: Str) -> Text {

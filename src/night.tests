@@ -1,10 +1,10 @@
 import sim
 import system { FakeDisk }
 import tasks
-import ./area_count { Report }
 import ./fixtures {
   addition, correction, final_total, mill, naming, north, school, total, vale_json,
 }
+import ./reports { Report }
 import ./results { Results }
 
 with Fs, Disk, FileInfo, FileControl = FakeDisk.new()

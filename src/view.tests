@@ -1,9 +1,9 @@
 // These tests drive the keys and the screen together, with no terminal and no files.
 import extra/tui { Key }
-import ./area_count { Report }
 import ./clerks { after }
 import ./district { District }
 import ./fixtures { vale }
+import ./reports { Report }
 import ./sample_calls { custom_house }
 
 test "a stray Enter chooses no caller, but the arrows do" {

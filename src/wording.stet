@@ -1,7 +1,7 @@
 // How the desk's findings are put to a clerk.
-import ./area_count { Conflict, Kind }
 import ./district { District, Source }
 import ./doubts { Doubt }
+import ./reports { Conflict, Kind }
 
 // Two places may have the same name, so this gives the code too.
 pub fn caller(district: District, source: Source) -> Text {

@@ -1,12 +1,12 @@
 // Whole nights against the real ballots, in which callers get figures wrong and put them right, the
 // area's office passes wrong figures on, and clerks amend, release and discard as they like.
 import random
-import ../area_count { Report }
 import ../ballots { Batch, Phone, Pile, places }
 import ../desk { Call, Desk, Request }
 import ../district { Votes }
 import ../doubts { Doubt }
 import ../fixtures { addition, correction, naming, total, vale }
+import ../reports { Report }
 import ../results { Results }
 
 // Which of its places the office adds up, and whether it says so.

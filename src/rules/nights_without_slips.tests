@@ -1,9 +1,9 @@
 // Whole nights against the real ballots. Callers tell the truth, but in any order, and sometimes
 // twice. Clerks release or discard held calls whenever they like.
-import ../area_count { Report }
 import ../ballots { Batch, Pile, Place, cast_in, places }
 import ../desk { Desk }
 import ../fixtures { addition, final_total, north, now, release, submit, total, vale }
+import ../reports { Report }
 
 type Step =
   | count(Place, [Batch; 3])

@@ -1,9 +1,9 @@
 // Held calls that newer figures from their caller have made unsafe to air. Those that a place's `w`
 // overtakes are in withdrawals.tests.
-import ../area_count { Kind, Report }
 import ../clerks { after, air }
 import ../desk { Call, Desk }
 import ../fixtures { addition, mill, now, release, submit, total, vale }
+import ../reports { Kind, Report }
 import ../shifts { Shift, steps }
 
 test "a held batch can't be released on top of a later total" {

@@ -1,7 +1,7 @@
 // What `=` fills in at the figures, and what becomes of those rows when a call's kind changes.
-import ../area_count { Report }
 import ../clerks { after, air, meanwhile, restarted }
 import ../desk { Call }
+import ../reports { Report }
 import ../sample_calls { custom_house, opening, Row, first_boxes, keyed, opening_total }
 
 test "= takes the figures so far, and the air waits for the read-back" {

@@ -1,12 +1,12 @@
 // What a place's `w` takes off its area's total, how that's shown first, and how the area is then
 // asked about it.
-import ../area_count { Report }
 import ../clerks { after, air, meanwhile, restarted }
 import ../desk { Call, Desk, Request }
 import ../district { Source }
 import ../fixtures {
   correction, final_total, mill, naming, north, now, release, school, submit, total, vale,
 }
+import ../reports { Report }
 import ../sample_calls { custom_house, mended, mistyped, naming_11_12_14, naming_11_14, opening }
 import ../shifts { Said, Shift, steps }
 
