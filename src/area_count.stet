@@ -5,6 +5,7 @@
 import ./district { Votes }
 import ./names { Names, Part, part_by_places_or_candidates, parts_add_up, parts_keep_order }
 import ./reports { Conflict, Report, Tally, next_tally }
+import ./withdrawals { Loss, area_total_after }
 
 pub data PlaceCount { electorate: Votes, tally: Tally }
 
@@ -204,28 +205,6 @@ pub spec fn AreaCount.exact_places_reporting(self) -> Int {
   })
 }
 
-// The office may have added up figures that a place has now withdrawn, so those votes come off its
-// total too, and that total is no longer final. If it never had them, its next call puts them back.
-pub fn without_withdrawn(office: Tally, before: Tally, after: Tally) -> Tally {
-  require before.votes.size == office.votes.size, after.votes.size == office.votes.size
-  claim if after == before {
-    result == office
-  } else {
-    result.is_lowered_from(office, before, after)
-  }
-
-  if after == before { return office }
-  votes = List.filled_by(office.votes.size, at => {
-    withdrawn = max(before.votes[at] - after.votes[at], 0)
-    Votes(max(office.votes[at] - withdrawn, 0))
-  })
-
-  Tally { votes, names: copy office.names }
-}
-
-// The votes that come off an area's own total, in ballot order, and whether it stops being final.
-pub data Loss { votes: List<Int>, reopens: Bool }
-
 // What the area's own total would lose by a place's report. Only a withdrawal costs it anything.
 pub fn AreaCount.loss_from(self, place: Size, report: Report, is_late: Bool) -> Loss {
   require report.figures.size == @office.votes.size, place < @places.size
@@ -233,25 +212,7 @@ pub fn AreaCount.loss_from(self, place: Size, report: Report, is_late: Bool) -> 
     result.is_between(@office, next.office)
   }
 
-  var after = @office
-  if report.kind is :correction(withdrawn)
-      and report.is_withdrawal()
-      and not is_late
-      and @office.names.covers(place) {
-    corrected = Tally { votes: report.figures, is_final: report.is_final, names: report.names }
-    after = without_withdrawn(@office, withdrawn, corrected)
-  }
-
-  Loss {
-    votes: List.filled_by(after.votes.size, at => @office.votes[at] - after.votes[at]),
-    reopens: @office.is_final and not after.is_final,
-  }
-}
-
-pub spec fn Loss.is_between(self, before: Tally, after: Tally) -> Bool {
-  @reopens == (before.is_final and not after.is_final)
-    and @votes.size == before.votes.size
-    and every at, lost in @votes { after.votes_for(at) == before.votes_for(at) - lost }
+  Loss.between(@office, area_total_after(@office, place, report, is_late))
 }
 
 // Whether this is what a report makes of an area. It leaves no figure open.
@@ -370,16 +331,13 @@ pub fn AreaCount.with_report(
     room_is_within_the_electorate(any_next)
   }
 
-  before = @tally(place)
-  after = next_tally(before, report, @voters(place, report.names))
-  var office = @office, places = @places
-  if place is some(at) {
+  after = next_tally(@tally(place), report, @voters(place, report.names))
+  var places = @places
+  office = if place is some(at) {
     places[at].tally = after
-    if report.is_withdrawal() and not is_late and office.names.covers(at) {
-      office = without_withdrawn(office, before, after)
-    }
+    area_total_after(@office, at, report, is_late)
   } else {
-    office = after
+    after
   }
 
   next = AreaCount { office, places }

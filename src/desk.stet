@@ -1,11 +1,11 @@
 // The night's calls, and what has become of each. Every call starts out held, and putting one on
 // the air is the only way to change the count.
-import ./area_count { Loss }
 import ./count { Count, nobody_falls }
 import ./district { District, Source }
 import ./doubts { Doubt }
 import ./names { Names }
 import ./reports { Report }
+import ./withdrawals { Loss }
 
 pub type Status =
   | held

@@ -1,13 +1,13 @@
 // Draws the form for one call.
 import unicode
 import extra/term_ui as ui
-import ./area_count { Loss }
 import ./desk { Desk }
 import ./district { Source }
 import ./doubts { Doubt }
 import ./form { Form, PlaceList, earlier_tally }
 import ./names { Names }
 import ./styles
+import ./withdrawals { Loss }
 import ./wording
 
 pub fn show(form: Form, desk: Desk) {
