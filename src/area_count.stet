@@ -250,10 +250,12 @@ pub fn AreaCount.with_report(
   is_late: Bool = false,
 ) -> AreaCount {
   require report.figures.size == @office.votes.size, place is not some(at) or at < @places.size
+
+  // What a report does to the area.
   claim if succeeds { result.follows(self, place, report, is_late) }
 
-  // A report of the right kind is only refused if there's no room for its votes, or if it's an
-  // area's running total whose names would lower someone.
+  // When it's accepted. It has to be of the right kind, and is then only refused if there's no room
+  // for its votes, or if it's an area's running total whose names would lower someone.
   spec is_right_kind = report.suits(@tally(place))
     and (report.kind is not :addition or (place is not none and not report.is_final))
   claim if succeeds { is_right_kind }
@@ -265,45 +267,12 @@ pub fn AreaCount.with_report(
     }
   }
 
-  // The caller's tally is what was reported, and no other place's changes.
-  claim if succeeds {
-    result.office.votes.size == @office.votes.size and result.places.size == @places.size
-  }
-
-  claim if succeeds {
-    every candidate, figure in report.figures {
-      result.tally(place).votes[candidate]
-        == figure + if report.kind is :addition { @tally(place).votes[candidate] } else { 0 }
-    }
-  }
-
-  claim if succeeds {
-    every at, other in @places { place == at or result.places[at] == other }
-  }
-
-  // A place's report never adds to the area's own total.
+  // The rest are harm that must never happen. A place's report never adds to the area's own total.
   claim if succeeds and place is not none {
     every candidate, votes in @office.votes { result.office.votes[candidate] <= votes }
   }
 
-  // Neither our own mistake at a place nor a late withdrawal costs the area's own total anything.
-  claim if succeeds and place is not none and (report.is_our_mistake or is_late) {
-    result.office == @office
-  }
-
-  // Nor does anything from a place that the total leaves out.
-  claim if succeeds and place is some(at) and not @office.names.covers(at) {
-    result.office == @office
-  }
-
-  // A count is final only if its own caller has said so.
-  claim if succeeds and result.tally(place).is_final { report.is_final or @tally(place).is_final }
-  claim if succeeds and result.office.is_final { place is none or @office.is_final }
-
-  // A correction only replaces what was confirmed.
-  claim if succeeds and report.kind is :correction(_) { report.corrects(@tally(place)) }
-
-  // Nothing else changes a final count or what it covers, but a total for all its places and more.
+  // A final count, and what it covers, only change by a correction or a total that covers more.
   claim if succeeds and @tally(place).is_final and report.kind is not :correction(_) {
     (was, now) = (@tally(place), result.tally(place))
     if report.names.covers_more_than(was.names) {
