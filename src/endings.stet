@@ -85,7 +85,7 @@ proof fn area_bounds(area: AreaCount, ending: AreaEnding) {
   }
 
   spec ballot = range_list(0, area.office.votes.size)
-  parts_keep_order(area.office.names, ending.turnouts(), area.ceilings())
+  outstanding_covers_every_ending(area, ending.turnouts())
   prove every candidate in ballot {
     area.exact_votes(candidate) <= ending.votes_for(candidate)
   } by {
@@ -108,4 +108,21 @@ proof fn area_bounds(area: AreaCount, ending: AreaEnding) {
   // Nobody's late votes are negative, so one candidate's are at most everyone's.
   prove ballot.sum(candidate => ending.votes_for(candidate) - area.exact_votes(candidate))
     == ending.turnout() - area.exact_counted()
+}
+
+// `turnouts` is how many votes each place really ends with. However many that is, within its
+// electorate and whatever has been called final, no more can arrive than are called outstanding.
+pub proof fn outstanding_covers_every_ending(area: AreaCount, turnouts: [Int]) {
+  require turnouts.size == area.places.size
+  require every at, place in area.places {
+    turnouts[at] <= place.electorate
+      and (not place.tally.is_final or turnouts[at] == place.tally.votes.sum())
+  }
+
+  require not area.office.is_final
+    or area.office.names.sum_of(:covered, turnouts) == area.office.votes.sum()
+  claim turnouts.sum() - area.exact_counted() <= area.exact_outstanding()
+
+  parts_keep_order(area.office.names, turnouts, area.ceilings())
+  parts_add_up(area.office.names, turnouts)
 }
