@@ -1,7 +1,8 @@
 // What one clerk is doing, and where each key goes. It only reads the desk, and asks for changes by
 // returning a Request.
 import extra/tui { Key }
-import ./desk { Call, Desk, Request }
+import ./calls { Call }
+import ./desk { Desk, Request }
 import ./form { Form }
 
 pub table Tab | title: Str {

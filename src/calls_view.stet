@@ -1,7 +1,8 @@
 // Draws the held calls, or the log of them all, with the details of the chosen one.
 import extra/term_ui as ui
 import ./app { App }
-import ./desk { Call, Desk, Request }
+import ./calls { Call }
+import ./desk { Desk, Request }
 import ./form_view { cost_of_withdrawal, list_doubts, list_names }
 import ./styles
 import ./wording
@@ -28,7 +29,7 @@ pub fn show(app: App, desk: Desk, now: Moment) {
       (status, style) = styles.status(call.status)
       match column {
         0 => ui.label("{call.number}", align: :right)
-        1 => ui.label(wording.age(now - call.at), align: :right)
+        1 => ui.label(wording.age(now - desk.time_taken(call)), align: :right)
         2 => ui.label(wording.caller(desk.district, call.source))
         else => ui.label(status, style: style)
       }
@@ -69,7 +70,7 @@ fn question(request: Request, desk: Desk) {
 
 // The area's total may have changed since the call was held, so this goes by the air as it is now.
 fn warn_of_loss(call: Call, desk: Desk) {
-  loss = desk.area_loss(call.heard, call.source, call.report) else return
+  loss = desk.area_loss(call) else return
   ui.text(cost_of_withdrawal(loss, call.source, desk), style: styles.strong)
   if loss.reopens { ui.text("That total stops being final.", style: styles.bad) }
 }

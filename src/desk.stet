@@ -1,32 +1,11 @@
 // The night's calls, and what has become of each. Every call starts out held, and putting one on
 // the air is the only way to change the count.
+import ./calls { Call }
 import ./count { Count, nobody_falls }
 import ./district { District, Source }
 import ./doubts { Doubt }
-import ./names { Names }
 import ./reports { Report }
 import ./withdrawals { Loss }
-
-pub type Status =
-  | held
-  // `change` is what the call did to its caller's tally.
-  | on_air(change: List<Int>)
-  | discarded
-
-// Calls are numbered from 1.
-pub data Call {
-  number: Size,
-  at: Moment,
-  source: Source,
-  report: Report,
-  status: Status = :held,
-  // The latest call's number when this one was last amended. Its figures may be as new as that.
-  amended_after: Size = 0,
-  // The step of the history at which it was taken, or last amended.
-  heard: Size,
-  // Whether it's a withdrawal that went on the air without coming off its area's newer total.
-  is_late: Bool = false,
-}
 
 // One step of the night's history. It records a decision, so replaying it makes no new ones.
 pub type Event =
@@ -67,11 +46,11 @@ pub type Desk {
   // The calls that are on the air, in the order that they went on.
   aired: ProofOnly<List<Call>> = proof_only([]),
 }
-  claim every at, call in @calls { call.number == at + 1 and call.heard < @history.size }
+  claim every at, call in @calls {
+    call.number == at + 1 and call.taken <= call.heard < @history.size
+  }
   claim every call in @calls {
-    every other in @calls {
-      call.heard <= other.heard or call.is_newer_than(other.number)
-    }
+    every other in @calls { (call.number < other.number) == (call.taken < other.taken) }
   }
   claim @count.fits(@district)
 
@@ -91,134 +70,132 @@ pub fn Desk.new(take district: District) -> Desk { Desk { count: Count.new(distr
 
 pub fn Desk.held_count(self) -> Size { @calls.count(call => call.status is :held) }
 pub fn Desk.next_number(self) -> Size { @calls.size + 1 }
+pub fn Desk.time_taken(self, call: Call) -> Moment { @history[call.taken].at }
 
-// The doubts about a report, if it were the call with this number and were heard at this step.
-pub fn Desk.doubts(self, number: Size, heard: Size, source: Source, report: Report) -> List<Doubt> {
-  claim result.any(doubt => doubt is :overtaken(_)) == @calls.any(
-    call => call.supersedes(source, report)
-      and if call.source == source { call.is_newer_than(number) } else { call.heard > heard }
-  )
+// The call that a report would be if it were sent now.
+pub fn Desk.as_new_call(self, source: Source, take report: Report) -> Call {
+  Call { number: @next_number(), source, report, taken: @history.size, heard: @history.size }
+}
 
-  // A report that isn't overtaken has every doubt about its figures, and a batch may have two more.
-  claim if not result.any(doubt => doubt is :overtaken(_)) {
+// What a held call would be if it were amended now.
+pub fn Desk.as_amended(self, call: Call, take report: Report) -> Call {
+  Call { ..call, report, heard: @history.size }
+}
+
+// The doubts about a call that's held, or that hasn't been sent yet.
+pub fn Desk.doubts_about(self, call: Call) -> List<Doubt> {
+  spec is_overtaken = @calls.any(other => {
+    other.supersedes(call)
+      and other.heard > if other.source == call.source { call.taken } else { call.heard }
+  })
+
+  claim result.any(doubt => doubt is :overtaken(_)) == is_overtaken
+
+  // A call that isn't overtaken has every doubt about its figures, but a repeat isn't asked whether
+  // it's a total.
+  claim if not is_overtaken {
     every doubt in doubts.about_figures(
       @district,
       @count,
-      source,
-      report,
-      @is_late(heard, source, report),
+      call.source,
+      call.report,
+      @is_late(call),
     ) {
       result.has(doubt) or (doubt is :looks_like_total and result.any(each => each is :repeats(_)))
     }
   }
 
-  claim if not result.any(doubt => doubt is :overtaken(_)) {
-    result.any(doubt => doubt is :repeats(_))
-      == @calls.any(call => call.is_repeated_by(source, report))
-  }
+  claim is_overtaken
+    or result.any(doubt => doubt is :repeats(_)) == @calls.any(other => other.is_repeated_by(call))
 
-  claim if not result.any(doubt => doubt is :overtaken(_)) {
-    result.any(doubt => doubt is :follows_held(_))
-      == (report.kind is :addition and @calls.any(call => {
-        call.number < number and call.source == source and call.status is :held
+  claim is_overtaken
+    or result.any(doubt => doubt is :follows_held(_))
+      == (call.report.kind is :addition and @calls.any(other => {
+        other.taken < call.taken and other.source == call.source and other.status is :held
       }))
-  }
 
   // A final count is doubted while a call of its caller's that came before it is held.
-  claim if not result.any(doubt => doubt is :overtaken(_)) {
-    result.any(doubt => doubt is :final_after_held(_))
-      == (report.is_final and @calls.any(call => {
-        call.source == source
-          and call.status is :held
-          and (call.number < number or (call.number > number and call.heard < heard))
+  claim is_overtaken
+    or result.any(doubt => doubt is :final_after_held(_))
+      == (call.report.is_final and @calls.any(other => {
+        other.source == call.source
+          and other.status is :held
+          and (other.taken < call.taken or (other.taken > call.taken and other.heard < call.heard))
       }))
-  }
 
   // An area's report is doubted for an older withdrawal that's unanswered, and names the latest.
-  claim if not result.any(doubt => doubt is :overtaken(_)) {
-    result.any(doubt => doubt is :follows_withdrawal(_))
-      == @calls.any(call => call.heard < heard and @awaits_answer(call, source, report))
-  }
+  claim is_overtaken
+    or result.any(doubt => doubt is :follows_withdrawal(_))
+      == @calls.any(other => other.heard < call.heard and @awaits_answer(other, call))
 
   claim every doubt in result {
     doubt is not :follows_withdrawal(named) or any latest in @calls {
       latest.number == named
-        and latest.heard < heard
-        and @awaits_answer(latest, source, report)
+        and latest.heard < call.heard
+        and @awaits_answer(latest, call)
         and not @calls.any(
-          call => latest.heard < call.heard < heard and @awaits_answer(call, source, report)
+          other => latest.heard < other.heard < call.heard and @awaits_answer(other, call)
         )
     }
   }
 
-  if @calls.last_where(call => call.overtakes(number, heard, source, report)) is some(call) {
-    return [:overtaken(call.number)]
+  if @calls.last_where(other => other.overtakes(call)) is some(newer) {
+    return [:overtaken(newer.number)]
   }
 
-  var found =
-    doubts.about_figures(@district, @count, source, report, @is_late(heard, source, report))
-  if report.kind is :addition {
-    if @calls.last_where(call => call.source == source and call.added(report)) is some(call) {
+  var found = doubts.about_figures(@district, @count, call.source, call.report, @is_late(call))
+  if call.report.kind is :addition {
+    if @calls.last_where(other => other.source == call.source and other.added(call.report))
+        is some(other) {
       found.retain(doubt => doubt is not :looks_like_total)
-      found.push(:repeats(call.number))
+      found.push(:repeats(other.number))
     }
 
-    earlier = @calls[..number - 1]
-    if earlier.last_where(call => call.source == source and call.status is :held) is some(call) {
-      found.push(:follows_held(call.number))
+    if @calls.last_where(
+      other => other.source == call.source and other.status is :held and call.is_taken_after(other)
+    ) is some(other) {
+      found.push(:follows_held(other.number))
     }
   }
 
-  if report.is_final
-      and @calls.last_where(call => call.is_held_before(number, heard, source)) is some(call) {
-    found.push(:final_after_held(call.number))
+  if call.report.is_final
+      and @calls.last_where(
+        other => other.source == call.source and other.status is :held and call.comes_after(other)
+      ) is some(other) {
+    found.push(:final_after_held(other.number))
   }
 
-  if source.place is none
-      and @unanswered_withdrawal(source.area, report.names, heard) is some(call) {
-    found.push(:follows_withdrawal(call))
+  if call.source.place is none and @unanswered_withdrawal(call) is some(number) {
+    found.push(:follows_withdrawal(number))
   }
 
   found
 }
 
-// The latest withdrawal before this step, at a place that these names cover, that's unanswered.
-fn Desk.unanswered_withdrawal(self, area: Size, names: Names, heard: Size) -> Size? {
-  totals = @calls.filter(call => call.source == Source { area } and call.status is :on_air(_))
-  unanswered = @calls.filter(call => {
-    call.withdraws_in(area, names)
-      and call.heard < heard
-      and totals.last_where(total => total.allows_for(call)) is none
+// The latest withdrawal before an area's report, at a place that it covers, that's unanswered.
+fn Desk.unanswered_withdrawal(self, call: Call) -> Size? {
+  totals = @calls.filter(other => other.is_aired_total_of(call.source.area))
+  unanswered = @calls.filter(other => {
+    other.withdraws_from(call)
+      and call.is_heard_after(other)
+      and totals.last_where(total => total.allows_for(other)) is none
   })
 
-  unanswered.max_by(call => call.heard)?.number
-}
-
-// Whether this report from an area is newer than a withdrawal at one of its places, and covers it.
-fn Call.allows_for(self, withdrawal: Call) -> Bool {
-  @heard > withdrawal.heard and withdrawal.withdraws_in(@source.area, @report.names)
+  unanswered.max_by(other => other.heard)?.number
 }
 
 // Whether this is a place's withdrawal that its area's total already allows for.
-fn Desk.is_late(self, heard: Size, source: Source, report: Report) -> Bool {
-  source.place is not none and report.is_withdrawal() and @has_newer_total(source.area, heard)
+fn Desk.is_late(self, call: Call) -> Bool {
+  call.source.place is not none
+    and call.report.is_withdrawal()
+    and @calls.any(
+      other => other.is_heard_after(call) and other.is_aired_total_of(call.source.area)
+    )
 }
 
-// Whether a report from the area's office is on the air, and was heard after this step.
-fn Desk.has_newer_total(self, area: Size, heard: Size) -> Bool {
-  @calls.any(
-    call => call.heard > heard and call.source == Source { area } and call.status is :on_air(_)
-  )
-}
-
-// What its area's own total would now lose by a report that was heard at this step. It's none for
-// the area's own report.
-pub fn Desk.area_loss(self, heard: Size, source: Source, report: Report) -> Loss? {
-  @count.areas[source.area].loss_from(try source.place, report, @is_late(heard, source, report))
-}
-
-pub fn Desk.doubts_about(self, call: Call) -> List<Doubt> {
-  @doubts(call.number, call.heard, call.source, call.report)
+// What its area's own total would now lose by a call. It's none for the area's own report.
+pub fn Desk.area_loss(self, call: Call) -> Loss? {
+  @count.areas[call.source.area].loss_from(try call.source.place, call.report, @is_late(call))
 }
 
 pub fn Desk.can_release(self, call: Call) -> Bool {
@@ -228,102 +205,42 @@ pub fn Desk.can_release(self, call: Call) -> Bool {
 // Whether some amendment of a held call wouldn't be overtaken.
 pub fn Desk.can_amend(self, call: Call) -> Bool {
   // Whatever overtakes an addition overtakes every other kind of report too.
-  batch = Report { ..call.report, kind: :addition, same_rows: [] }
-  not @calls.any(other => other.overtakes(call.number, call.heard, call.source, batch))
+  batch = Call { ..call, report: Report { ..call.report, kind: :addition, same_rows: [] } }
+  not @calls.any(other => other.overtakes(batch))
 }
 
-spec fn Call.is_newer_than(self, number: Size) -> Bool {
-  max(@number - 1, @amended_after) >= number
-}
-
-// Whether this call is on the air, and may include or withdraw the votes of an earlier report.
-spec fn Call.supersedes(self, source: Source, earlier: Report) -> Bool {
-  @status is :on_air(_) and @source.area == source.area and match @report.kind {
-    :addition => @source.place == source.place and earlier.kind is not :addition
-    :running_total => @source.place == source.place
-    :correction(_) => @source.place == source.place
-      or (source.place is none
-        and not @report.is_our_mistake
-        and @source.place is some(at)
-        and earlier.names.covers(at))
-  }
-}
-
-// Whether a call is a withdrawal at a place that this office's report covers, which isn't
+// Whether a call is a withdrawal at a place that an area's report covers, which isn't
 // discarded, and which no newer report that covers the place has followed onto the air.
-spec fn Desk.awaits_answer(self, call: Call, office: Source, report: Report) -> Bool {
-  office.place is none
-    and call.source.area == office.area
+spec fn Desk.awaits_answer(self, call: Call, total: Call) -> Bool {
+  total.source.place is none
+    and call.source.area == total.source.area
     and call.source.place is some(at)
-    and report.names.covers(at)
+    and total.report.names.covers(at)
     and call.report.kind is :correction(_)
     and not call.report.is_our_mistake
     and call.status is not :discarded
     and every other in @calls {
-      other.source != office
+      other.source != total.source
         or other.status is not :on_air(_)
         or other.heard <= call.heard
         or not other.report.names.covers(at)
     }
 }
 
-spec fn Call.is_repeated_by(self, source: Source, batch: Report) -> Bool {
-  batch.kind is :addition
-    and @source == source
-    and @status is :on_air(change)
-    and change.sum() > 0
-    and change.size == batch.figures.size
-    and every at, figure in batch.figures { change[at] == figure }
-}
-
-// Whether this call makes an earlier report unsafe to use. Only additions can go in any order.
-fn Call.overtakes(self, number: Size, heard: Size, source: Source, earlier: Report) -> Bool {
-  if @status is not :on_air(_) { return false }
-  if @source == source {
-    // This doesn't go by `heard`, since a later total includes a batch even once that's mended.
-    is_newer = @number > number or @amended_after >= number
-    return is_newer and not (@report.kind is :addition and earlier.kind is :addition)
-  }
-
-  source.place is none and @heard > heard and @withdraws_in(source.area, earlier.names)
-}
-
-// Whether this is another held call from the caller, from before a report was taken or amended.
-fn Call.is_held_before(self, number: Size, heard: Size, source: Source) -> Bool {
-  @source == source
-    and @status is :held
-    and @number != number
-    and (@number < number or @heard < heard)
-}
-
-// Whether this call withdraws figures at a place that these names cover, now or once it's released.
-fn Call.withdraws_in(self, area: Size, names: Names) -> Bool {
-  @report.is_withdrawal()
-    and @status is not :discarded
-    and @source.area == area
-    and @source.place is some(at)
-    and names.covers(at)
-}
-
-// Whether this call added exactly the votes in this batch.
-fn Call.added(self, batch: Report) -> Bool {
-  @status is :on_air(change)
-    and change.any(votes => votes > 0)
-    and change == batch.figures.map(votes => Int(votes))
-}
-
-spec fn Call.answers(self, request: Request) -> Bool {
-  match request {
-    :submit(source, report) => @source == source and @report == report and @status is not :discarded
+// Whether a call is what a request asked for.
+spec fn Request.is_answered_by(self, call: Call) -> Bool {
+  match self {
+    :submit(source, report) =>
+      call.source == source and call.report == report and call.status is not :discarded
     :amend(seen, report) => {
-      @number == seen.number
-        and @source == seen.source
-        and @report == report
-        and @status is not :discarded
+      call.number == seen.number
+        and call.source == seen.source
+        and call.report == report
+        and call.status is not :discarded
     }
-    :release(seen, _) => @status is :on_air(_)
-      and self == Call { ..seen, status: @status, is_late: @is_late }
-    :discard(seen) => self == Call { ..seen, status: :discarded }
+    :release(seen, _) => call.status is :on_air(_)
+      and call == Call { ..seen, status: call.status, is_late: call.is_late }
+    :discard(seen) => call == Call { ..seen, status: :discarded }
   }
 }
 
@@ -348,7 +265,7 @@ pub fn Desk.handle(edit self, request: Request, now: Moment) -> Call {
 
   // The call has the caller and the figures that the clerk sent or saw, and no other call changes.
   claim if succeeds {
-    result.answers(request) and @calls.get(result.number - 1) == result
+    request.is_answered_by(result) and @calls.get(result.number - 1) == result
   }
 
   claim if succeeds {
@@ -367,9 +284,7 @@ pub fn Desk.handle(edit self, request: Request, now: Moment) -> Call {
 
   // While a place's withdrawal is unanswered, only a release airs an area report that covers it.
   claim if succeeds and result.status is :on_air(_) and request is not :release(_, _) {
-    every call in old @calls {
-      not (old self).awaits_answer(call, result.source, result.report)
-    }
+    every call in old @calls { not (old self).awaits_answer(call, result) }
   }
 
   // Only a release airs a final count while its caller has any other figures held.
@@ -427,8 +342,8 @@ pub fn Desk.handle(edit self, request: Request, now: Moment) -> Call {
   call = @calls[number - 1]
   prove if call.status is :held {
     every at, other in old @calls {
-      not (old self).awaits_answer(other, call.source, call.report)
-        or (@calls[at] == other and @awaits_answer(other, call.source, call.report))
+      not (old self).awaits_answer(other, call)
+        or (@calls[at] == other and @awaits_answer(other, call))
     }
   }
 
@@ -442,11 +357,7 @@ pub fn Desk.handle(edit self, request: Request, now: Moment) -> Call {
 }
 
 fn Desk.airing(self, call: Call) -> Event {
-  if @is_late(call.heard, call.source, call.report) {
-    :aired_late(call.number)
-  } else {
-    :aired(call.number)
-  }
+  if @is_late(call) { :aired_late(call.number) } else { :aired(call.number) }
 }
 
 // Applies an event, whether it's new or was saved. Fails with a Refusal.
@@ -476,8 +387,10 @@ pub fn Desk.record(edit self, event: Event, at: Moment) {
     }
   }
 
+  // An amendment is heard now, of a call that was taken when it was.
   claim if succeeds and event is :amended(number, _) {
-    @calls[number - 1].amended_after == @calls.size
+    @calls[number - 1].heard == (old @history).size
+      and @calls[number - 1].taken == (old @calls)[number - 1].taken
   }
 
   claim if fails { @calls == old @calls and @history == old @history }
@@ -488,11 +401,11 @@ pub fn Desk.record(edit self, event: Event, at: Moment) {
       if not @district.has(source) { fail Refusal.unknown_caller }
       @check_ballot(report)
       @check_names(source, report)
-      @calls.push(Call { number: @next_number(), at, source, report, heard: @history.size })
+      @calls.push(@as_new_call(source, report))
     }
     :amended(number, report) => {
       @check_ballot(report)
-      call = Call { ..@held_call(number), report, amended_after: @calls.size, heard: @history.size }
+      call = @as_amended(@held_call(number), report)
       @check_names(call.source, report)
       @calls[number - 1] = call
     }

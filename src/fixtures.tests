@@ -1,7 +1,8 @@
 // A small district with round numbers, and short ways to write reports.
 import extra/tui { Key }
+import ./calls { Call }
 import ./count { Count }
-import ./desk { Call, Desk }
+import ./desk { Desk }
 import ./district { District, Source, Votes }
 import ./names
 import ./reports { Report, Tally }

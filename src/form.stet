@@ -1,6 +1,7 @@
 // The form for one call, driven by single keys: the kind, the figures, and then the read-back.
 import extra/tui { Key }
-import ./desk { Call, Desk, Request }
+import ./calls { Call }
+import ./desk { Desk, Request }
 import ./district { Source, Votes }
 import ./doubts { Doubt }
 import ./names { Names }
@@ -90,9 +91,19 @@ pub fn Form.may_be_our_mistake(self) -> Bool {
   @kind is :correction(_) and @source.place is not none
 }
 
+// The call that the desk would have if the form were sent now.
+pub fn Form.call(self, desk: Desk, is_our_mistake: Bool = false) -> Call? {
+  report = try @report(is_our_mistake)
+  if @amends is some(held) {
+    desk.as_amended(held, report)
+  } else {
+    desk.as_new_call(@source, report)
+  }
+}
+
 pub fn Form.doubts(self, desk: Desk, is_our_mistake: Bool = false) -> List<Doubt> {
-  report = @report(is_our_mistake) else return []
-  desk.doubts(@amends?.number else desk.next_number(), desk.history.size, @source, report)
+  call = @call(desk, is_our_mistake) else return []
+  desk.doubts_about(call)
 }
 
 pub fn Form.suspected_swap(self, desk: Desk) -> (Size, Size)? {

@@ -54,8 +54,8 @@ fn ask_whose_slip(form: Form, desk: Desk) {
     return ui.text("Does the caller withdraw the old figures?", style: styles.bad)
   }
 
-  report = form.report() else panic("a form that's been read back has every figure")
-  loss = desk.area_loss(desk.history.size, form.source, report) else panic("the caller is a place")
+  call = form.call(desk) else panic("a form that's been read back has every figure")
+  loss = desk.area_loss(call) else panic("the caller is a place")
   cost = cost_of_withdrawal(loss, form.source, desk)
   choice("w", "The caller withdraws figures they gave out. {cost}")
   choice("m", "Our mistake, misheard or mistyped. {area_total(form.source, desk)} stays as it is.")

@@ -4,7 +4,8 @@
 // that finds it out of date, so a crash between the two loses nothing.
 import io
 import json { Json }
-import ./desk { Call, Desk, Entry, Request }
+import ./calls { Call }
+import ./desk { Desk, Entry, Request }
 import ./district { District }
 import ./results
 
@@ -121,9 +122,7 @@ pub fn Night.send(edit self, request: Request) -> Call {
   }
 
   // The clerk agreed to what a `w` would take off its area's total before this desk caught up.
-  if call.status is :on_air(_)
-      and on_screen.desk.area_loss(call.heard, call.source, call.report)
-        != @loaded.desk.area_loss(call.heard, call.source, call.report) {
+  if call.status is :on_air(_) and on_screen.desk.area_loss(call) != @loaded.desk.area_loss(call) {
     fail Trouble { message: "the area's total has just changed, so check what this takes off" }
   }
 

@@ -38,6 +38,7 @@ test "a night carries on where it stopped, with its held calls still held" {
 
   io.remove("night/results.json")
   reopened = Night.open("night")
+  expect reopened.desk().history == night.desk().history
   expect reopened.desk().calls == night.desk().calls and reopened.desk().held_count() == 1
   expect published() == [40, 40, 10]
 }
@@ -240,6 +241,7 @@ test "a night with every kind of decision reads back the same" {
 
   io.remove("night/results.json")
   reopened = Night.open("night")
+  expect reopened.desk().history == night.desk().history
   expect reopened.desk().calls == night.desk().calls and reopened.desk().count == night.desk().count
   expect published() == [90, 70, 20]
 }
@@ -256,6 +258,7 @@ test "a desk that follows another's calls ends up as one that's opened afterward
   watcher.refresh()
 
   reopened = Night.open("night")
+  expect watcher.desk().history == reopened.desk().history
   expect watcher.desk().calls == reopened.desk().calls
   expect watcher.desk().count == reopened.desk().count
   expect watcher.warning is none and published() == [90, 70, 20]

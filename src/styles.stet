@@ -1,5 +1,5 @@
 import extra/tui { Style }
-import ./desk { Status }
+import ./calls { Status }
 
 pub const strong = Style { bold: true }
 pub const muted = Style { dim: true }

@@ -76,6 +76,14 @@ test "an amended call keeps its number, and goes on the air if it's now sound" {
   expect clerk.desk.count.votes() == [60, 30, 10]
 }
 
+test "a call's age goes by when it was taken, and not when it was amended" {
+  var clerk = after("12\rt40 40 10 y", vale())
+  call = clerk.desk.handle(:submit(mill, total([30, 60, 10])), now + 20m)
+  _ = clerk.desk.handle(:amend(call, total([31, 60, 10])), now + 50m)
+  clerk.enter("\t\t")
+  expect clerk.work().contains("1 1h05 12 School on air 2 45m 11 Mill HELD")
+}
+
 test "a call that's half taken survives a visit to the held calls" {
   clerk = after("{swapped_call}12\rt40 4\tedy!0 10 y", vale())
   expect clerk.desk.count.votes() == [40, 40, 10] and clerk.desk.held_count() == 0

@@ -2,7 +2,8 @@
 // area's office passes wrong figures on, and clerks amend, release and discard as they like.
 import random
 import ../ballots { Batch, Phone, Pile, places }
-import ../desk { Call, Desk, Request }
+import ../calls { Call }
+import ../desk { Desk, Request }
 import ../district { Votes }
 import ../doubts { Doubt }
 import ../fixtures { addition, correction, naming, total, vale }
@@ -277,7 +278,7 @@ test "long nights do reach the places where the rules meet" {
   worlds = List.filled_by(40, seed => long_night(u64(seed)))
   aired = worlds.flat_map(world => world.desk.calls.filter(call => call.status is :on_air(_)))
   expect aired.count(call => call.source == fixtures.north and call.report.is_final) >= 10
-  expect aired.count(call => call.amended_after > 0) >= 10
+  expect aired.count(call => call.heard > call.taken) >= 10
   expect aired.count(call => call.status is :on_air(change) and change.any(votes => votes < 0))
     >= 10
   expect worlds.count(world => world.trusted.any(shown => shown.unassailable)) >= 5

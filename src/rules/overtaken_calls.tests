@@ -1,7 +1,8 @@
 // Held calls that newer figures from their caller have made unsafe to air. Those that a place's `w`
 // overtakes are in withdrawals.tests.
+import ../calls { Call }
 import ../clerks { after, air }
-import ../desk { Call, Desk }
+import ../desk { Desk }
 import ../fixtures { addition, mill, now, release, submit, total, vale }
 import ../reports { Kind, Report }
 import ../shifts { Shift, steps }

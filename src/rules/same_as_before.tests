@@ -1,6 +1,6 @@
 // What `=` fills in at the figures, and what becomes of those rows when a call's kind changes.
+import ../calls { Call }
 import ../clerks { after, air, meanwhile, restarted }
-import ../desk { Call }
 import ../reports { Report }
 import ../sample_calls { custom_house, opening, Row, first_boxes, keyed, opening_total }
 

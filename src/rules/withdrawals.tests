@@ -1,7 +1,8 @@
 // What a place's `w` takes off its area's total, how that's shown first, and how the area is then
 // asked about it.
+import ../calls { Call }
 import ../clerks { after, air, meanwhile, restarted }
-import ../desk { Call, Desk, Request }
+import ../desk { Desk, Request }
 import ../district { Source }
 import ../fixtures {
   correction, final_total, mill, naming, north, now, release, school, submit, total, vale,
