@@ -67,6 +67,8 @@ pub fn Call.allows_for(self, withdrawal: Call) -> Bool {
   @is_heard_after(withdrawal) and withdrawal.withdraws_from(self)
 }
 
+pub fn Call.is_held_from(self, source: Source) -> Bool { @source == source and @status is :held }
+
 pub fn Call.is_aired_total_of(self, area: Size) -> Bool {
   @source == Source { area } and @status is :on_air(_)
 }

@@ -2,6 +2,7 @@
 // the air is the only way to change the count.
 import ./calls { Call }
 import ./count { Count, nobody_falls }
+import ./cross_checks { awaits_answer }
 import ./district { District, Source }
 import ./doubts { Doubt }
 import ./reports { Report }
@@ -105,38 +106,16 @@ pub fn Desk.doubts_about(self, call: Call) -> List<Doubt> {
     }
   }
 
-  claim is_overtaken
-    or result.any(doubt => doubt is :repeats(_)) == @calls.any(other => other.is_repeated_by(call))
-
-  claim is_overtaken
-    or result.any(doubt => doubt is :follows_held(_))
-      == (call.report.kind is :addition and @calls.any(other => {
-        other.taken < call.taken and other.source == call.source and other.status is :held
-      }))
-
-  // A final count is doubted while a call of its caller's that came before it is held.
-  claim is_overtaken
-    or result.any(doubt => doubt is :final_after_held(_))
-      == (call.report.is_final and @calls.any(other => {
-        other.source == call.source
-          and other.status is :held
-          and (other.taken < call.taken or (other.taken > call.taken and other.heard < call.heard))
-      }))
-
-  // An area's report is doubted for an older withdrawal that's unanswered, and names the latest.
-  claim is_overtaken
-    or result.any(doubt => doubt is :follows_withdrawal(_))
-      == @calls.any(other => other.heard < call.heard and @awaits_answer(other, call))
+  // It has those about other calls too, and no more.
+  claim if not is_overtaken {
+    every doubt in cross_checks.about_other_calls(@calls, call) { result.has(doubt) }
+  }
 
   claim every doubt in result {
-    doubt is not :follows_withdrawal(named) or any latest in @calls {
-      latest.number == named
-        and latest.heard < call.heard
-        and @awaits_answer(latest, call)
-        and not @calls.any(
-          other => latest.heard < other.heard < call.heard and @awaits_answer(other, call)
-        )
-    }
+    doubt is :overtaken(_)
+      or doubts.about_figures(@district, @count, call.source, call.report, @is_late(call))
+        .has(doubt)
+      or cross_checks.about_other_calls(@calls, call).has(doubt)
   }
 
   if @calls.last_where(other => other.overtakes(call)) is some(newer) {
@@ -144,44 +123,12 @@ pub fn Desk.doubts_about(self, call: Call) -> List<Doubt> {
   }
 
   var found = doubts.about_figures(@district, @count, call.source, call.report, @is_late(call))
-  if call.report.kind is :addition {
-    if @calls.last_where(other => other.source == call.source and other.added(call.report))
-        is some(other) {
-      found.retain(doubt => doubt is not :looks_like_total)
-      found.push(:repeats(other.number))
-    }
-
-    if @calls.last_where(
-      other => other.source == call.source and other.status is :held and call.is_taken_after(other)
-    ) is some(other) {
-      found.push(:follows_held(other.number))
-    }
+  others = cross_checks.about_other_calls(@calls, call)
+  if others.any(doubt => doubt is :repeats(_)) {
+    found.retain(doubt => doubt is not :looks_like_total)
   }
 
-  if call.report.is_final
-      and @calls.last_where(
-        other => other.source == call.source and other.status is :held and call.comes_after(other)
-      ) is some(other) {
-    found.push(:final_after_held(other.number))
-  }
-
-  if call.source.place is none and @unanswered_withdrawal(call) is some(number) {
-    found.push(:follows_withdrawal(number))
-  }
-
-  found
-}
-
-// The latest withdrawal before an area's report, at a place that it covers, that's unanswered.
-fn Desk.unanswered_withdrawal(self, call: Call) -> Size? {
-  totals = @calls.filter(other => other.is_aired_total_of(call.source.area))
-  unanswered = @calls.filter(other => {
-    other.withdraws_from(call)
-      and call.is_heard_after(other)
-      and totals.last_where(total => total.allows_for(other)) is none
-  })
-
-  unanswered.max_by(other => other.heard)?.number
+  found + others
 }
 
 // Whether this is a place's withdrawal that its area's total already allows for.
@@ -207,24 +154,6 @@ pub fn Desk.can_amend(self, call: Call) -> Bool {
   // Whatever overtakes an addition overtakes every other kind of report too.
   batch = Call { ..call, report: Report { ..call.report, kind: :addition, same_rows: [] } }
   not @calls.any(other => other.overtakes(batch))
-}
-
-// Whether a call is a withdrawal at a place that an area's report covers, which isn't
-// discarded, and which no newer report that covers the place has followed onto the air.
-spec fn Desk.awaits_answer(self, call: Call, total: Call) -> Bool {
-  total.source.place is none
-    and call.source.area == total.source.area
-    and call.source.place is some(at)
-    and total.report.names.covers(at)
-    and call.report.kind is :correction(_)
-    and not call.report.is_our_mistake
-    and call.status is not :discarded
-    and every other in @calls {
-      other.source != total.source
-        or other.status is not :on_air(_)
-        or other.heard <= call.heard
-        or not other.report.names.covers(at)
-    }
 }
 
 // Whether a call is what a request asked for.
@@ -284,7 +213,7 @@ pub fn Desk.handle(edit self, request: Request, now: Moment) -> Call {
 
   // While a place's withdrawal is unanswered, only a release airs an area report that covers it.
   claim if succeeds and result.status is :on_air(_) and request is not :release(_, _) {
-    every call in old @calls { not (old self).awaits_answer(call, result) }
+    every call in old @calls { not awaits_answer(old @calls, call, result) }
   }
 
   // Only a release airs a final count while its caller has any other figures held.
@@ -342,8 +271,8 @@ pub fn Desk.handle(edit self, request: Request, now: Moment) -> Call {
   call = @calls[number - 1]
   prove if call.status is :held {
     every at, other in old @calls {
-      not (old self).awaits_answer(other, call)
-        or (@calls[at] == other and @awaits_answer(other, call))
+      not awaits_answer(old @calls, other, call)
+        or (@calls[at] == other and awaits_answer(@calls, other, call))
     }
   }
 
