@@ -269,6 +269,15 @@ pub fn Desk.handle(edit self, request: Request, now: Moment) -> Call {
   }
 
   call = @calls[number - 1]
+  prove call.number == number
+  prove (call.status is :on_air(_)) == (request is :release(_, _))
+  prove if call.status is :on_air(_) {
+    @count.follows(old @count, call.source, call.report, call.is_late)
+  } else {
+    @count == old @count
+  }
+
+  prove every at, other in old @calls { other.number == number or @calls[at] == other }
   prove if call.status is :held {
     every at, other in old @calls {
       not awaits_answer(old @calls, other, call)
