@@ -16,6 +16,20 @@ pub type Stage =
 
 pub type Outcome = open | abandoned | finished(Request)
 
+// What's in one candidate's row.
+pub type Figure =
+  | blank
+  | typed(Votes)
+  // `=` filled it in, and it hasn't been retyped.
+  | same(Votes)
+
+pub fn Figure.votes(self) -> Votes? {
+  match self {
+    :blank => none
+    :typed(votes) | :same(votes) => votes
+  }
+}
+
 // An area's places while they're being ticked.
 pub data PlaceList { ticks: List<Bool>, row: Size = 0 }
 
@@ -31,28 +45,25 @@ pub type Form {
   was_names: Names? = none,
   // While this is open it takes every key, and the stage waits behind it.
   pub readonly place_list: PlaceList? = none,
-  pub readonly typed: List<Votes?>,
-  // For each row, whether `=` filled it in and it hasn't been retyped.
-  is_same: List<Bool>,
+  pub readonly figures: List<Figure>,
   pub readonly row: Size = 0,
   // On arriving at a row, the first digit replaces what's there.
   is_fresh: Bool = true,
 }
   claim @stage is not :whose_slip or (@kind is :correction(_) and @place_list is none)
   claim @kind is not :correction(withdrawn) or @was_names == withdrawn.names
-  claim @is_same.size == @typed.size
   // No figure that `=` filled in adds a vote, whenever the kind was chosen.
   claim if @kind is :addition {
-    every row, is_same in @is_same { not is_same or @typed[row] == 0 }
+    every figure in @figures { figure is not :same(votes) or votes == 0 }
   }
 
 pub fn Form.new(source: Source, candidates: Size) -> Form {
-  Form { source, typed: List.filled(candidates, none), is_same: List.filled(candidates, false) }
+  Form { source, figures: List.filled(candidates, :blank) }
 }
 
 pub fn Form.amending(call: Call) -> Form {
   // The form knows which rows `=` filled in, as it did before the call was held.
-  claim every row, is_same in result.is_same { is_same == call.report.same_rows.has(row) }
+  claim result.has_same_rows_as(call.report)
 
   Form {
     source: call.source,
@@ -62,21 +73,29 @@ pub fn Form.amending(call: Call) -> Form {
     is_final: call.report.is_final,
     names: call.report.names,
     was_names: if call.report.kind is :correction(withdrawn) { withdrawn.names } else { none },
-    typed: call.report.figures.map(votes => some(votes)),
-    is_same: List.filled_by(call.report.figures.size, row => call.report.same_rows.has(row)),
+    figures: figures_of(call.report),
   }
+}
+
+// A report is saved with its `=` rows in a list of their own. Only this and `Form.report` convert.
+fn figures_of(report: Report) -> List<Figure> {
+  List.filled_by(report.figures.size, row => {
+    if report.same_rows.has(row) { :same(report.figures[row]) } else { :typed(report.figures[row]) }
+  })
+}
+
+spec fn Form.has_same_rows_as(self, report: Report) -> Bool {
+  every row, figure in @figures { (figure is :same(_)) == report.same_rows.has(row) }
 }
 
 // This is none until every candidate has a figure, since a blank is never taken for a zero.
 pub fn Form.report(self, is_our_mistake: Bool = false) -> Report? {
-  claim if result is some(report) {
-    every row, is_same in @is_same { is_same == report.same_rows.has(row) }
-  }
+  claim if result is some(report) { @has_same_rows_as(report) }
 
   var figures = List<Votes>(), same_rows = List<Size>()
-  for row, figure in @typed {
-    figures.push(try figure)
-    if @is_same[row] { same_rows.push(row) }
+  for row, figure in @figures {
+    figures.push(try figure.votes())
+    if figure is :same(_) { same_rows.push(row) }
   }
 
   Report { kind: @kind, figures, is_final: @is_final, is_our_mistake, names: @names, same_rows }
@@ -130,7 +149,7 @@ pub fn Form.press(edit self, key: Key, desk: Desk) -> Outcome {
   }
 
   claim if @stage is :whose_slip {
-    @typed == old @typed
+    @figures == old @figures
       and @kind == old @kind
       and @names == old @names
       and (old @stage is :whose_slip or (old @stage is :read_back and key is :char('y')))
@@ -158,14 +177,14 @@ pub fn Form.press(edit self, key: Key, desk: Desk) -> Outcome {
 
   // At the figures, `=` changes one row, to what leaves that candidate as they were.
   claim if key is :char('=') and old @stage is :figures and old @place_list is none {
-    @is_same[old @row] and every row, figure in @typed {
+    old @row < @figures.size and every row, figure in @figures {
       if row != old @row {
-        figure == (old @typed)[row]
+        figure == (old @figures)[row]
       } else {
-        match @kind {
-          :addition => figure == 0
-          :running_total => figure == desk.count.tally(@source).votes[row]
-          :correction(withdrawn) => figure == withdrawn.votes[row]
+        figure is :same(votes) and match @kind {
+          :addition => votes == 0
+          :running_total => votes == desk.count.tally(@source).votes[row]
+          :correction(withdrawn) => votes == withdrawn.votes[row]
         }
       }
     }
@@ -203,8 +222,7 @@ pub fn Form.press(edit self, key: Key, desk: Desk) -> Outcome {
     }
     (:read_back, :char('n') | :escape) => @stage = :figures
     (:read_back, :char('s')) => if @suspected_swap(desk) is some((first, second)) {
-      @typed.swap(first, second)
-      @is_same.swap(first, second)
+      @figures.swap(first, second)
     }
     (:read_back, _) => @move(key)
   }
@@ -223,8 +241,8 @@ fn Form.choose(edit self, take kind: Kind, desk: Desk) {
   if was_addition == (@kind is :addition) { return }
 
   // "Same as before" takes one figure in an addition, and another in a total.
-  for row, is_same in @is_same {
-    if is_same { @typed[row] = same_as_before(@kind, @source, row, desk) }
+  for row in 0..@figures.size {
+    if @figures[row] is :same(_) { @figures[row] = same_as_before(@kind, @source, row, desk) }
   }
 }
 
@@ -248,20 +266,18 @@ fn Form.tick_places(edit self, key: Key, desk: Desk) {
 fn Form.edit_figures(edit self, key: Key, desk: Desk) {
   match key {
     :char(char) if char.to_digit(10) is some(digit) => {
-      so_far = if @is_fresh { 0 } else { @typed[@row] else 0 }
-      @typed[@row] = Votes.of(so_far * 10 + digit) else return
-      @is_same[@row] = false
+      so_far = if @is_fresh { 0 } else { @figures[@row].votes() else 0 }
+      votes = Votes.of(so_far * 10 + digit) else return
+      @figures[@row] = :typed(votes)
       @is_fresh = false
     }
     :backspace => {
-      votes = @typed[@row] else return @move(:up)
-      @typed[@row] = if votes < 10 { none } else { votes / 10 }
-      @is_same[@row] = false
+      votes = @figures[@row].votes() else return @move(:up)
+      @figures[@row] = if votes < 10 { :blank } else { :typed(votes / 10) }
       @is_fresh = false
     }
     :char('=') => {
-      @typed[@row] = same_as_before(@kind, @source, @row, desk)
-      @is_same[@row] = true
+      @figures[@row] = same_as_before(@kind, @source, @row, desk)
       @advance()
     }
     :enter | :char(' ') => @advance()
@@ -271,22 +287,22 @@ fn Form.edit_figures(edit self, key: Key, desk: Desk) {
 
 // The figure that leaves a candidate as they were. Adding their votes so far would count those
 // twice.
-fn same_as_before(kind: Kind, source: Source, row: Size, desk: Desk) -> Votes {
-  if kind is :addition { 0 } else { earlier_tally(kind, source, desk).votes[row] }
+fn same_as_before(kind: Kind, source: Source, row: Size, desk: Desk) -> Figure {
+  :same(if kind is :addition { 0 } else { earlier_tally(kind, source, desk).votes[row] })
 }
 
 // Goes down the ballot, then to any row that was skipped, and then to the read-back.
 fn Form.advance(edit self) {
-  if @typed[@row] is none { return }
-  if @row + 1 < @typed.size { return @move(:down) }
-  if @typed.find_where(figure => figure is none) is some(skipped) { return @go_to(skipped) }
+  if @figures[@row] is :blank { return }
+  if @row + 1 < @figures.size { return @move(:down) }
+  if @figures.find_where(figure => figure is :blank) is some(skipped) { return @go_to(skipped) }
   @go_to(0)
   @stage = :read_back
 }
 
 fn Form.move(edit self, key: Key) {
   if key is :up and @row > 0 { @go_to(@row - 1) }
-  if key is :down and @row + 1 < @typed.size { @go_to(@row + 1) }
+  if key is :down and @row + 1 < @figures.size { @go_to(@row + 1) }
 }
 
 fn Form.go_to(edit self, row: Size) {

@@ -173,22 +173,22 @@ fn ballot(form: Form, desk: Desk) {
   }
 
   most_before = before.votes.max() else 0
-  most_typed = form.typed.filter_map(figure => figure).max() else 0
+  most_typed = form.figures.filter_map(figure => figure.votes()).max() else 0
   columns = [
     ui.TableColumn { title: "" },
     figure_column(old_title, most_before),
     figure_column(said_title, most_typed),
     figure_column(outcome_title, most_before + most_typed),
   ]
-  _ = ui.table_list("ballot", columns, form.typed.size, form.row, (row, column) => match column {
+  _ = ui.table_list("ballot", columns, form.figures.size, form.row, (row, column) => match column {
     0 => ui.label("{row + 1} {desk.district.candidates[row]}")
     1 => ui.label(before.votes[row].with_commas(), style: styles.muted, align: :right)
     2 => {
-      figure = form.typed[row].map(votes => votes.with_commas()) else ""
+      figure = form.figures[row].votes().map(votes => votes.with_commas()) else ""
       cursor = if form.stage is :figures and row == form.row { "_" } else { "" }
       ui.label("{figure}{cursor}", style: styles.strong, align: :right)
     }
-    else => if form.typed[row] is some(figure) {
+    else => if form.figures[row].votes() is some(figure) {
       ui.label(outcome(form, before.votes[row], figure), style: styles.muted, align: :right)
     }
   })
