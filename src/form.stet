@@ -16,6 +16,9 @@ pub type Stage =
 
 pub type Outcome = open | abandoned | finished(Request)
 
+// The kind of report, as it's keyed. What a correction withdraws is kept in `Form.was`.
+pub type Choice = addition | running_total | correction
+
 // What's in one candidate's row.
 pub type Figure =
   | blank
@@ -38,11 +41,11 @@ pub type Form {
   // The held call that this form changes, unless it's for a new call.
   pub readonly amends: Call? = none,
   pub readonly stage: Stage = :kind,
-  pub readonly kind: Kind = :running_total,
+  pub readonly choice: Choice = :running_total,
+  // The total that was last under "Was". It outlasts a change of kind, for `ticks_follow_the_air`.
+  was: Tally? = none,
   pub readonly is_final: Bool = false,
   pub readonly names: Names = [],
-  // Those of the total that was last under "Was", even if the kind has changed since.
-  was_names: Names? = none,
   // While this is open it takes every key, and the stage waits behind it.
   pub readonly place_list: PlaceList? = none,
   pub readonly figures: List<Figure>,
@@ -50,10 +53,10 @@ pub type Form {
   // On arriving at a row, the first digit replaces what's there.
   is_fresh: Bool = true,
 }
-  claim @stage is not :whose_slip or (@kind is :correction(_) and @place_list is none)
-  claim @kind is not :correction(withdrawn) or @was_names == withdrawn.names
+  claim @stage is not :whose_slip or (@choice is :correction and @place_list is none)
+  claim @choice is not :correction or @was is not none
   // No figure that `=` filled in adds a vote, whenever the kind was chosen.
-  claim if @kind is :addition {
+  claim if @choice is :addition {
     every figure in @figures { figure is not :same(votes) or votes == 0 }
   }
 
@@ -65,14 +68,20 @@ pub fn Form.amending(call: Call) -> Form {
   // The form knows which rows `=` filled in, as it did before the call was held.
   claim result.has_same_rows_as(call.report)
 
+  (choice, was): (Choice, Tally?) = match call.report.kind {
+    :addition => (:addition, none)
+    :running_total => (:running_total, none)
+    :correction(withdrawn) => (:correction, withdrawn)
+  }
+
   Form {
     source: call.source,
     amends: call,
     stage: :read_back,
-    kind: call.report.kind,
+    choice,
+    was,
     is_final: call.report.is_final,
     names: call.report.names,
-    was_names: if call.report.kind is :correction(withdrawn) { withdrawn.names } else { none },
     figures: figures_of(call.report),
   }
 }
@@ -88,6 +97,14 @@ spec fn Form.has_same_rows_as(self, report: Report) -> Bool {
   every row, figure in @figures { (figure is :same(_)) == report.same_rows.has(row) }
 }
 
+pub fn Form.kind(self) -> Kind {
+  match @choice {
+    :addition => :addition
+    :running_total => :running_total
+    :correction => :correction(@was else panic("a correction has figures to withdraw"))
+  }
+}
+
 // This is none until every candidate has a figure, since a blank is never taken for a zero.
 pub fn Form.report(self, is_our_mistake: Bool = false) -> Report? {
   claim if result is some(report) { @has_same_rows_as(report) }
@@ -98,16 +115,17 @@ pub fn Form.report(self, is_our_mistake: Bool = false) -> Report? {
     if figure is :same(_) { same_rows.push(row) }
   }
 
-  Report { kind: @kind, figures, is_final: @is_final, is_our_mistake, names: @names, same_rows }
+  Report { kind: @kind(), figures, is_final: @is_final, is_our_mistake, names: @names, same_rows }
 }
 
 // The caller's figures that are shown under "So far", or for a correction under "Was".
-pub fn earlier_tally(kind: Kind, source: Source, desk: Desk) -> Tally {
-  if kind is :correction(withdrawn) { withdrawn } else { desk.count.tally(source) }
+pub fn Form.earlier_tally(self, choice: Choice, desk: Desk) -> Tally {
+  if choice is :correction and @was is some(withdrawn) { return withdrawn }
+  desk.count.tally(@source)
 }
 
 pub fn Form.may_be_our_mistake(self) -> Bool {
-  @kind is :correction(_) and @source.place is not none
+  @choice is :correction and @source.place is not none
 }
 
 // The call that the desk would have if the form were sent now.
@@ -150,7 +168,7 @@ pub fn Form.press(edit self, key: Key, desk: Desk) -> Outcome {
 
   claim if @stage is :whose_slip {
     @figures == old @figures
-      and @kind == old @kind
+      and @kind() == (old self).kind()
       and @names == old @names
       and (old @stage is :whose_slip or (old @stage is :read_back and key is :char('y')))
   }
@@ -159,11 +177,11 @@ pub fn Form.press(edit self, key: Key, desk: Desk) -> Outcome {
   claim @names == old @names
     or (old @place_list is not none and key is :enter)
     or (key is :char('c')
-      and ((@amends is none and (old @names).is_empty()) or old @was_names == old @names)
+      and ((@amends is none and (old @names).is_empty()) or (old @was)?.names == old @names)
       and @names == desk.count.tally(@source).names)
 
   // A correction that leaves a total's places alone only comes to change them through that list.
-  claim if old @kind is :correction(older) and @kind is :correction(newer) {
+  claim if (old self).kind() is :correction(older) and @kind() is :correction(newer) {
     old @names != older.names or @names == newer.names or old @place_list is not none
   }
 
@@ -181,7 +199,7 @@ pub fn Form.press(edit self, key: Key, desk: Desk) -> Outcome {
       if row != old @row {
         figure == (old @figures)[row]
       } else {
-        figure is :same(votes) and match @kind {
+        figure is :same(votes) and match @kind() {
           :addition => votes == 0
           :running_total => votes == desk.count.tally(@source).votes[row]
           :correction(withdrawn) => votes == withdrawn.votes[row]
@@ -206,18 +224,19 @@ pub fn Form.press(edit self, key: Key, desk: Desk) -> Outcome {
     (_, :char('t')) => @choose(:running_total, desk)
     (_, :char('c')) => {
       on_air = desk.count.tally(@source)
-      if (@amends is none and @names.is_empty()) or @was_names == @names { @names = on_air.names }
-      @choose(:correction(on_air), desk)
+      if @ticks_follow_the_air() { @names = on_air.names }
+      @was = on_air
+      @choose(:correction, desk)
     }
     (:kind, _) => {}
-    (_, :char('f')) => @is_final = not @is_final and @kind is not :addition
+    (_, :char('f')) => @is_final = not @is_final and @choice is not :addition
     (_, :char('p')) => if @source.place is none {
       places = desk.district.areas[@source.area].places.size
       @place_list = PlaceList { ticks: @names.ticks(places) }
     }
     (:figures, _) => @edit_figures(key, desk)
     (:read_back, :char('y')) => {
-      if @kind is not :correction(_) { return :finished(@request()) }
+      if @choice is not :correction { return :finished(@request()) }
       @stage = :whose_slip
     }
     (:read_back, :char('n') | :escape) => @stage = :figures
@@ -230,20 +249,28 @@ pub fn Form.press(edit self, key: Key, desk: Desk) -> Outcome {
   :open
 }
 
-fn Form.choose(edit self, take kind: Kind, desk: Desk) {
-  require @stage is not :whose_slip
+// Whether `c` replaces the ticks with those of the total on the air, so that correcting a figure
+// doesn't change which places the total covers. It does unless the clerk chose the ticks. Nobody
+// has if a new call has none, or if they're just those of the total that was last under "Was".
+fn Form.ticks_follow_the_air(self) -> Bool {
+  (@amends is none and @names.is_empty()) or (@was is some(older) and older.names == @names)
+}
 
-  if kind is :addition { @is_final = false }
-  if kind is :correction(withdrawn) { @was_names = withdrawn.names }
+fn Form.choose(edit self, choice: Choice, desk: Desk) {
+  require @stage is not :whose_slip, choice is not :correction or @was is not none
+
+  if choice is :addition { @is_final = false }
   if @stage is :kind { @stage = :figures }
-  was_addition = @kind is :addition
-  @kind = kind
-  if was_addition == (@kind is :addition) { return }
 
   // "Same as before" takes one figure in an addition, and another in a total.
-  for row in 0..@figures.size {
-    if @figures[row] is :same(_) { @figures[row] = same_as_before(@kind, @source, row, desk) }
+  if (choice is :addition) != (@choice is :addition) {
+    same = @same_as_before(choice, desk)
+    for row in 0..@figures.size {
+      if @figures[row] is :same(_) { @figures[row] = :same(same[row]) }
+    }
   }
+
+  @choice = choice
 }
 
 fn Form.tick_places(edit self, key: Key, desk: Desk) {
@@ -277,7 +304,7 @@ fn Form.edit_figures(edit self, key: Key, desk: Desk) {
       @is_fresh = false
     }
     :char('=') => {
-      @figures[@row] = same_as_before(@kind, @source, @row, desk)
+      @figures[@row] = :same(@same_as_before(@choice, desk)[@row])
       @advance()
     }
     :enter | :char(' ') => @advance()
@@ -285,10 +312,14 @@ fn Form.edit_figures(edit self, key: Key, desk: Desk) {
   }
 }
 
-// The figure that leaves a candidate as they were. Adding their votes so far would count those
+// The figures that leave every candidate as they were. Adding their votes so far would count those
 // twice.
-fn same_as_before(kind: Kind, source: Source, row: Size, desk: Desk) -> Figure {
-  :same(if kind is :addition { 0 } else { earlier_tally(kind, source, desk).votes[row] })
+fn Form.same_as_before(self, choice: Choice, desk: Desk) -> List<Votes> {
+  if choice is :addition {
+    List.filled(@figures.size, 0)
+  } else {
+    @earlier_tally(choice, desk).votes
+  }
 }
 
 // Goes down the ballot, then to any row that was skipped, and then to the read-back.

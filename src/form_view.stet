@@ -4,7 +4,7 @@ import extra/term_ui as ui
 import ./desk { Desk }
 import ./district { Source }
 import ./doubts { Doubt }
-import ./form { Form, PlaceList, earlier_tally }
+import ./form { Form, PlaceList }
 import ./names { Names }
 import ./styles
 import ./withdrawals { Loss }
@@ -18,7 +18,7 @@ pub fn show(form: Form, desk: Desk) {
     if form.place_list is some(list) { return place_list(list, form.source, desk) }
 
     prompt = if form.stage is :figures { "Figures in ballot order" } else { "READ BACK" }
-    ui.label("{prompt}: {wording.kind(form.kind, form.is_final)}", style: styles.strong)
+    ui.label("{prompt}: {wording.kind(form.kind(), form.is_final)}", style: styles.strong)
     list_names(form.source, form.names, desk)
     ballot(form, desk)
     if form.stage is :figures { return }
@@ -104,7 +104,7 @@ pub fn keys(form: Form, desk: Desk) -> List<(Text, Text)> {
   var changes: List<(Text, Text)> = [
     (if form.source.place is none { "t/c" } else { "a/t/c" }, "kind"),
   ]
-  if form.kind is not :addition {
+  if form.choice is not :addition {
     changes.push(("f", if form.is_final { "not final" } else { "final" }))
   }
 
@@ -165,11 +165,11 @@ fn place_list(list: PlaceList, source: Source, desk: Desk) {
 
 // A row for each candidate: what the caller had, what they've said, and what that comes to.
 fn ballot(form: Form, desk: Desk) {
-  before = earlier_tally(form.kind, form.source, desk)
-  (old_title, said_title, outcome_title) = match form.kind {
+  before = form.earlier_tally(form.choice, desk)
+  (old_title, said_title, outcome_title) = match form.choice {
     :addition => ("So far", "Adds", "Makes")
     :running_total => ("So far", "Total", "Change")
-    :correction(_) => ("Was", "Now", "Change")
+    :correction => ("Was", "Now", "Change")
   }
 
   most_before = before.votes.max() else 0
@@ -200,7 +200,7 @@ fn figure_column(title: Str, largest: Int) -> ui.TableColumn {
 }
 
 fn outcome(form: Form, before: Int, figure: Int) -> Text {
-  if form.kind is :addition { return (before + figure).with_commas() }
+  if form.choice is :addition { return (before + figure).with_commas() }
   "{if figure > before { "+" } else { "" }}{(figure - before).with_commas()}"
 }
 
