@@ -3,8 +3,8 @@ import extra/term_ui as ui
 import ./app { App }
 import ./calls { Call }
 import ./desk { Desk, Request }
-import ./form_view { cost_of_withdrawal, list_doubts, list_names }
 import ./styles
+import ./widgets { list_doubts, list_names }
 import ./wording
 
 const columns = [
@@ -15,7 +15,7 @@ const columns = [
 ]
 
 // At 80x24, a call with this many doubts needs the separator's row, and some of the figures'.
-const crowded_doubts = 6
+const min_doubts_for_compact_details = 6
 
 pub fn show(app: App, desk: Desk, now: Moment) {
   title = if app.tab is :held { "Held off the air" } else { "Every call" }
@@ -36,10 +36,10 @@ pub fn show(app: App, desk: Desk, now: Moment) {
     })
 
     found = if selected.status is :held { desk.doubts_about(selected) } else { [] }
-    is_crowded = found.size >= crowded_doubts
+    is_crowded = found.size >= min_doubts_for_compact_details
     if not is_crowded { ui.separator() }
     details(selected, desk, is_crowded)
-    list_doubts(found, desk)
+    list_doubts(found, desk.district)
   })
 }
 
@@ -59,7 +59,7 @@ pub fn keys(app: App, desk: Desk) -> List<(Text, Text)> {
 fn question(request: Request, desk: Desk) {
   if request is :release(call, waived) {
     details(call, desk)
-    list_doubts(waived, desk)
+    list_doubts(waived, desk.district)
     if call.report.is_withdrawal() { warn_of_loss(call, desk) }
     ui.text("\nHave you rung back, and do they stand by it?", style: styles.accent)
   } else if request is :discard(call) {
@@ -71,7 +71,8 @@ fn question(request: Request, desk: Desk) {
 // The area's total may have changed since the call was held, so this goes by the air as it is now.
 fn warn_of_loss(call: Call, desk: Desk) {
   loss = desk.area_loss(call) else return
-  ui.text(cost_of_withdrawal(loss, call.source, desk), style: styles.strong)
+  cost = wording.cost_of_withdrawal(desk.district, desk.count, call.source, loss)
+  ui.text(cost, style: styles.strong)
   if loss.reopens { ui.text("That total stops being final.", style: styles.bad) }
 }
 
@@ -81,7 +82,7 @@ fn details(call: Call, desk: Desk, is_crowded: Bool = false) {
     "Call {call.number}, {wording.caller(desk.district, call.source)}: {kind}",
     style: styles.strong,
   )
-  list_names(call.source, call.report.names, desk)
+  list_names(call.source, call.report.names, desk.district)
   figures = List.filled_by(call.report.figures.size, at => {
     "{desk.district.candidates[at]} {call.report.figures[at].with_commas()}"
   })

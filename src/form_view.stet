@@ -1,13 +1,11 @@
 // Draws the form for one call.
-import unicode
 import extra/term_ui as ui
 import ./desk { Desk }
 import ./district { Source }
 import ./doubts { Doubt }
 import ./form { Form, PlaceList }
-import ./names { Names }
 import ./styles
-import ./withdrawals { Loss }
+import ./widgets { list_doubts, list_names }
 import ./wording
 
 pub fn show(form: Form, desk: Desk) {
@@ -19,13 +17,13 @@ pub fn show(form: Form, desk: Desk) {
 
     prompt = if form.stage is :figures { "Figures in ballot order" } else { "READ BACK" }
     ui.label("{prompt}: {wording.kind(form.kind(), form.is_final)}", style: styles.strong)
-    list_names(form.source, form.names, desk)
+    list_names(form.source, form.names, desk.district)
     ballot(form, desk)
     if form.stage is :figures { return }
 
     effect(form, desk)
     found = form.doubts(desk)
-    list_doubts(found, desk)
+    list_doubts(found, desk.district)
     if not found.is_empty() {
       ui.label("It will be held off the air.", style: styles.strong)
     }
@@ -56,13 +54,10 @@ fn ask_whose_slip(form: Form, desk: Desk) {
 
   call = form.call(desk) else panic("a form that's been read back has every figure")
   loss = desk.area_loss(call) else panic("the caller is a place")
-  cost = cost_of_withdrawal(loss, form.source, desk)
+  cost = wording.cost_of_withdrawal(desk.district, desk.count, form.source, loss)
+  total = wording.area_total(desk.district, form.source)
   choice("w", "The caller withdraws figures they gave out. {cost}")
-  choice("m", "Our mistake, misheard or mistyped. {area_total(form.source, desk)} stays as it is.")
-}
-
-fn area_total(source: Source, desk: Desk) -> Text {
-  "{desk.district.areas[source.area].name}'s total"
+  choice("m", "Our mistake, misheard or mistyped. {total} stays as it is.")
 }
 
 fn choice(key: Str, meaning: Str) {
@@ -70,23 +65,6 @@ fn choice(key: Str, meaning: Str) {
     ui.label(key, style: styles.accent, width: :fixed(2))
     ui.text(meaning, width: :fill)
   })
-}
-
-// Says what a place's `w` would do to its area's own total.
-pub fn cost_of_withdrawal(loss: Loss, source: Source, desk: Desk) -> Text {
-  total = area_total(source, desk)
-  if source.place is some(at) and not desk.count.areas[source.area].office.names.covers(at) {
-    return "Takes nothing off {total}, which doesn't cover this place."
-  }
-
-  var losses = List<Text>()
-  for at, name in desk.district.candidates {
-    if loss.votes[at] > 0 { losses.push("{name} {loss.votes[at].with_commas()}") }
-  }
-
-  reopening = if loss.reopens { ", and reopens it" } else { "" }
-  if losses.is_empty() { return "Takes nothing off {total}{reopening}." }
-  "Takes off {total}: {losses.join(", ")}{reopening}."
 }
 
 pub fn keys(form: Form, desk: Desk) -> List<(Text, Text)> {
@@ -225,30 +203,5 @@ fn effect(form: Form, desk: Desk) {
       "Already in from {from}: {overlap.with_commas()}. New: {new_votes.with_commas()}.",
       style: styles.accent,
     )
-  }
-}
-
-// One row with the codes that an area's report names, or how many there are if they don't fit.
-pub fn list_names(source: Source, names: Names, desk: Desk) {
-  if names.is_empty() { return }
-  var codes = List<Text>()
-  for at, place in desk.district.areas[source.area].places {
-    if names.includes(at) { codes.push(place.code) }
-  }
-
-  in_full = "Names {codes.join(", ")}"
-  in_short = "Names {codes.size.with_noun("place", "places")}"
-  ui.with_size(height: :fixed(1), (columns, _) => {
-    ui.label(if unicode.display_width(in_full) <= columns { in_full } else { in_short })
-  })
-}
-
-pub fn list_doubts(found: [Doubt], desk: Desk) {
-  for doubt in found {
-    (mark, style) = if doubt.can_be_waived() { ("?", styles.doubtful) } else { ("!", styles.bad) }
-    ui.row(style: style, () => {
-      ui.label(mark, width: :fixed(2))
-      ui.text(wording.doubt(desk.district, doubt), width: :fill)
-    })
   }
 }

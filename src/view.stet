@@ -14,7 +14,7 @@ import ./wording
 const min_columns_for_results = 80
 
 // At 80x24, a form with this many doubts can need the row that's kept for notices.
-const crowded_doubts = 4
+const min_doubts_to_use_notice_row = 4
 
 pub fn show(app: App, desk: Desk, warning: Text?, now: Moment) {
   header(app.tab, desk)
@@ -36,7 +36,7 @@ pub fn show(app: App, desk: Desk, warning: Text?, now: Moment) {
 
   if app.notice is some(notice) {
     notice_line(notice, desk)
-  } else if app.form is not some(form) or form.doubts(desk).size < crowded_doubts {
+  } else if app.form is not some(form) or form.doubts(desk).size < min_doubts_to_use_notice_row {
     ui.label("")
   }
 

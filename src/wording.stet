@@ -1,7 +1,9 @@
 // How the desk's findings are put to a clerk.
+import ./count { Count }
 import ./district { District, Source }
 import ./doubts { Doubt }
 import ./reports { Conflict, Kind }
+import ./withdrawals { Loss }
 
 // Two places may have the same name, so this gives the code too.
 pub fn caller(district: District, source: Source) -> Text {
@@ -58,6 +60,27 @@ fn conflict(district: District, reason: Conflict) -> Text {
         + "with room for only {ceiling.with_commas()}. One needs correcting."
     }
   }
+}
+
+pub fn area_total(district: District, source: Source) -> Text {
+  "{district.areas[source.area].name}'s total"
+}
+
+// Says what a place's `w` would do to its area's own total.
+pub fn cost_of_withdrawal(district: District, count: Count, source: Source, loss: Loss) -> Text {
+  total = area_total(district, source)
+  if source.place is some(at) and not count.areas[source.area].office.names.covers(at) {
+    return "Takes nothing off {total}, which doesn't cover this place."
+  }
+
+  var losses = List<Text>()
+  for at, name in district.candidates {
+    if loss.votes[at] > 0 { losses.push("{name} {loss.votes[at].with_commas()}") }
+  }
+
+  reopening = if loss.reopens { ", and reopens it" } else { "" }
+  if losses.is_empty() { return "Takes nothing off {total}{reopening}." }
+  "Takes off {total}: {losses.join(", ")}{reopening}."
 }
 
 pub fn percent(part: Int, whole: Int) -> Text {
