@@ -207,6 +207,19 @@ pub spec fn AreaCount.exact_places_reporting(self) -> Int {
   })
 }
 
+// Of the votes that a report adds to its caller's tally, those that are on the air already through
+// another caller, and how far the air would move.
+pub data Overlap { already_in: Int, new: Int }
+
+// This is none if no votes are already in, for a correction, and for a report with a Conflict.
+pub fn AreaCount.overlap(self, place: Size?, report: Report) -> Overlap? {
+  if report.kind is :correction(_) { return none }
+  next = @with_report(place, report) catch _ { return none }
+  new = next.counted() - @counted()
+  already_in = next.tally(place).votes.sum() - @tally(place).votes.sum() - new
+  if already_in > 0 { Overlap { already_in, new } } else { none }
+}
+
 // What the area's own total would lose by a place's report. Only a withdrawal costs it anything.
 pub fn AreaCount.loss_from(self, place: Size, report: Report, is_late: Bool) -> Loss {
   require report.figures.size == @office.votes.size, place < @places.size

@@ -20,6 +20,13 @@ test "an area total includes its places' reports, whichever comes first" {
   expect after([(office, total([180, 90])), (mill, total([100, 50]))]).votes() == [180, 90]
 }
 
+test "a report's overlap is the votes that it adds to its caller's tally, but not to the air" {
+  area = after([(mill, total([100, 50])), (office, total([180, 90]))])
+  expect area.overlap(mill, addition([90, 10])) == Overlap { already_in: 90, new: 10 }
+  expect area.overlap(office, total([200, 100])) is none
+  expect area.overlap(mill, each(total([99, 90]), correction(area.tally(mill), [150, 50]))) is none
+}
+
 test "places overtake an old area total one candidate at a time" {
   area = after([(office, total([180, 90])), (mill, total([150, 50])), (school, total([50, 30]))])
   expect area.votes() == [200, 90]

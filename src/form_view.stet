@@ -186,22 +186,15 @@ fn outcome(form: Form, before: Int, figure: Int) -> Text {
 fn effect(form: Form, desk: Desk) {
   report = form.report() else return
   area = desk.count.areas[form.source.area]
-  before = desk.count.tally(form.source)
-  votes = report.totals_after(before).sum()
+  votes = report.totals_after(desk.count.tally(form.source)).sum()
   voters = area.voters(form.source.place, report.names)
   turnout = wording.percent(votes, voters)
   ui.label("In all {votes.with_commas()} of {voters.with_commas()} voters  {turnout}")
-  if report.kind is :correction(_) { return }
 
-  // A Conflict is shown among the doubts.
-  next = area.with_report(form.source.place, report) catch _ { return }
-  new_votes = next.counted() - area.counted()
-  overlap = votes - before.votes.sum() - new_votes
-  if overlap > 0 {
-    from = if form.source.place is none { "its places" } else { "the area" }
-    ui.text(
-      "Already in from {from}: {overlap.with_commas()}. New: {new_votes.with_commas()}.",
-      style: styles.accent,
-    )
-  }
+  overlap = area.overlap(form.source.place, report) else return
+  from = if form.source.place is none { "its places" } else { "the area" }
+  ui.text(
+    "Already in from {from}: {overlap.already_in.with_commas()}. New: {overlap.new.with_commas()}.",
+    style: styles.accent,
+  )
 }
