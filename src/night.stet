@@ -121,16 +121,20 @@ pub fn Night.send(edit self, request: Request) -> Call {
     fail Trouble { message: refusal.message }
   }
 
-  // The clerk agreed to what a `w` would take off its area's total before this desk caught up.
-  if call.status is :on_air(_) and on_screen.desk.area_loss(call) != @loaded.desk.area_loss(call) {
-    fail Trouble { message: "the area's total has just changed, so check what this takes off" }
-  }
-
+  check_loss_was_shown(call, on_screen.desk, @loaded.desk)
   calls_json = json.encode(CallsFile { layout: layout_of(desk.district), history: desk.history })
   io.save("{@folder}/calls.json", calls_json) catch e { fail trouble(e) }
   @loaded = Frozen.of(Loaded.new(desk, @loaded.district_json, calls_json))
   @publish()
   call
+}
+
+// A clerk agrees to what a `w` takes off its area's total before their desk has caught up with the
+// others. It mustn't air if that amount has changed in between.
+fn check_loss_was_shown(call: Call, on_screen: Desk, caught_up: Desk) {
+  if call.status is :on_air(_) and on_screen.area_loss(call) != caught_up.area_loss(call) {
+    fail Trouble { message: "the area's total has just changed, so check what this takes off" }
+  }
 }
 
 // The caller holds the lock for this and for `publish`.
