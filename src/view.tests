@@ -1,10 +1,23 @@
 // These tests drive the keys and the screen together, with no terminal and no files.
 import extra/tui { Key }
-import ./clerks { after }
+import ./clerks { after, air, published }
 import ./district { District }
 import ./fixtures { vale }
 import ./reports { Report }
 import ./sample_calls { custom_house }
+
+test "the example in README.md runs as it says" {
+  var clerk = after("11\rt410\r220\r70\r35\ry")
+  expect clerk.on_air().contains("Counted: 735")
+  clerk.enter("10\rt900\r500\r160\r80\ry")
+  expect clerk.on_air().contains("Counted: 1,640")
+  clerk.enter("31\rt200\r90\r30\r40\ry")
+  expect clerk.desk.held_count() == 1 and air(clerk).sum() == 1640
+  clerk.enter("\tesy")
+  expect clerk.on_air().contains("Counted: 2,000")
+  expect published(clerk).summary
+    == "Imogen Achebe leads by 290. At most 12,860 votes could remain. The lead could still be lost."
+}
 
 test "a stray Enter chooses no caller, but the arrows do" {
   expect after("\r", vale()).app.form is none and after("1<\r", vale()).app.form is none

@@ -62,6 +62,34 @@ test "the longest release question for a withdrawal is in sight at 80x24" {
   )
 }
 
+// This is the limit that README.md gives.
+test "a held call and its question fit with 8 candidates, four-digit figures and one doubt" {
+  hall = Place { code: "11", name: "St Brannock's Hall", electorate: 96_000 }
+  district = District {
+    name: "Eight",
+    candidates: List.filled_by(8, at => "Candidate {100 + at}"),
+    areas: [Area { code: "10", name: "The Levels", places: [hall] }],
+  }
+
+  (high, low) = ("9000 ".repeat(8), "1000 ".repeat(8))
+  earlier = "11\rt{high}y".repeat(10)
+  (calls, doubt) = each(
+    ("{earlier}11\rc{low}fym", "is very low."),
+    ("{earlier}10\rt{high}fy11\rc{low}fyw", "is very low."),
+    ("10\rt{high}y10\rc{low}fp \ryw", "is very low."),
+    ("{earlier}11\rc{high}fyw10\rt{high}p \ry", "Do these figures include it?"),
+  )
+  for (keys, ending) in [("\t", doubt), ("\tr", "stand by it?"), ("\td", "for good?")] {
+    clerk = after(calls + keys, district)
+    shown = clerk.work()
+    expect clerk.desk.doubts_about(clerk.desk.calls[clerk.desk.calls.size - 1]).size == 1
+    expect shown.ends_with(ending) and shown.contains("HELD") == (keys == "\t")
+    for name in district.candidates {
+      expect shown.contains("{name} 1,000") or shown.contains("{name} 9,000")
+    }
+  }
+}
+
 test "a long ballot scrolls, and its leader and verdict stay in sight" {
   names = json.encode(List.filled_by(30, at => "Name{at + 1}"))
   places = `[{"code": "11", "name": "Hall", "electorate": 9000}]`
