@@ -94,7 +94,6 @@ proof fn area_bounds(area: AreaCount, ending: AreaEnding) {
       area.votes_by_place(candidate),
       ending.votes_by_place(candidate),
     )
-    parts_add_up(area.office.names, ending.votes_by_place(candidate))
   }
 
   sum_by_rows_or_columns(

@@ -345,6 +345,7 @@ fn Form.request(self, is_our_mistake: Bool = false) -> Request {
   claim result is :submit(_, report) | :amend(_, report)
     and (report.kind is :correction(_)) == (@choice is :correction)
     and report.is_our_mistake == is_our_mistake
+    and report.names == @names
 
   report = @report(is_our_mistake) else panic("a form that's being read back has every figure")
   if @amends is some(call) { :amend(call, report) } else { :submit(@source, report) }
