@@ -14,7 +14,7 @@ pub type Status =
 // was `taken`, and the one at which its figures were last `heard`. They're the same until it's
 // amended. The desk can't tell whether an amendment mends the old figures or brings fresh ones, so
 // its figures may be as old as `taken`, or as new as `heard`. The four functions below say which
-// each rule goes by, and no other code compares calls in time.
+// each rule goes by, and why.
 pub data Call {
   number: Size,
   source: Source,
@@ -32,8 +32,8 @@ pub fn Call.is_heard_after(self, other: Call) -> Bool { @heard > other.heard }
 // An addition builds on its caller's earlier calls, and mending one of them doesn't move it.
 pub fn Call.is_taken_after(self, other: Call) -> Bool { @taken > other.taken }
 
-// For overtaking by the same caller, this call is taken at its newest and the other at its oldest.
-// A later total includes a batch even once that's mended, and counting it twice is the worse slip.
+// Whether this call's figures may be newer than another's from the same caller, and so overtake it.
+// The other goes by `taken`, since a later total includes a batch even once that's mended.
 pub fn Call.may_include(self, other: Call) -> Bool { @heard > other.taken }
 
 // A final count would shut out its caller's other figures, so it waits for a call that's older by
